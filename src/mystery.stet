@@ -1,0 +1,55 @@
+// Deals a case that is fair: truthful, with one answer, and solvable without a guess.
+import random
+import ./afternoon { Afternoon, Haze, Recall, is_truthful, no_haze }
+import ./compass { Direction }
+import ./deduction { solve }
+import ./evidence { Evidence, bump_count, fits, spell_count }
+import ./guests { GuestIndex }
+import ./staging { draw_afternoon }
+
+pub type CaseNumber = Int where it >= 1, "has to be 1 or more"
+
+pub type Mystery { pub readonly truth: Afternoon, pub readonly evidence: Evidence }
+  // The tortoise never lies, and the real thief fits what he says.
+  claim is_truthful(@truth, @evidence)
+
+  // No innocent guest can be made to fit, whichever ways he's supposed to have faced.
+  claim every suspect: GuestIndex, facings: [Direction; spell_count] {
+    if fits(@evidence, suspect, facings) { suspect == @truth.thief and facings == @truth.facings }
+  }
+
+// Returns none if this much haze would leave the player to guess.
+pub fn Mystery.of(truth: Afternoon, haze: Haze) -> Mystery? {
+  evidence = truth.evidence(haze)
+  if solve(evidence) is none { return none }
+  Mystery { truth, evidence }
+}
+
+// Tramples a scuff or two and blurs the bumps, as far as the case stays solvable.
+fn draw_haze(edit rng: random.Rng, truth: Afternoon) -> Haze {
+  var haze = no_haze
+  for _ in 0..2 {
+    var thicker = haze
+    thicker.is_trampled[rng.below(spell_count)] = true
+    if Mystery.of(truth, thicker) is not none { haze = thicker }
+  }
+
+  for bump in 0..bump_count {
+    var thicker = haze
+    thicker.recalls[bump] = Recall.all[rng.below(Recall.all.size)]
+    if Mystery.of(truth, thicker) is not none { haze = thicker }
+  }
+
+  haze
+}
+
+// The same number always gives the same case.
+pub fn deal(number: CaseNumber) -> Mystery {
+  var rng = random.new(number)
+  loop {
+    truth = draw_afternoon(edit rng) else continue
+    haze = draw_haze(edit rng, truth)
+    needs_scuffs = Mystery.of(truth, Haze { ..haze, is_trampled: [true; spell_count] }) is none
+    if needs_scuffs and Mystery.of(truth, haze) is some(mystery) { return mystery }
+  }
+}

@@ -1,0 +1,84 @@
+// Makes up afternoons at random. Whether one can be solved is for mystery.stet to decide.
+import arrays
+import random
+import ./afternoon { Afternoon, Trip, no_haze }
+import ./compass { Direction }
+import ./evidence { Evidence, Fete, Spell, spell_count }
+import ./garden { Garden, spots_in }
+import ./guests { Guest, guest_count, invite }
+import ./rocking { Ring, Rock, Spot, reach_of, rock_count, side_of, spot_seen }
+
+// Every spell has at least one rock to each side.
+fn draw_spells(edit rng: random.Rng) -> [Spell; rock_count] {
+  var lengths = if rng.chance(0.5) { [2, 3, 3, 3, 3, 4] } else { [2, 2, 3, 3, 4, 4] }
+  rng.shuffle(edit lengths)
+  var spell_of = List<Spell>()
+  for spell, length in lengths { spell_of.grow_by(length, spell) }
+  arrays.filled_by(rock => spell_of[rock])
+}
+
+// Every bump leaves him facing somewhere new.
+fn draw_facings(edit rng: random.Rng) -> [Direction; spell_count] {
+  var facings = [Direction.all[rng.below(8)]; spell_count]
+  for spell in 1..spell_count {
+    facings[spell] = facings[spell - 1].turned(rng.between(1, 7))
+  }
+
+  facings
+}
+
+// Returns none if the draw makes a poor puzzle, and has to be made again.
+pub fn draw_afternoon(edit rng: random.Rng) -> Afternoon? {
+  garden = Garden.laid_out(edit rng)
+  spell_of = draw_spells(edit rng)
+  facings = draw_facings(edit rng)
+
+  // The thief is glimpsed once in each ring, at a spot that is nobody's position.
+  views: [Trip; rock_count] =
+    arrays.filled_by(rock => Trip { rock, spot: spot_seen(facings[spell_of[rock]], rock) })
+  prowl = try rng.choice(views.filter(view => view.spot.ring == :lawn))
+  theft = try rng.choice(views.filter(view => garden.landmark_at(view.spot) == :marrow_table))
+  getaway = try rng.choice(views.filter(view => view.spot.ring == :hedge))
+  var positions = List<Spot>()
+  for trip in [prowl, theft, getaway] {
+    positions.append(rng.sample(spots_in(trip.spot.ring).filter(spot => spot != trip.spot), 2))
+  }
+
+  fete = Fete { garden, guests: invite(edit rng, positions), spell_of }
+  afternoon = Afternoon { fete, facings, thief: rng.below(guest_count), prowl, theft, getaway }
+  if has_shortcut(afternoon) { none } else { afternoon }
+}
+
+// Whether a player could pick out the thief's marks without working out any facing.
+fn has_shortcut(afternoon: Afternoon) -> Bool {
+  evidence = afternoon.evidence(no_haze)
+  thief = afternoon.fete.guests[afternoon.thief]
+  tallies = Ring.all.map(ring => tally(evidence, thief, ring))
+  tallies.any(seen => seen.unlike == 0)
+    or tallies.count(seen => seen.alike > seen.unlike) > 1
+    or tallies.count(seen => seen.alike < seen.unlike) > 1
+    or is_seen_twice(afternoon.fete, afternoon.prowl.rock)
+    or is_seen_twice(afternoon.fete, afternoon.getaway.rock)
+}
+
+// How many of the figures seen in a ring look like the thief, and how many don't.
+type Tally { alike: Int, unlike: Int }
+
+fn tally(evidence: Evidence, thief: Guest, ring: Ring) -> Tally {
+  var seen = Tally { alike: 0, unlike: 0 }
+  for rock, sight in evidence.sights {
+    if reach_of(rock) == ring and sight is :figure(mark) {
+      if mark == thief.mark_in(ring) { seen.alike += 1 } else { seen.unlike += 1 }
+    }
+  }
+
+  seen
+}
+
+// A figure who comes or goes between two looks at one spot is plainly the thief. That's allowed
+// only at the marrow table, where it makes a good scene and gives away just one mark.
+fn is_seen_twice(fete: Fete, rock: Rock) -> Bool {
+  fete.rocks_in(fete.spell_of[rock]).any(
+    other => other != rock and side_of(other) == side_of(rock) and reach_of(other) == reach_of(rock)
+  )
+}
