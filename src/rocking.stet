@@ -51,6 +51,13 @@ pub proof fn rocks_alternate_and_grow(facing: Direction, rock: Rock, next: Rock)
 // He rocks every ten minutes from two o'clock.
 pub fn time_of(rock: Rock) -> Text { "{2 + rock / 6}:{(rock % 6 * 10).zero_pad(2)}" }
 
+pub fn rock_at(hour: Int, minute: Int) -> Rock? {
+  if hour is not (2..=4 | 14..=16) or minute is not 0..=59 or minute % 10 != 0 { return none }
+  (hour % 12 - 2) * 6 + minute / 10
+}
+
+expect rock_at(2, 30) == 3 and rock_at(16, 50) == 17
+expect rock_at(2, 35) is none and rock_at(5, 0) is none and rock_at(2, 60) is none
 expect spot_seen(:north, 0) == Spot { ring: :lawn, direction: :east }
 expect spot_seen(:north, 5) == Spot { ring: :lawn, direction: :west }
 expect spot_seen(:south_west, 6) == Spot { ring: :stalls, direction: :north_west }

@@ -1,0 +1,88 @@
+// The game up to the accusation. It's given only the evidence, so no reply can let the answer slip.
+import ./briefing
+import ./evidence { Bump, Evidence, Spell, bump_count, spell_count }
+import ./notebook { Notebook }
+import ./packets
+import ./page
+import ./request { Request }
+import ./rocking { Rock }
+import ./testimony
+
+pub type Inquiry {
+  evidence: Evidence,
+  notebook: Notebook = Notebook(),
+  latest_rocks: List<Rock> = [],  // what "what do you mean?" refers to
+}
+
+pub type Reply = silence | say(Text) | quit
+
+pub fn Inquiry.new(evidence: Evidence) -> Inquiry { Inquiry { evidence } }
+
+const puzzled = "Gladstone blinks, which takes some time. \"Ask me what happened next, or what I "
+  + "saw, or who bumped me.\" (Or type help.)"
+
+pub fn Inquiry.answer(edit self, line: Str) -> Reply {
+  fete = @evidence.fete
+  :say(match Request.of(line, fete.guests) {
+    :nothing => return :silence
+    :quit => return :quit
+    :unclear => page.prose(puzzled)
+    :help => briefing.help
+    :packets => packets.show(fete.garden, fete.guests)
+    :packet(guest) => packets.show(fete.garden, [fete.guests[guest]])
+    :next => @tell_next()
+    :everything => "\"One does not hurry a tortoise.\"\n\n{@tell_next()}"
+    :rocks(rocks) => @tell_rocks(rocks)
+    :spells(spells) => spells.map(spell => @tell_spell(spell)).join("\n\n")
+    :bumps(bumps) => bumps.map(bump => @tell_bump(bump)).join("\n")
+    :explain(rocks) => @explain(if rocks.is_empty() { copy @latest_rocks } else { rocks })
+    :no_such(kind) => "The {kind.name}s are numbered from 1 to {kind.count}."
+    :no_such_time => "\"I rocked once every ten minutes, from 2:00 to 4:50. The rest was sky.\""
+  })
+}
+
+fn Inquiry.tell_rocks(edit self, rocks: [Rock]) -> Text {
+  for rock in rocks { @notebook.note_rock(rock) }
+  @latest_rocks = copy rocks
+  rocks.map(rock => testimony.glimpse(@evidence, rock)).join("\n")
+}
+
+fn Inquiry.tell_bump(edit self, bump: Bump) -> Text {
+  @notebook.note_bump(bump)
+  testimony.bump(@evidence, bump)
+}
+
+// Tells a spell's glimpses, and how it ended.
+fn Inquiry.tell_spell(edit self, spell: Spell) -> Text {
+  glimpses = @tell_rocks(@evidence.fete.rocks_in(spell))
+  ending = if spell < bump_count {
+    @tell_bump(spell)
+  } else {
+    "\"And then it was five o'clock. But I am saving that for the end.\""
+  }
+
+  "{glimpses}\n{ending}"
+}
+
+fn Inquiry.tell_next(edit self) -> Text {
+  for spell in 0..spell_count {
+    if not @notebook.has_spell(@evidence.fete, spell) { return @tell_spell(spell) }
+  }
+
+  "\"That is all that I saw. I will repeat any of it, slowly.\" (Try: spell 1)"
+}
+
+fn Inquiry.explain(edit self, rocks: [Rock]) -> Text {
+  if rocks.is_empty() {
+    return "\"I have not said anything yet. Ask me what happened.\""
+  }
+
+  var lines: List<Text> = ["Constable Dock bends over, and considers it from between his knees."]
+  for rock in rocks {
+    @notebook.note_rock(rock)
+    meaning = testimony.right_way_up(@evidence.sights[rock])
+    lines.push(page.indented("\"Rock {rock + 1}, that'd be {meaning}.\""))
+  }
+
+  lines.join("\n")
+}

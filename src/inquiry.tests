@@ -1,0 +1,21 @@
+import ./sample
+
+fn Inquiry.ask(edit self, line: Str) -> Text {
+  :say(text) = @answer(line) else panic("the line should have had an answer")
+  text
+}
+
+test "asking what happened next goes through the whole afternoon once" {
+  var inquiry = Inquiry(sample.clues()), told = ""
+  for _ in 0..spell_count { told.add(inquiry.ask("what happened next?")) }
+  for rock in 1..=18 { expect told.count("Rock {rock} at") == 1 }
+  for bump in 1..=5 { expect told.count("Bump {bump},") == 1 }
+  expect inquiry.ask("next").contains("That is all")
+}
+
+test "the constable translates the latest glimpse" {
+  var inquiry = Inquiry(sample.clues())
+  expect inquiry.ask("what do you mean?").contains("not said anything yet")
+  expect inquiry.ask("what did you see at 3:30?").contains("a round boat")
+  expect inquiry.ask("what do you mean?").contains("Rock 10, that'd be the bandstand.")
+}

@@ -1,0 +1,93 @@
+// Works out what a line of input asks for.
+import ./evidence { Bump, Spell, bump_count, spell_count }
+import ./guests { Guest, GuestIndex, guest_count }
+import ./rocking { Rock, rock_at, rock_count }
+import ./wording { Wording }
+
+pub type Request =
+  | nothing
+  | unclear
+  | quit
+  | help
+  | packets
+  | packet(GuestIndex)
+  | next
+  | everything
+  | rocks(List<Rock>)
+  | spells(List<Spell>)
+  | bumps(List<Bump>)
+  | explain(List<Rock>)  // or the latest glimpses, if the list is empty
+  | no_such(Counted)
+  | no_such_time
+
+pub table Counted | count: Int {
+  rock            | rock_count
+  spell           | spell_count
+  bump            | bump_count
+}
+
+// Returns the items that the line gives numbers for, counted from 0. Fails if there's no such item.
+fn picked(wording: Wording, kind: Counted) -> List<Int> {
+  var numbers = wording.numbers()
+  if wording.mentions("last final") { numbers.push(kind.count) }
+  if not numbers.all(number => 1 <= number <= kind.count) { fail kind }
+  numbers.map(number => number - 1)
+}
+
+fn picked_or_all(wording: Wording, kind: Counted) -> List<Int> {
+  items = picked(wording, kind)
+  if items.is_empty() { List.filled_by(kind.count, at => at) } else { items }
+}
+
+fn picked_rocks(wording: Wording) -> List<Rock> { picked(wording, :rock).map(item => Rock(item)) }
+
+// Reads a question about a numbered part of the afternoon.
+fn numbered_question(wording: Wording) -> Request? {
+  if wording.mentions("explain mean meant translate") { return :explain(picked_rocks(wording)) }
+  if wording.mentions("bump bumped spin spun struck passer") {
+    return :bumps(picked_or_all(wording, :bump).map(item => Bump(item)))
+  }
+
+  if wording.mentions("spell") and picked(wording, :spell) is [_, ..] {
+    return :spells(picked(wording, :spell).map(item => Spell(item)))
+  }
+
+  if wording.mentions("rock glimpse") and picked_rocks(wording) is [_, ..] {
+    return :rocks(picked_rocks(wording))
+  }
+
+  (hour, minute) = try wording.time()
+  if rock_at(hour, minute) is some(rock) { :rocks([rock]) } else { :no_such_time }
+}
+
+// Reads a question that only asks him to get on with it.
+fn open_question(wording: Wording) -> Request? {
+  if wording.mentions("happened") and wording.mentions("first") { return :spells([0]) }
+  if picked_rocks(wording) is [_, ..] { return :rocks(picked_rocks(wording)) }
+  if wording.mentions("everything all whole") { return :everything }
+  if wording.mentions("next then more continue happened see saw rock glimpse spell")
+      or wording.words == ["go", "on"] {
+    return :next
+  }
+
+  none
+}
+
+// The first reading that fits is taken, so the more exact ones come first.
+pub fn Request.of(line: Str, guests: [Guest; guest_count]) -> Request {
+  wording = Wording.of(line)
+  if line.is_blank() { return :nothing }
+  if wording.is_only("quit exit bye goodbye") { return :quit }
+  if wording.mentions("help command") or line.trim() == "?" { return :help }
+  question(wording, guests) catch kind { :no_such(kind) }
+}
+
+fn question(wording: Wording, guests: [Guest; guest_count]) -> Request {
+  if numbered_question(wording) is some(request) { return request }
+  if guests.find_where(guest => wording.names(guest.villager)) is some(guest) {
+    return :packet(guest)
+  }
+
+  if wording.mentions("packet alibi guest suspect villager") { return :packets }
+  open_question(wording) else :unclear
+}

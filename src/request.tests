@@ -1,0 +1,36 @@
+import ./sample
+
+fn request(line: Str) -> Request { Request.of(line, sample.afternoon().fete.guests) }
+
+test "looking around" {
+  expect request(each("packets", "Compare the alibis.", "who are the suspects?")) == :packets
+  expect request(each("burdock", "What is the Major's alibi?")) == :packet(2)
+  expect request(each("help", "?")) == :help
+  expect request(each("", " \t")) == :nothing
+  expect request(each("xyzzy", "...")) == :unclear
+}
+
+test "only a bare word quits" {
+  expect request(each("quit", " Exit! ")) == :quit
+  expect request("why not quit?") != :quit
+}
+
+test "questions about the rocks, spells and bumps" {
+  expect request(each("3", "rock 3", "What did you see on your third rock?", "and at 2:20?"))
+    == :rocks([2])
+  expect request("rocks 11 12") == :rocks([10, 11])
+  expect request("what was the last thing you saw?") == :rocks([17])
+  expect request(each("What happened first?", "tell me about spell one")) == :spells([0])
+  expect request(each("next", "Go on.", "and then?", "what did you see?")) == :next
+  expect request("who bumped you?") == :bumps([0, 1, 2, 3, 4])
+  expect request(each("bump 5", "how did the last bump spin you?")) == :bumps([4])
+  expect request("what do you mean?") == :explain([])
+  expect request("explain 7") == :explain([6])
+}
+
+test "numbers out of range are refused" {
+  expect request(each("rock 0", "19", "explain 9223372036854775807")) == :no_such(:rock)
+  expect request("spell 7") == :no_such(:spell)
+  expect request("bump 6") == :no_such(:bump)
+  expect request(each("what did you see at 2:35?", "at six o'clock")) == :no_such_time
+}
