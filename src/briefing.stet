@@ -26,6 +26,11 @@ pub const help = """
     what do you mean?               the constable translates (or: explain 8)
   Look around
     packets                         the six alibis (or type a guest's name)
+    scuffs                          the marks that his shell left
+  Work it out
+    face 2 north-east               pencil in where his head was in spell 2
+    erase 2                         rub that out again
+    notes                           all that you've found out so far
   And
     help, quit
   """

@@ -1,11 +1,13 @@
 // The game up to the accusation. It's given only the evidence, so no reply can let the answer slip.
 import ./briefing
+import ./compass { Direction }
 import ./evidence { Bump, Evidence, Spell, bump_count, spell_count }
 import ./notebook { Notebook }
 import ./packets
 import ./page
 import ./request { Request }
 import ./rocking { Rock }
+import ./scuffs
 import ./testimony
 
 pub type Inquiry {
@@ -36,6 +38,10 @@ pub fn Inquiry.answer(edit self, line: Str) -> Reply {
     :spells(spells) => spells.map(spell => @tell_spell(spell)).join("\n\n")
     :bumps(bumps) => bumps.map(bump => @tell_bump(bump)).join("\n")
     :explain(rocks) => @explain(if rocks.is_empty() { copy @latest_rocks } else { rocks })
+    :scuffs(spells) => @inspect(spells)
+    :notes => @notebook.show(@evidence)
+    :pencil(spell, facing) => @pencil(spell, facing)
+    :pencil_what => "Give one spell and where his head pointed, as in: face 2 north-east"
     :no_such(kind) => "The {kind.name}s are numbered from 1 to {kind.count}."
     :no_such_time => "\"I rocked once every ten minutes, from 2:00 to 4:50. The rest was sky.\""
   })
@@ -85,4 +91,15 @@ fn Inquiry.explain(edit self, rocks: [Rock]) -> Text {
   }
 
   lines.join("\n")
+}
+
+fn Inquiry.inspect(edit self, spells: [Spell]) -> Text {
+  for spell in spells { @notebook.note_scuff(spell) }
+  scuffs.show(@evidence, spells)
+}
+
+fn Inquiry.pencil(edit self, spell: Spell, facing: Direction?) -> Text {
+  @notebook.pencil(spell, facing)
+  done = if facing is none { "You rub it out." } else { "You pencil it in." }
+  "{done}\n\n{@notebook.spell_page(@evidence, spell)}"
 }

@@ -19,3 +19,22 @@ test "the constable translates the latest glimpse" {
   expect inquiry.ask("what did you see at 3:30?").contains("a round boat")
   expect inquiry.ask("what do you mean?").contains("Rock 10, that'd be the bandstand.")
 }
+
+test "what's been asked and inspected goes into the notebook" {
+  var inquiry = Inquiry(sample.clues())
+  expect inquiry.ask("scuffs")
+    .contains(`Spell 3  (\)  a long groove, running south-east and north-w`)
+  for line in ["rock 4", "bump 1", "face 2 east", "face 3 west", "erase 3"] {
+    _ = inquiry.ask(line)
+  }
+
+  expect inquiry.ask("notes").lines()[4..11] == [
+    "      ~ bump 1: a quarter turn to the left",
+    "SPELL 2   scuff: trampled   facing: east",
+    "   4  right lawn    green boots          -> N  gnome [Plumb]",
+    "   5  (not asked)",
+    "   6  (not asked)",
+    "      ~ bump 2: (not asked)",
+    "SPELL 3   scuff: SE-NW   facing: ?",
+  ]
+}

@@ -1,10 +1,15 @@
-// What the player has found out so far.
-import ./evidence { Bump, Fete, Spell, bump_count }
-import ./rocking { Rock, rock_count }
+// What the player has found out so far, and which ways the player thinks that he faced.
+import ./compass { Direction }
+import ./deduction { Bearings, no_bearings }
+import ./evidence { Bump, Evidence, Fete, Spell, bump_count, spell_count }
+import ./rocking { Rock, Spot, reach_of, rock_count, side_of, spot_seen }
+import ./testimony
 
 pub type Notebook {
   pub readonly has_rock: [Bool; rock_count] = [false; rock_count],
   pub readonly has_bump: [Bool; bump_count] = [false; bump_count],
+  pub readonly has_scuff: [Bool; spell_count] = [false; spell_count],
+  pub readonly bearings: Bearings = no_bearings,
 }
 
 pub fn Notebook.new() -> Notebook { Notebook {} }
@@ -13,7 +18,60 @@ pub fn Notebook.note_rock(edit self, rock: Rock) { @has_rock[rock] = true }
 
 pub fn Notebook.note_bump(edit self, bump: Bump) { @has_bump[bump] = true }
 
+pub fn Notebook.note_scuff(edit self, spell: Spell) { @has_scuff[spell] = true }
+
+// Takes any bearing, right or wrong. None rubs it out.
+pub fn Notebook.pencil(edit self, spell: Spell, facing: Direction?) { @bearings[spell] = facing }
+
 // Whether he has told all of a spell's glimpses, and the bump that ended it.
 pub fn Notebook.has_spell(self, fete: Fete, spell: Spell) -> Bool {
   fete.rocks_in(spell).all(rock => @has_rock[rock]) and (spell == bump_count or @has_bump[spell])
+}
+
+// Where a glimpse lands by the player's bearing, once the player has heard it.
+pub fn Notebook.placing(self, fete: Fete, rock: Rock) -> Spot? {
+  if not @has_rock[rock] { return none }
+  spot_seen(try @bearings[fete.spell_of[rock]], rock)
+}
+
+fn Notebook.rock_line(self, evidence: Evidence, rock: Rock) -> Text {
+  fete = evidence.fete
+  number = "{rock + 1}".pad_start(4)
+  if not @has_rock[rock] { return "{number}  (not asked)" }
+
+  look = "{number}  {side_of(rock).name.pad_end(5)} {reach_of(rock).name.pad_end(6)}"
+  gist = testimony.gist(evidence.sights[rock])
+  spot = @placing(fete, rock) else return "{look}  {gist}"
+  alibi = if fete.claimant(spot) is some(guest) { " [{guest.villager.surname}]" } else { "" }
+  place = "{spot.direction.letters.pad_end(2)} {fete.garden.landmark_at(spot).title}"
+  "{look}  {gist.pad_end(20)} -> {place}{alibi}"
+}
+
+pub fn Notebook.spell_page(self, evidence: Evidence, spell: Spell) -> Text {
+  scuff = match (@has_scuff[spell], evidence.scuffs[spell]) {
+    (false, _) => "not inspected"
+    (true, none) => "trampled"
+    (true, some(axis)) => "{axis.end.letters}-{axis.end.opposite().letters}"
+  }
+
+  facing = @bearings[spell]?.word else "?"
+  rocks = evidence.fete.rocks_in(spell).map(rock => @rock_line(evidence, rock))
+  "SPELL {spell + 1}   scuff: {scuff}   facing: {facing}\n{rocks.join("\n")}"
+}
+
+pub fn Notebook.show(self, evidence: Evidence) -> Text {
+  var lines = List<Text>()
+  for spell in 0..spell_count {
+    lines.push(@spell_page(evidence, spell))
+    if spell == bump_count { continue }
+    turn = if @has_bump[spell] {
+      testimony.turn_words(evidence.spins[spell])
+    } else {
+      "(not asked)"
+    }
+
+    lines.push("      ~ bump {spell + 1}: {turn}")
+  }
+
+  lines.join("\n")
 }

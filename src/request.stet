@@ -1,8 +1,9 @@
 // Works out what a line of input asks for.
+import ./compass { Direction }
 import ./evidence { Bump, Spell, bump_count, spell_count }
 import ./guests { Guest, GuestIndex, guest_count }
 import ./rocking { Rock, rock_at, rock_count }
-import ./wording { Wording }
+import ./wording { Wording, is_among }
 
 pub type Request =
   | nothing
@@ -17,6 +18,10 @@ pub type Request =
   | spells(List<Spell>)
   | bumps(List<Bump>)
   | explain(List<Rock>)  // or the latest glimpses, if the list is empty
+  | scuffs(List<Spell>)
+  | notes
+  | pencil(Spell, Direction?)  // none rubs the bearing out
+  | pencil_what
   | no_such(Counted)
   | no_such_time
 
@@ -41,9 +46,28 @@ fn picked_or_all(wording: Wording, kind: Counted) -> List<Int> {
 
 fn picked_rocks(wording: Wording) -> List<Rock> { picked(wording, :rock).map(item => Rock(item)) }
 
+// Reads "face 2 north" or "erase 2". A question about a facing isn't an order to write it down.
+fn pencil_mark(wording: Wording) -> Request? {
+  opening = try wording.words.first()
+  is_erasing = is_among(opening, "erase rub unface clear")
+  is_facing = is_among(opening, "face facing faced")
+    or (is_among(opening, "spell in he") and wording.direction() is not none)
+  if wording.has_question_mark or not (is_erasing or is_facing) { return none }
+  if wording.mentions("rock bump not") { return :pencil_what }
+
+  [spell] = picked(wording, :spell) else return :pencil_what
+  if is_erasing { return :pencil(spell, none) }
+  facing = wording.direction() else return :pencil_what
+  :pencil(spell, facing)
+}
+
 // Reads a question about a numbered part of the afternoon.
 fn numbered_question(wording: Wording) -> Request? {
   if wording.mentions("explain mean meant translate") { return :explain(picked_rocks(wording)) }
+  if wording.mentions("scuff groove furrow graze mark inspect") {
+    return :scuffs(picked_or_all(wording, :spell).map(item => Spell(item)))
+  }
+
   if wording.mentions("bump bumped spin spun struck passer") {
     return :bumps(picked_or_all(wording, :bump).map(item => Bump(item)))
   }
@@ -83,6 +107,8 @@ pub fn Request.of(line: Str, guests: [Guest; guest_count]) -> Request {
 }
 
 fn question(wording: Wording, guests: [Guest; guest_count]) -> Request {
+  if wording.mentions("note notebook") { return :notes }
+  if pencil_mark(wording) is some(request) { return request }
   if numbered_question(wording) is some(request) { return request }
   if guests.find_where(guest => wording.names(guest.villager)) is some(guest) {
     return :packet(guest)

@@ -34,3 +34,13 @@ test "numbers out of range are refused" {
   expect request("bump 6") == :no_such(:bump)
   expect request(each("what did you see at 2:35?", "at six o'clock")) == :no_such_time
 }
+
+test "scuffs and bearings" {
+  expect request("inspect the scuffs") == :scuffs([0, 1, 2, 3, 4, 5])
+  expect request("look at the scuff from spell 2") == :scuffs([1])
+  expect request(each("face 2 ne", "Spell two faced north-east.")) == :pencil(1, :north_east)
+  expect request("erase 2") == :pencil(1, none)
+  expect request(each("face 2", "face north", "face 1 2 n", "face rock 2 n")) == :pencil_what
+  expect request("face 7 n") == :no_such(:spell)
+  expect request("in spell 2, did you face north?") is not :pencil(_, _)
+}

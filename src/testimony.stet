@@ -49,6 +49,29 @@ fn as_he_saw_it(sight: Sight) -> Text {
   }
 }
 
+// His words, cut down to fit a line of the notebook.
+pub table gist(sight: Sight) -> Text {
+  :thing(:bucket)          => "water falling upward"
+  :thing(:deckchair)       => "striped hammock"
+  :thing(:hoop)            => "small white trapeze"
+  :thing(:gnome)           => "small stiff man"
+  :thing(:wheelbarrow)     => "iron roof on a wheel"
+  :thing(:molehill)        => "brown stalactite"
+  :thing(:marrow_table)    => "green airship"
+  :thing(:tea_urn)         => "hot brown fountain"
+  :thing(:coconut_shy)     => "hairy heads"
+  :thing(:tombola)         => "turning barrel"
+  :thing(:cake_stall)      => "clinging sponge"
+  :thing(:bandstand)       => "round boat"
+  :thing(:maypole)         => "jellyfish"
+  :thing(:puppets)         => "hook-nosed bat"
+  :thing(:hedge)           => "green curtain"
+  :bare_table              => "table, no airship"
+  :figure(:boots(color))   => "{color.name} boots"
+  :figure(:habit(habit))   => "someone {habit.name}"
+  :figure(:height(height)) => "someone {height.name}"
+}
+
 table tipped(ring: Ring) -> Str {
   :lawn   => "tipped a little"
   :stalls => "swung well over"

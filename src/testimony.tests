@@ -10,6 +10,7 @@ test "he tells a glimpse as he understood it" {
 
 test "different sights are never told alike" (one: Sight, other: Sight) {
   expect (as_he_saw_it(one) == as_he_saw_it(other)) == (one == other)
+  expect (gist(one) == gist(other)) == (one == other)
   expect (right_way_up(one) == right_way_up(other)) == (one == other)
 }
 
