@@ -18,6 +18,24 @@ pub fn opening(number: Int) -> Text {
     """)
 }
 
+pub fn rules() -> Text {
+  page.prose("""
+    HOW A TORTOISE WORKS
+
+    Gladstone rocked 18 times, to his left and his right by turns. Each rock showed him one spot, straight out to that side. His first six reached only the lawn around him, the next six the stalls, and the last six the hedge.
+
+    He saw whoever stood at that spot, or the spot itself if nobody did. Of a person he could make out only boots on the lawn, a habit at the stalls, and a height against the hedge. Everything on the lawn has a twin, and the hedge is the same all the way round. Everyone at the hedge had a sack, so a sack proves nothing.
+
+    Five bumps split the afternoon into six spells. All through a spell, his head pointed to one of the eight compass points. Mind that he was ON HIS BACK: with his head to the north, his left was EAST. So a swing of his head to the left is clockwise on the map, and each eighth of a turn is one point.
+
+    HOW A THIEF IS CAUGHT
+
+    Work out which way he faced in each spell, from the scuffs, the landmarks and the bumps, and pencil it in (face 1 north). His glimpses then appear on the map.
+
+    Five guests stayed all afternoon just where their packets say. The thief slipped away now and then. So a figure that no packet accounts for is the thief. Collect those, and find the one guest who matches them all.
+    """)
+}
+
 pub const help = """
   Question Gladstone, in your own words or these
     what happened next?             the next spell of rocking (or: next)
@@ -27,10 +45,11 @@ pub const help = """
   Look around
     packets                         the six alibis (or type a guest's name)
     scuffs                          the marks that his shell left
+    map                             the garden, and the glimpses you've placed
   Work it out
     face 2 north-east               pencil in where his head was in spell 2
     erase 2                         rub that out again
     notes                           all that you've found out so far
   And
-    help, quit
+    rules, help, quit
   """

@@ -3,22 +3,22 @@ import random
 import ./compass { Direction }
 import ./rocking { Ring, Spot }
 
-// `label` is the short name for the map.
+// `label` is for the map, which has room for six letters on the lawn and eight at the stalls.
 pub table Landmark | ring: Ring | title: Str             | label: Str {
   bucket           | :lawn      | "bucket"               | "bucket"
-  deckchair        | :lawn      | "deckchair"            | "deckchair"
+  deckchair        | :lawn      | "deckchair"            | "chair"
   hoop             | :lawn      | "croquet hoop"         | "hoop"
   gnome            | :lawn      | "gnome"                | "gnome"
   wheelbarrow      | :lawn      | "wheelbarrow"          | "barrow"
-  molehill         | :lawn      | "molehill"             | "molehill"
-  marrow_table     | :stalls    | "marrow table"         | "marrow table"
+  molehill         | :lawn      | "molehill"             | "mole"
+  marrow_table     | :stalls    | "marrow table"         | "marrow"
   tea_urn          | :stalls    | "tea urn"              | "tea urn"
-  coconut_shy      | :stalls    | "coconut shy"          | "coconut shy"
+  coconut_shy      | :stalls    | "coconut shy"          | "coconuts"
   tombola          | :stalls    | "tombola"              | "tombola"
-  cake_stall       | :stalls    | "cake stall"           | "cake stall"
-  bandstand        | :stalls    | "bandstand"            | "bandstand"
+  cake_stall       | :stalls    | "cake stall"           | "cakes"
+  bandstand        | :stalls    | "bandstand"            | "band"
   maypole          | :stalls    | "maypole"              | "maypole"
-  puppets          | :stalls    | "Punch and Judy booth" | "Punch & Judy"
+  puppets          | :stalls    | "Punch and Judy booth" | "Punch"
   hedge            | :hedge     | "hedge"                | "hedge"
 }
 

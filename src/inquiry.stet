@@ -5,6 +5,7 @@ import ./evidence { Bump, Evidence, Spell, bump_count, spell_count }
 import ./notebook { Notebook }
 import ./packets
 import ./page
+import ./plan
 import ./request { Request }
 import ./rocking { Rock }
 import ./scuffs
@@ -30,6 +31,7 @@ pub fn Inquiry.answer(edit self, line: Str) -> Reply {
     :quit => return :quit
     :unclear => page.prose(puzzled)
     :help => briefing.help
+    :rules => briefing.rules()
     :packets => packets.show(fete.garden, fete.guests)
     :packet(guest) => packets.show(fete.garden, [fete.guests[guest]])
     :next => @tell_next()
@@ -39,6 +41,7 @@ pub fn Inquiry.answer(edit self, line: Str) -> Reply {
     :bumps(bumps) => bumps.map(bump => @tell_bump(bump)).join("\n")
     :explain(rocks) => @explain(if rocks.is_empty() { copy @latest_rocks } else { rocks })
     :scuffs(spells) => @inspect(spells)
+    :map => plan.show(@evidence, @notebook)
     :notes => @notebook.show(@evidence)
     :pencil(spell, facing) => @pencil(spell, facing)
     :pencil_what => "Give one spell and where his head pointed, as in: face 2 north-east"

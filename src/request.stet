@@ -10,6 +10,7 @@ pub type Request =
   | unclear
   | quit
   | help
+  | rules
   | packets
   | packet(GuestIndex)
   | next
@@ -19,6 +20,7 @@ pub type Request =
   | bumps(List<Bump>)
   | explain(List<Rock>)  // or the latest glimpses, if the list is empty
   | scuffs(List<Spell>)
+  | map
   | notes
   | pencil(Spell, Direction?)  // none rubs the bearing out
   | pencil_what
@@ -107,6 +109,8 @@ pub fn Request.of(line: Str, guests: [Guest; guest_count]) -> Request {
 }
 
 fn question(wording: Wording, guests: [Guest; guest_count]) -> Request {
+  if wording.mentions("rule instruction") { return :rules }
+  if wording.mentions("map plan garden compass") or wording.is_only("look") { return :map }
   if wording.mentions("note notebook") { return :notes }
   if pencil_mark(wording) is some(request) { return request }
   if numbered_question(wording) is some(request) { return request }

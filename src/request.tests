@@ -5,6 +5,8 @@ fn request(line: Str) -> Request { Request.of(line, sample.afternoon().fete.gues
 test "looking around" {
   expect request(each("packets", "Compare the alibis.", "who are the suspects?")) == :packets
   expect request(each("burdock", "What is the Major's alibi?")) == :packet(2)
+  expect request(each("map", "look", "show me the garden")) == :map
+  expect request("explain the rules") == :rules
   expect request(each("help", "?")) == :help
   expect request(each("", " \t")) == :nothing
   expect request(each("xyzzy", "...")) == :unclear
