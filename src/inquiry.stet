@@ -2,6 +2,7 @@
 import ./briefing
 import ./compass { Direction }
 import ./evidence { Bump, Evidence, Spell, bump_count, spell_count }
+import ./guests { GuestIndex }
 import ./notebook { Notebook }
 import ./packets
 import ./page
@@ -17,7 +18,7 @@ pub type Inquiry {
   latest_rocks: List<Rock> = [],  // what "what do you mean?" refers to
 }
 
-pub type Reply = silence | say(Text) | quit
+pub type Reply = silence | say(Text) | quit | accuse(GuestIndex)
 
 pub fn Inquiry.new(evidence: Evidence) -> Inquiry { Inquiry { evidence } }
 
@@ -29,6 +30,8 @@ pub fn Inquiry.answer(edit self, line: Str) -> Reply {
   :say(match Request.of(line, fete.guests) {
     :nothing => return :silence
     :quit => return :quit
+    :accuse(guest) => return :accuse(guest)
+    :accuse_whom => @how_to_accuse()
     :unclear => page.prose(puzzled)
     :help => briefing.help
     :rules => briefing.rules()
@@ -105,4 +108,12 @@ fn Inquiry.pencil(edit self, spell: Spell, facing: Direction?) -> Text {
   @notebook.pencil(spell, facing)
   done = if facing is none { "You rub it out." } else { "You pencil it in." }
   "{done}\n\n{@notebook.spell_page(@evidence, spell)}"
+}
+
+fn Inquiry.how_to_accuse(self) -> Text {
+  names = @evidence.fete.guests.map(guest => copy guest.villager.surname)
+  page.prose(
+    "\"You only get the one go,\" says the constable. When you're sure, type accuse and one name: "
+      + "{page.listed(names, "or")}."
+  )
 }

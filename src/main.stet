@@ -7,6 +7,7 @@ import ./briefing
 import ./inquiry { Inquiry }
 import ./mystery { CaseNumber, deal }
 import ./page
+import ./story
 
 // A case that's picked at random has a number that's short enough to pass on to a friend.
 const random_case_count = 9999
@@ -27,6 +28,10 @@ fn play(number: CaseNumber) {
       :silence => {}
       :say(text) => Console.print("\n{text}\n")
       :quit => break
+      :accuse(guest) => {
+        Console.print("\n{story.ending(mystery, guest)}")
+        return
+      }
     }
   }
 

@@ -28,3 +28,12 @@ test "a case number has to be a whole number from 1 up" with scenarios {
     expect result.exit_code == 2 and result.stdout == ""
   })
 }
+
+test "an accusation ends the game with the flop" with scenarios {
+  with_game(() => {
+    result = run_command("7", input: "accuse nobody\naccuse plumb\naccuse tansy\n")
+    expect result.exit_code == 0 and result.stdout.count("You point at") == 1
+    expect result.stdout.contains("You point at Reverend Plumb")
+    expect result.stdout.ends_with("\nFLOP.\n")
+  })
+}

@@ -46,3 +46,25 @@ test "scuffs and bearings" {
   expect request("face 7 n") == :no_such(:spell)
   expect request("in spell 2, did you face north?") is not :pencil(_, _)
 }
+
+test "an accusation names one guest" {
+  line = each("accuse burdock", "I accuse Major Burdock of theft!", "Accuse the Major.")
+  expect request(line) == :accuse(2)
+}
+
+test "nothing doubtful counts as an accusation" {
+  line = each(
+    "accuse",
+    "accuse plumb?",
+    "should I accuse plumb",
+    "don't accuse plumb",
+    "accuse not plumb",
+    "accuse plumb or thrift",
+    "accuse major plumb",
+    "accuse plum",
+    "accuse medlar",  // who isn't at this fête
+    "accuse mrs",
+  )
+  expect request(line) == :accuse_whom
+  expect request("it was plumb") == :packet(0)
+}

@@ -1,0 +1,104 @@
+// The ending: the verdict on an accusation, and the afternoon retold right way up.
+import ./afternoon { Afternoon }
+import ./deduction { rock_that_clears }
+import ./evidence { Spell, spell_count }
+import ./guests { GuestIndex }
+import ./mystery { Mystery }
+import ./page
+import ./rocking { Rock, reach_of, side_of, time_of }
+import ./testimony
+
+fn name_of(truth: Afternoon, guest: GuestIndex) -> Text {
+  truth.fete.guests[guest].villager.full_name()
+}
+
+fn verdict(mystery: Mystery, accused: GuestIndex) -> Text {
+  truth = mystery.truth
+  name = name_of(truth, accused)
+  if accused == truth.thief {
+    return "You point at {name}, who wilts on the spot.\n\nYOU ARE RIGHT. The thief is {name}."
+  }
+
+  rock = rock_that_clears(mystery.evidence, truth.facings, accused)
+    else panic("a case is only dealt if some glimpse clears each innocent guest")
+  seen = testimony.right_way_up(mystery.evidence.sights[rock])
+  place = truth.fete.garden.place_name(truth.spot_seen(rock))
+  actual = testimony.described(truth.fete.guests[accused].mark_in(reach_of(rock)))
+  "You point at {name}. Constable Dock coughs. \"At {time_of(rock)} the witness saw {seen} by "
+    + "{place}, where nobody claims to have been. And you've picked {actual}.\"\n\n"
+    + "YOU ARE WRONG. The thief is {name_of(truth, truth.thief)}."
+}
+
+// Returns what the thief was up to, if this rock caught one of the three trips.
+fn mischief(truth: Afternoon, rock: Rock, place: Str) -> Text? {
+  thief = truth.fete.guests[truth.thief]
+  name = thief.villager.full_name()
+  if rock == truth.prowl.rock {
+    "{name} crept up to {place} in {thief.boots.name} boots, to see when the judges would go to tea."
+  } else if rock == truth.theft.rock {
+    "{name} stood at {place}, {thief.habit.name} as ever, and eased the Duchess into a sack."
+  } else if rock == truth.getaway.rock {
+    "the {thief.height.name} figure of {name} stuffed that sack into {place}, and strolled back."
+  } else {
+    none
+  }
+}
+
+fn retold_glimpse(mystery: Mystery, rock: Rock) -> Text {
+  truth = mystery.truth
+  side = side_of(rock).name
+  place = truth.fete.garden.place_name(truth.spot_seen(rock))
+  if mischief(truth, rock, place) is some(deed) {
+    return "At {time_of(rock)}, on his {side}, {deed}"
+  }
+
+  sight = mystery.evidence.sights[rock]
+  guest =
+    truth.guest_seen(rock) else return "On his {side} was {place} (\"{testimony.gist(sight)}\")."
+
+  manner = if guest == truth.thief { "busily having an alibi" } else { "rooted to the spot" }
+  "On his {side}, by {place}, was {name_of(truth, guest)}, {manner}."
+}
+
+fn retold_spell(mystery: Mystery, spell: Spell) -> Text {
+  truth = mystery.truth
+  rocks = truth.fete.rocks_in(spell)
+  facing = truth.facings[spell].word
+  var sentences: List<Text> = [
+    if spell == 0 {
+      "At two o'clock Gladstone reached for a dandelion, overbalanced, and landed on his back with "
+        + "his head to the {facing}. He began to rock."
+    } else {
+      "Then {testimony.passer_by(truth.fete, spell - 1)} spun him to face {facing}."
+    },
+  ]
+
+  // A second look at the same thing isn't worth a second sentence.
+  for rock in rocks { sentences.push_unique(retold_glimpse(mystery, rock)) }
+  sentences.join(" ")
+}
+
+fn retelling(mystery: Mystery) -> Text {
+  truth = mystery.truth
+  thief = truth.fete.guests[truth.thief].villager
+  hiding_place = truth.fete.garden.place_name(truth.getaway.spot)
+  var paragraphs: List<Text> = ["THE AFTERNOON, RIGHT WAY UP"]
+  for spell in 0..spell_count { paragraphs.push(retold_spell(mystery, spell)) }
+  paragraphs.push(
+    "The Duchess is lifted out of {hiding_place}, unbruised. And why did {thief.full_name()} do it? "
+      + thief.motive
+  )
+  paragraphs.push(
+    "But all that came later. At five o'clock, with nobody watching, Gladstone rocked left. He "
+      + "rocked right. He rocked left once more, and hung on the very rim of his shell while the "
+      + "lawn slid down the sky. The boots stood up. The water fell down. And, in triumph, onto "
+      + "all four feet, with the dandelion exactly in front of him:"
+  )
+  paragraphs.join("\n\n")
+}
+
+const flop = "FLOP."
+
+pub fn ending(mystery: Mystery, accused: GuestIndex) -> Text {
+  page.prose("{verdict(mystery, accused)}\n\n{retelling(mystery)}\n\n{flop}")
+}
