@@ -40,6 +40,7 @@ pub const help = """
   Question Gladstone, in your own words or these
     what happened next?             the next spell of rocking (or: next)
     what did you see at 3:10?       one glimpse (or: rock 8, or: spell 3)
+    did you see green boots?        each glimpse of something
     who bumped you?                 how he was spun (or: bump 2)
     what do you mean?               the constable translates (or: explain 8)
   Look around

@@ -8,9 +8,10 @@ import ./packets
 import ./page
 import ./plan
 import ./request { Request }
-import ./rocking { Rock }
+import ./rocking { Rock, rock_count }
 import ./scuffs
 import ./testimony
+import ./topics { Topic }
 
 pub type Inquiry {
   evidence: Evidence,
@@ -36,13 +37,16 @@ pub fn Inquiry.answer(edit self, line: Str) -> Reply {
     :help => briefing.help
     :rules => briefing.rules()
     :packets => packets.show(fete.garden, fete.guests)
-    :packet(guest) => packets.show(fete.garden, [fete.guests[guest]])
+    :packet(guest) => "Gladstone knows nobody by name, but the constable finds the packet.\n\n"
+      + packets.show(fete.garden, [fete.guests[guest]])
     :next => @tell_next()
     :everything => "\"One does not hurry a tortoise.\"\n\n{@tell_next()}"
     :rocks(rocks) => @tell_rocks(rocks)
     :spells(spells) => spells.map(spell => @tell_spell(spell)).join("\n\n")
     :bumps(bumps) => bumps.map(bump => @tell_bump(bump)).join("\n")
     :explain(rocks) => @explain(if rocks.is_empty() { copy @latest_rocks } else { rocks })
+    :about(topics) => topics.map(topic => @tell_about(topic)).join("\n\n")
+    :remark(remark) => page.prose("\"{remark.reply}\"")
     :scuffs(spells) => @inspect(spells)
     :map => plan.show(@evidence, @notebook)
     :notes => @notebook.show(@evidence)
@@ -82,6 +86,19 @@ fn Inquiry.tell_next(edit self) -> Text {
   }
 
   "\"That is all that I saw. I will repeat any of it, slowly.\" (Try: spell 1)"
+}
+
+fn Inquiry.tell_about(edit self, topic: Topic) -> Text {
+  var rocks = List<Rock>()
+  for rock in 0..rock_count {
+    if topic.covers(@evidence.sights[rock]) { rocks.push(rock) }
+  }
+
+  if rocks.is_empty() {
+    return page.prose("\"{topic.echo()}? Not in any glimpse of mine.\"")
+  }
+
+  "\"{topic.echo()}? Let me see.\"\n{@tell_rocks(rocks)}"
 }
 
 fn Inquiry.explain(edit self, rocks: [Rock]) -> Text {

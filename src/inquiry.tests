@@ -38,3 +38,11 @@ test "what's been asked and inspected goes into the notebook" {
     "SPELL 3   scuff: SE-NW   facing: ?",
   ]
 }
+
+test "he tells every glimpse of a topic, and no other" {
+  var inquiry = Inquiry(sample.clues())
+  told = inquiry.ask("did you see green boots?")
+  for rock in 1..=18 { expect told.contains("Rock {rock} at") == (rock is 4..=6) }
+  expect inquiry.ask("any yellow boots?")
+    == "\"Someone in yellow boots? Not in any glimpse of mine.\""
+}

@@ -3,6 +3,7 @@ import ./compass { Direction }
 import ./evidence { Bump, Spell, bump_count, spell_count }
 import ./guests { Guest, GuestIndex, guest_count }
 import ./rocking { Rock, rock_at, rock_count }
+import ./topics { Remark, Topic, remark_on, topics_in }
 import ./wording { Wording, is_among }
 
 pub type Request =
@@ -21,6 +22,8 @@ pub type Request =
   | spells(List<Spell>)
   | bumps(List<Bump>)
   | explain(List<Rock>)  // or the latest glimpses, if the list is empty
+  | about(List<Topic>)
+  | remark(Remark)
   | scuffs(List<Spell>)
   | map
   | notes
@@ -144,5 +147,9 @@ fn question(wording: Wording, guests: [Guest; guest_count]) -> Request {
   }
 
   if wording.mentions("packet alibi guest suspect villager") { return :packets }
+  remark = remark_on(wording)
+  if remark == :culprit { return :remark(:culprit) }  // even though it mentions the marrow
+  if topics_in(wording) is [_, ..] { return :about(topics_in(wording)) }
+  if remark is some(found) { return :remark(found) }
   open_question(wording) else :unclear
 }

@@ -68,3 +68,13 @@ test "nothing doubtful counts as an accusation" {
   expect request(line) == :accuse_whom
   expect request("it was plumb") == :packet(0)
 }
+
+test "questions about things and people" {
+  expect request("Did you see any green boots?") == :about([:mark(:boots(:green))])
+  expect request("a bucket, or boots?") == :about([:landmark(:bucket), :boots])
+  expect request("tell me about the green airship") == :about([:landmark(:marrow_table)])
+  expect request("which one was crying?") == :about([:mark(:habit(:weeping))])
+  expect request("who did you see?") == :about([:people])
+  expect request(each("Who stole the marrow?", "who did it")) == :remark(:culprit)
+  expect request("which way were you facing?") == :remark(:bearing)
+}
