@@ -51,6 +51,7 @@ pub const help = """
     face 2 north-east               pencil in where his head was in spell 2
     erase 2                         rub that out again
     notes                           all that you've found out so far
+    hint                            a nudge, and more if you ask twice
     accuse NAME                     you get one go, and it ends the case
   And
     rules, help, quit

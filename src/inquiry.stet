@@ -3,6 +3,7 @@ import ./briefing
 import ./compass { Direction }
 import ./evidence { Bump, Evidence, Spell, bump_count, spell_count }
 import ./guests { GuestIndex }
+import ./hints { Hint }
 import ./notebook { Notebook }
 import ./packets
 import ./page
@@ -17,6 +18,7 @@ pub type Inquiry {
   evidence: Evidence,
   notebook: Notebook = Notebook(),
   latest_rocks: List<Rock> = [],  // what "what do you mean?" refers to
+  latest_hint: Hint? = none,
 }
 
 pub type Reply = silence | say(Text) | quit | accuse(GuestIndex)
@@ -35,6 +37,7 @@ pub fn Inquiry.answer(edit self, line: Str) -> Reply {
     :accuse_whom => @how_to_accuse()
     :unclear => page.prose(puzzled)
     :help => briefing.help
+    :hint => @hint()
     :rules => briefing.rules()
     :packets => packets.show(fete.garden, fete.guests)
     :packet(guest) => "Gladstone knows nobody by name, but the constable finds the packet.\n\n"
@@ -133,4 +136,16 @@ fn Inquiry.how_to_accuse(self) -> Text {
     "\"You only get the one go,\" says the constable. When you're sure, type accuse and one name: "
       + "{page.listed(names, "or")}."
   )
+}
+
+fn Inquiry.hint(edit self) -> Text {
+  hint = hints.for_bearings(@evidence, @notebook.bearings)
+  words = if @latest_hint == hint {
+    "Constable Dock licks his pencil. \"{hint.full}\""
+  } else {
+    "Constable Dock lowers his voice. \"{hint.gentle}\" (Type hint again for more.)"
+  }
+
+  @latest_hint = hint
+  page.prose(words)
 }

@@ -46,3 +46,11 @@ test "he tells every glimpse of a topic, and no other" {
   expect inquiry.ask("any yellow boots?")
     == "\"Someone in yellow boots? Not in any glimpse of mine.\""
 }
+
+test "a hint is spelled out only when it's asked for twice" {
+  var inquiry = Inquiry(sample.clues())
+  expect not inquiry.ask("hint").contains("north")
+  expect inquiry.ask("I'm stuck").contains("north")
+  _ = inquiry.ask("face 1 north")
+  expect inquiry.ask("hint").contains("You can settle spell 2")
+}

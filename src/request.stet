@@ -14,6 +14,7 @@ pub type Request =
   | accuse_whom
   | help
   | rules
+  | hint
   | packets
   | packet(GuestIndex)
   | next
@@ -137,6 +138,7 @@ pub fn Request.of(line: Str, guests: [Guest; guest_count]) -> Request {
 }
 
 fn question(wording: Wording, guests: [Guest; guest_count]) -> Request {
+  if wording.mentions("hint stuck clue") { return :hint }
   if wording.mentions("rule instruction") { return :rules }
   if wording.mentions("map plan garden compass") or wording.is_only("look") { return :map }
   if wording.mentions("note notebook") { return :notes }
