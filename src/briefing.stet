@@ -24,7 +24,7 @@ pub fn rules() -> Text {
 
     Gladstone rocked 18 times, to his left and his right by turns. Each rock showed him one spot, straight out to that side. His first six reached only the lawn around him, the next six the stalls, and the last six the hedge.
 
-    He saw whoever stood at that spot, or the spot itself if nobody did. Of a person he could make out only boots on the lawn, a habit at the stalls, and a height against the hedge. Everything on the lawn has a twin, and the hedge is the same all the way round. Everyone at the hedge had a sack, so a sack proves nothing.
+    He saw whoever stood at that spot, or the spot itself if nobody did. Of a person he could make out only boots on the lawn, a habit at the stalls, and a height against the hedge. Everything on the lawn has a twin, and the hedge is the same all the way round. Everyone at the hedge had a sack, so a sack proves nothing. Only the six guests ever show in a glimpse.
 
     Five bumps split the afternoon into six spells. All through a spell, his head pointed to one of the eight compass points. Mind that he was ON HIS BACK: with his head to the north, his left was EAST. So a swing of his head to the left is clockwise on the map, and each eighth of a turn is one point.
 

@@ -12,7 +12,7 @@ import ./request { Request }
 import ./rocking { Rock, rock_count }
 import ./scuffs
 import ./testimony
-import ./topics { Topic }
+import ./topics { Topic, reply_to }
 
 pub type Inquiry {
   evidence: Evidence,
@@ -49,7 +49,7 @@ pub fn Inquiry.answer(edit self, line: Str) -> Reply {
     :bumps(bumps) => bumps.map(bump => @tell_bump(bump)).join("\n")
     :explain(rocks) => @explain(if rocks.is_empty() { copy @latest_rocks } else { rocks })
     :about(topics) => topics.map(topic => @tell_about(topic)).join("\n\n")
-    :remark(remark) => page.prose("\"{remark.reply}\"")
+    :remark(remark) => page.prose("\"{reply_to(remark)}\"")
     :scuffs(spells) => @inspect(spells)
     :map => plan.show(@evidence, @notebook)
     :notes => @notebook.show(@evidence)
@@ -97,9 +97,7 @@ fn Inquiry.tell_about(edit self, topic: Topic) -> Text {
     if topic.covers(@evidence.sights[rock]) { rocks.push(rock) }
   }
 
-  if rocks.is_empty() {
-    return page.prose("\"{topic.echo()}? Not in any glimpse of mine.\"")
-  }
+  if rocks.is_empty() { return page.prose("\"{topic.echo()}? {topic.denial()}\"") }
 
   "\"{topic.echo()}? Let me see.\"\n{@tell_rocks(rocks)}"
 }

@@ -54,3 +54,10 @@ test "a hint is spelled out only when it's asked for twice" {
   _ = inquiry.ask("face 1 north")
   expect inquiry.ask("hint").contains("You can settle spell 2")
 }
+
+test "he doesn't deny having looked at a spot that someone was hiding" {
+  var inquiry = Inquiry(sample.clues())
+  expect inquiry.ask("did you see the tea urn?")
+    .replace("\n", " ")
+    .contains("stand in front of things")
+}

@@ -31,9 +31,9 @@ test "a case number has to be a whole number from 1 up" with scenarios {
 
 test "an accusation ends the game with the flop" with scenarios {
   with_game(() => {
-    result = run_command("7", input: "accuse nobody\naccuse plumb\naccuse tansy\n")
+    result = run_command("7", input: "accuse nobody\naccuse thrift\naccuse tansy\n")
     expect result.exit_code == 0 and result.stdout.count("You point at") == 1
-    expect result.stdout.contains("You point at Reverend Plumb")
+    expect result.stdout.contains("You point at Miss Thrift")
     expect result.stdout.ends_with("\nFLOP.\n")
   })
 }

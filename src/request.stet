@@ -52,7 +52,14 @@ fn picked_or_all(wording: Wording, kind: Counted) -> List<Int> {
   if items.is_empty() { List.filled_by(kind.count, at => at) } else { items }
 }
 
-fn picked_rocks(wording: Wording) -> List<Rock> { picked(wording, :rock).map(item => Rock(item)) }
+type NoSuchTime {}
+
+// A rock can be given by its number or by its time.
+fn picked_rocks(wording: Wording) -> List<Rock> {
+  (hour, minute) = wording.time() else return picked(wording, :rock).map(item => Rock(item))
+  rock = rock_at(hour, minute) else fail NoSuchTime {}
+  [rock]
+}
 
 // Reads "face 2 north" or "erase 2". A question about a facing isn't an order to write it down.
 fn pencil_mark(wording: Wording) -> Request? {
@@ -77,19 +84,21 @@ fn numbered_question(wording: Wording) -> Request? {
   }
 
   if wording.mentions("bump bumped spin spun struck passer") {
-    return :bumps(picked_or_all(wording, :bump).map(item => Bump(item)))
+    bumps = picked_or_all(wording, :bump)
+    if bumps is [bump] and wording.mentions("before") { return :spells([bump]) }
+    if bumps is [bump] and wording.mentions("after") { return :spells([bump + 1]) }
+    return :bumps(bumps.map(item => Bump(item)))
   }
+
+  if wording.mentions("facing face faced") { return :remark(:bearing) }
 
   if wording.mentions("spell") and picked(wording, :spell) is [_, ..] {
     return :spells(picked(wording, :spell).map(item => Spell(item)))
   }
 
-  if wording.mentions("rock glimpse") and picked_rocks(wording) is [_, ..] {
-    return :rocks(picked_rocks(wording))
-  }
-
-  (hour, minute) = try wording.time()
-  if rock_at(hour, minute) is some(rock) { :rocks([rock]) } else { :no_such_time }
+  is_about_rocks = wording.mentions("rock glimpse") or wording.time() is not none
+  if is_about_rocks and picked_rocks(wording) is [_, ..] { return :rocks(picked_rocks(wording)) }
+  none
 }
 
 // Reads a question that only asks him to get on with it.
@@ -134,7 +143,12 @@ pub fn Request.of(line: Str, guests: [Guest; guest_count]) -> Request {
   if accused_in(wording, guests) is some(guest) { return :accuse(guest) }
   if wording.mentions("accuse arrest") { return :accuse_whom }
   if wording.mentions("help command") or line.trim() == "?" { return :help }
-  question(wording, guests) catch kind { :no_such(kind) }
+  question(wording, guests) catch e {
+    match e {
+      Counted(kind) => :no_such(kind)
+      NoSuchTime(_) => :no_such_time
+    }
+  }
 }
 
 fn question(wording: Wording, guests: [Guest; guest_count]) -> Request {

@@ -78,3 +78,17 @@ test "questions about things and people" {
   expect request(each("Who stole the marrow?", "who did it")) == :remark(:culprit)
   expect request("which way were you facing?") == :remark(:bearing)
 }
+
+test "a time is never taken for two rocks" {
+  expect request(each("the glimpse at 3:10", "3.10", "rock at 15:10.", "3:10pm")) == :rocks([7])
+  expect request(each("3pm", "3 pm", "your rock at three o'clock")) == :rocks([6])
+  expect request("explain 3:10") == :explain([7])
+  expect request("11 12 11") == :rocks([10, 11])
+}
+
+test "questions that came up in play" {
+  expect request("what happened after the second bump?") == :spells([2])
+  expect request("what did you see before the first bump?") == :spells([0])
+  expect request("which way did you face in spell 2?") == :remark(:bearing)
+  expect request("how far did you tip?") == :remark(:tipping)
+}

@@ -6,7 +6,7 @@ import ./compass { Direction }
 import ./evidence { Evidence, Fete, Spell, spell_count }
 import ./garden { Garden, spots_in }
 import ./guests { Guest, guest_count, invite }
-import ./rocking { Ring, Rock, Spot, reach_of, rock_count, side_of, spot_seen }
+import ./rocking { Ring, Rock, Spot, reach_of, rock_count, spot_seen }
 
 // Every spell has at least one rock to each side.
 fn draw_spells(edit rng: random.Rng) -> [Spell; rock_count] {
@@ -46,7 +46,7 @@ pub fn draw_afternoon(edit rng: random.Rng) -> Afternoon? {
 
   fete = Fete { garden, guests: invite(edit rng, positions), spell_of }
   afternoon = Afternoon { fete, facings, thief: rng.below(guest_count), prowl, theft, getaway }
-  if has_shortcut(afternoon) { none } else { afternoon }
+  if is_repetitive(fete) or has_shortcut(afternoon) { none } else { afternoon }
 }
 
 // Whether a player could pick out the thief's marks without working out any facing.
@@ -61,15 +61,16 @@ fn has_shortcut(afternoon: Afternoon) -> Bool {
     or is_seen_twice(afternoon.fete, afternoon.getaway.rock)
 }
 
-// How many of the figures seen in a ring look like the thief, and how many don't.
+// How many of the figures seen in a ring look like the thief, and how many don't. A figure who
+// stays for a second look is left out, since a regular player learns that the thief never lingers.
 type Tally { alike: Int, unlike: Int }
 
 fn tally(evidence: Evidence, thief: Guest, ring: Ring) -> Tally {
   var seen = Tally { alike: 0, unlike: 0 }
   for rock, sight in evidence.sights {
-    if reach_of(rock) == ring and sight is :figure(mark) {
-      if mark == thief.mark_in(ring) { seen.alike += 1 } else { seen.unlike += 1 }
-    }
+    :figure(mark) = sight else continue
+    if reach_of(rock) != ring or is_seen_twice(evidence.fete, rock) { continue }
+    if mark == thief.mark_in(ring) { seen.alike += 1 } else { seen.unlike += 1 }
   }
 
   seen
@@ -78,7 +79,9 @@ fn tally(evidence: Evidence, thief: Guest, ring: Ring) -> Tally {
 // A figure who comes or goes between two looks at one spot is plainly the thief. That's allowed
 // only at the marrow table, where it makes a good scene and gives away just one mark.
 fn is_seen_twice(fete: Fete, rock: Rock) -> Bool {
-  fete.rocks_in(fete.spell_of[rock]).any(
-    other => other != rock and side_of(other) == side_of(rock) and reach_of(other) == reach_of(rock)
-  )
+  fete.is_second_look(rock) or (rock + 2 < rock_count and fete.is_second_look(rock + 2))
+}
+
+fn is_repetitive(fete: Fete) -> Bool {
+  List.filled_by(rock_count, rock => fete.is_second_look(rock)).count(is_second => is_second) > 4
 }

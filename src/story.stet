@@ -53,6 +53,7 @@ fn retold_glimpse(mystery: Mystery, rock: Rock) -> Text {
   }
 
   sight = mystery.evidence.sights[rock]
+  if sight == :bare_table { return "On his {side} stood the marrow table, bare." }
   guest =
     truth.guest_seen(rock) else return "On his {side} was {place} (\"{testimony.gist(sight)}\")."
 

@@ -80,8 +80,15 @@ table tipped(ring: Ring) -> Str {
 
 pub fn glimpse(evidence: Evidence, rock: Rock) -> Text {
   how = "{tipped(reach_of(rock))} to my {side_of(rock).name}"
+  sight = evidence.sights[rock]
+  what = if evidence.fete.is_second_look(rock) and evidence.sights[rock - 2] == sight {
+    "the same as at {time_of(rock - 2)}: {gist(sight)}"
+  } else {
+    as_he_saw_it(sight)
+  }
+
   "Rock {rock + 1} at {time_of(rock)}, in spell {evidence.fete.spell_of[rock] + 1}\n"
-    + page.indented("\"I {how}, and saw {as_he_saw_it(evidence.sights[rock])}.\"")
+    + page.indented("\"I {how}, and saw {what}.\"")
 }
 
 pub fn described(mark: Mark) -> Text {

@@ -8,6 +8,11 @@ test "he tells a glimpse as he understood it" {
     """
 }
 
+test "a second look is told briefly, unless something has changed" {
+  expect glimpse(sample.clues(), 11).contains("saw the same as at 3:30: round")
+  expect glimpse(sample.clues(), 8).contains("saw someone whose tears")
+}
+
 test "different sights are never told alike" (one: Sight, other: Sight) {
   expect (as_he_saw_it(one) == as_he_saw_it(other)) == (one == other)
   expect (gist(one) == gist(other)) == (one == other)

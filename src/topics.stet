@@ -86,20 +86,38 @@ pub fn Topic.echo(self) -> Text {
   }
 }
 
-// What he says to a question that no glimpse answers. The first whose words appear is used.
-pub table Remark | words: Str          | reply: Str {
+// What he says of a topic that no glimpse shows. He may still have looked at a landmark's spot.
+pub fn Topic.denial(self) -> Str {
+  match self {
+    :landmark(:marrow_table) => "Someone may have been in front of it. I did see sacks, later on."
+    :landmark(_) => "I never saw it. But people will stand in front of things."
+    else => "Not in any glimpse of mine."
+  }
+}
+
+// A question that no glimpse answers. The first whose words appear is the one that's meant.
+pub table Remark | words: Str {
   culprit        | "thief stole steal stolen took culprit guilty whodunnit"
-    | "I very likely saw the thief. I saw several people, in pieces. None was labelled."
-  bearing        | "facing face faced way direction north south east west"
-    | "Which way? Up, mostly. I had a left and a right. The compass is your department."
+  bearing        | "way direction north south east west"
+  tipping        | "far tip tipped left right"
   honesty        | "lie lying liar truth sure honest"
-    | "I have not told a lie in a hundred and four years. There has never been time."
-  flop           | "flop"              | "I am saving that for the end. Accuse someone, and you shall have it."
-  fall           | "why back upside"   | "There was a dandelion. I do not wish to go into it."
-  food           | "dandelion lettuce" | "How kind. But a witness cannot accept gifts. Leave it just there."
+  flop           | "flop"
+  fall           | "why back upside"
+  food           | "dandelion lettuce"
   greeting       | "hello hi morning evening"
-    | "Good evening. I am well, thank you, and the right way up. Ask me what happened."
-  thanks         | "thank sorry"       | "Not at all. It is pleasant to be asked, rather than stepped over."
+  thanks         | "thank sorry"
+}
+
+pub table reply_to(remark: Remark) -> Str {
+  :culprit  => "I saw several people, a piece at a time. None of the pieces was labelled."
+  :bearing  => "Which way? Up, mostly. I had a left and a right. The compass is your affair."
+  :tipping  => "Left, then right, by turns. Six small rocks, six bold, and six quite wild."
+  :honesty  => "I have not told a lie in a hundred and four years. There has never been time."
+  :flop     => "I am saving that for the end. Accuse someone, and you shall have it."
+  :fall     => "There was a dandelion. I do not wish to go into it."
+  :food     => "How kind. But a witness cannot accept gifts. Leave it just there."
+  :greeting => "Good evening. I am well, and the right way up. Ask me what happened."
+  :thanks   => "Not at all. It is pleasant to be asked, rather than stepped over."
 }
 
 pub fn remark_on(wording: Wording) -> Remark? {

@@ -6,12 +6,36 @@ import ./villagers { Villager }
 pub type Wording { pub readonly words: List<Text>, pub readonly has_question_mark: Bool }
 
 // An 's is dropped, so that "Major's" is a name, and the end of "what's" isn't taken for south.
+// A time such as 2:30 stays one word.
 pub fn Wording.of(line: Str) -> Wording {
   plain = unicode.lower(line).replace("’", "'").replace("'s", "").replace("'", "")
-  words = unicode.split_where(plain, c => not (unicode.is_letter(c) or c.is_digit()))
-  Wording {
-    words: words.filter(word => not word.is_empty()).map(word => copy word),
-    has_question_mark: line.has('?'),
+  var words = List<Text>()
+  for run in unicode.split_where(
+    plain,
+    c => not (unicode.is_letter(c) or c is '0'..='9' | ':' | '.'),
+  ) {
+    trimmed = run.trim_chars(time_separators)
+    if time_in(trimmed) is not none {
+      words.push(trimmed)
+      continue
+    }
+
+    for word in trimmed.split_in(time_separators) {
+      if not word.is_empty() { words.push(word) }
+    }
+  }
+
+  Wording { words, has_question_mark: line.has('?') }
+}
+
+const time_separators = ascii_set(":.")
+
+// Reads "2:30", "14.30", "2:30pm" or "3pm", as an hour and a minute.
+fn time_in(word: Str) -> (Int, Int)? {
+  match word.trim_suffix("pm").split_in(time_separators).list() {
+    [hour, minute] => (try hour.to_int(), try minute.to_int())
+    [hour] if word.ends_with("pm") => (try hour.to_int(), 0)
+    else => none
   }
 }
 
@@ -44,14 +68,16 @@ fn number_in(word: Str) -> Int? {
   word.trim_suffix("st").trim_suffix("nd").trim_suffix("rd").trim_suffix("th").to_int()
 }
 
-pub fn Wording.numbers(self) -> List<Int> { @words.filter_map(word => number_in(word)) }
+// Returns each number in the line once.
+pub fn Wording.numbers(self) -> List<Int> {
+  Set.of(@words.filter_map(word => number_in(word))).keys()
+}
 
-// Reads "2:30", "14.30" or "three o'clock", as an hour and a minute.
+// Returns the first time of day in the line, which may also be written as "three o'clock".
 pub fn Wording.time(self) -> (Int, Int)? {
-  for at in 1..@words.size {
-    hour = number_in(@words[at - 1]) else continue
-    if is_among(@words[at], "oclock pm") { return (hour, 0) }
-    if @words[at].size == 2 and @words[at].to_int() is some(minute) { return (hour, minute) }
+  for at, word in @words {
+    if time_in(word) is some(time) { return time }
+    if at > 0 and is_among(word, "oclock pm") { return (try number_in(@words[at - 1]), 0) }
   }
 
   none
