@@ -1,3 +1,4 @@
+import ./mystery { CaseNumber, deal }
 import ./sample
 
 fn Inquiry.ask(edit self, line: Str) -> Text {
@@ -60,4 +61,27 @@ test "he doesn't deny having looked at a spot that someone was hiding" {
   expect inquiry.ask("did you see the tea urn?")
     .replace("\n", " ")
     .contains("stand in front of things")
+}
+
+const vocabulary =
+  "face erase rock spell bump scuffs explain before after last next map notes hint "
+    + "packets rules help 0 1 2 5 6 7 18 19 -1 99999999999999999999 3:10 2:65 oclock n se west who "
+    + "green boots marrow sack hedge plumb mrs the of i ? why thief everything happened first"
+
+test "any mix of words gets a reply that fits the screen, and never ends the game" (
+  number: CaseNumber,
+  lines: List<List<u8>>,
+) {
+  words = vocabulary.words().list()
+  var inquiry = Inquiry(deal(number).evidence)
+  for picks in lines {
+    if picks.is_empty() { continue }
+    reply = inquiry.ask(picks.map(pick => words[Int(pick) % words.size]).join(" "))
+    expect not reply.is_empty() and reply.lines().all(line => line.char_count() <= 78)
+  }
+}
+
+test "any text is taken calmly" (line: Text) {
+  var inquiry = Inquiry(sample.clues())
+  expect inquiry.answer(line) is not :accuse(_) or line.lower_ascii().contains("accuse")
 }

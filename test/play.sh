@@ -1,0 +1,25 @@
+#!/bin/sh
+set -e
+# Plays the built program, $PROGRAM, from its opening to the flop.
+
+expect_text() {
+  grep -qF -- "$1" out || { echo "expected '$1', but got:"; tail -n 60 out; exit 1; }
+}
+
+# Takes the constable's advice six times, which settles every bearing.
+printf 'next\nnext\nnext\nnext\nnext\nnext\nscuffs\npackets\n' > moves
+for spell in 1 2 3 4 5 6; do
+  printf 'hint\nhint\n' >> moves
+  "$PROGRAM" 7 < moves | tr '\n' ' ' | grep -o 'face [1-6] [a-z-]*' | tail -n 1 > advice
+  cat advice >> moves
+done
+printf 'hint\nmap\nnotes\naccuse Tansy\n' >> moves
+"$PROGRAM" 7 < moves > out
+expect_text 'All six bearings look right'
+expect_text 'YOU ARE RIGHT'
+[ "$(tail -n 1 out)" = 'FLOP.' ]
+
+# The largest case number, and a line of a megabyte.
+yes 'rock 3' | head -n 150000 | tr '\n' ' ' | "$PROGRAM" 9223372036854775807 > out
+expect_text 'Rock 3 at 2:20'
+expect_text 'stays open'
