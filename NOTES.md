@@ -11,3 +11,16 @@
 4. Nothing spoils the answer. The notebook holds only what I've found out, and the map follows my bearings, right or wrong.
 5. A question or a slip of the keyboard never counts as an accusation.
 6. When I accuse someone, I'm told truly whether I was right, and I hear the whole story, down to the flop.
+
+## Other rules
+- There are 18 rocks, ten minutes apart, in six spells. He lies in the middle of the lawn throughout, and a bump only turns him.
+- He rocks from side to side. On his back with his head to the north, his left is east.
+- A person hides the landmark behind them, and shows one mark: boots on the lawn, a habit at the stalls, or a height at the hedge.
+- The thief is glimpsed away from their position three times: on the lawn, at the marrow table and at the hedge. Two particular marks of those three settle it, and the other confirms it.
+- Up to two scuffs are trampled, and he may recall only part of a bump, or none of it. Every case needs its scuffs.
+- Questions and hints are free and unlimited. A second hint at the same point gives the reasoning, but no hint names the thief.
+- The notebook accepts a wrong bearing without comment. Only a hint points it out.
+- An accusation is `accuse` or `I accuse`, then one guest's surname, title or both, and perhaps `of` and a charge. With a question mark it doesn't count.
+- `quit` or the end of the input leaves the case open, and doesn't give the answer. Nothing is saved.
+- Case numbers start at 1, and a random one is at most 9999. A change to how cases are drawn changes what each number deals.
+- The exit code is 0 however the game ends, 2 for a bad argument, and 1 if the input can't be read.
