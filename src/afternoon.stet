@@ -1,5 +1,4 @@
 // What really happened, and the evidence that it leaves.
-import arrays
 import ./compass { Axis, Direction, Eighths }
 import ./evidence { Bump, Evidence, Fete, Sight, Spin, bump_count, could_see, fits, spell_count }
 import ./guests { GuestIndex, guest_count }
@@ -99,14 +98,16 @@ pub spec fn is_truthful(afternoon: Afternoon, evidence: Evidence) -> Bool {
 pub fn Afternoon.evidence(self, haze: Haze) -> Evidence {
   claim is_truthful(self, result)
 
-  Evidence {
-    fete: @fete,
-    sights: arrays.filled_by(rock => @sight(rock)),
-    scuffs: arrays.filled_by(spell => if haze.is_trampled[spell] {
-      none
-    } else {
-      scuff_left_by(@facings[spell])
-    }),
-    spins: arrays.filled_by(bump => recalled(@turn_at(bump), haze.recalls[bump])),
+  var sights: [Sight; rock_count] = [:bare_table; rock_count]
+  for rock in 0..rock_count { sights[rock] = @sight(rock) }
+
+  var scuffs: [Axis?; spell_count] = [none; spell_count]
+  for spell in 0..spell_count {
+    if not haze.is_trampled[spell] { scuffs[spell] = scuff_left_by(@facings[spell]) }
   }
+
+  var spins: [Spin; bump_count] = [:unnoticed; bump_count]
+  for bump in 0..bump_count { spins[bump] = recalled(@turn_at(bump), haze.recalls[bump]) }
+
+  Evidence { fete: @fete, sights, scuffs, spins }
 }

@@ -1,5 +1,4 @@
 // The six suspects, and what can be seen of them from the grass.
-import arrays
 import random
 import ./rocking { Ring, Spot }
 import ./villagers { Villager }
@@ -48,7 +47,7 @@ pub fn invite(edit rng: random.Rng, positions: [Spot]) -> [Guest; guest_count] {
   rng.shuffle(edit boots)
   habits = rng.sample(Habit.all, 2)
   heights = rng.sample(Height.all, 2)
-  var guests = arrays.map([0, 1, 2, 3, 4, 5], at => Guest {
+  invited = List.filled_by(guest_count, at => Guest {
     villager: villagers[at],
     boots: boots[looks[at].0],
     habit: habits[looks[at].1],
@@ -56,6 +55,7 @@ pub fn invite(edit rng: random.Rng, positions: [Spot]) -> [Guest; guest_count] {
     position: positions[at],
   })
 
+  var guests = [invited[0], invited[1], invited[2], invited[3], invited[4], invited[5]]
   rng.shuffle(edit guests)
   guests
 }

@@ -1,5 +1,4 @@
 // Makes up afternoons at random. Whether one can be solved is for mystery.stet to decide.
-import arrays
 import random
 import ./afternoon { Afternoon, Trip, no_haze }
 import ./compass { Direction }
@@ -12,9 +11,13 @@ import ./rocking { Ring, Rock, Spot, reach_of, rock_count, spot_seen }
 fn draw_spells(edit rng: random.Rng) -> [Spell; rock_count] {
   var lengths = if rng.chance(0.5) { [2, 3, 3, 3, 3, 4] } else { [2, 2, 3, 3, 4, 4] }
   rng.shuffle(edit lengths)
-  var spell_of = List<Spell>()
-  for spell, length in lengths { spell_of.grow_by(length, spell) }
-  arrays.filled_by(rock => spell_of[rock])
+  var spell_of: [Spell; rock_count] = [0; rock_count], start = 0
+  for spell, length in lengths {
+    for rock in start..start + length { spell_of[rock] = spell }
+    start += length
+  }
+
+  spell_of
 }
 
 // Every bump leaves him facing somewhere new.
@@ -34,8 +37,11 @@ pub fn draw_afternoon(edit rng: random.Rng) -> Afternoon? {
   facings = draw_facings(edit rng)
 
   // The thief is glimpsed once in each ring, at a spot that is nobody's position.
-  views: [Trip; rock_count] =
-    arrays.filled_by(rock => Trip { rock, spot: spot_seen(facings[spell_of[rock]], rock) })
+  views = List.filled_by(rock_count, rock => Trip {
+    rock,
+    spot: spot_seen(facings[spell_of[rock]], rock),
+  })
+
   prowl = try rng.choice(views.filter(view => view.spot.ring == :lawn))
   theft = try rng.choice(views.filter(view => garden.landmark_at(view.spot) == :marrow_table))
   getaway = try rng.choice(views.filter(view => view.spot.ring == :hedge))
