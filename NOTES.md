@@ -20,7 +20,7 @@
 - Up to two scuffs are trampled, and he may recall only part of a bump, or none of it. Every case needs its scuffs.
 - Questions and hints are free and unlimited. A second hint at the same point gives the reasoning, but no hint names the thief.
 - The notebook accepts a wrong bearing without comment. Only a hint points it out.
-- An accusation is `accuse` or `I accuse`, then one guest's surname, title or both, and perhaps `of` and a charge. With a question mark it doesn't count.
+- An accusation is `accuse` or `I accuse`, perhaps `the`, then one guest's surname, title or both, and perhaps one of a few set charges, such as `of theft` or `of stealing the marrow`. Mr and Mrs need their surnames. With any other word, or any mark but `.` and `!`, it doesn't count, and the constable says how to accuse.
 - `quit` or the end of the input leaves the case open, and doesn't give the answer. Nothing is saved.
 - Case numbers start at 1, and a random one is at most 9999. A change to how cases are drawn changes what each number deals.
 - The exit code is 0 however the game ends, 2 for a bad argument, and 1 if the input can't be read.

@@ -1,4 +1,5 @@
 // The game up to the accusation. It's given only the evidence, so no reply can let the answer slip.
+import ./accusation { accuses }
 import ./briefing
 import ./compass { Direction }
 import ./evidence { Bump, Evidence, Spell, bump_count, spell_count }
@@ -29,6 +30,17 @@ const puzzled = "Gladstone blinks, which takes some time. \"Ask me what happened
   + "saw, or who bumped me.\" (Or type help.)"
 
 pub fn Inquiry.answer(edit self, line: Str) -> Reply {
+  // Only an accusation counts as one, and it falls on the guest whom it names.
+  claim if result is :accuse(guest) { accuses(line, @evidence.fete.guests[guest].villager) }
+
+  // An accusation of any guest is always taken.
+  claim every guest in @evidence.fete.guests {
+    if accuses(line, guest.villager) { result is :accuse(_) }
+  }
+
+  // No question changes the case.
+  claim @evidence == old @evidence
+
   fete = @evidence.fete
   :say(match Request.of(line, fete.guests) {
     :nothing => return :silence

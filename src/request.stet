@@ -1,4 +1,5 @@
 // Works out what a line of input asks for.
+import ./accusation { accused_in, accuses }
 import ./compass { Direction }
 import ./evidence { Bump, Spell, bump_count, spell_count }
 import ./guests { Guest, GuestIndex, guest_count }
@@ -114,33 +115,21 @@ fn open_question(wording: Wording) -> Request? {
   none
 }
 
-// An accusation ends the game, so it has to be just "accuse" or "I accuse", one guest's name, and
-// perhaps "of" and the charge.
-fn accused_in(wording: Wording, guests: [Guest; guest_count]) -> GuestIndex? {
-  claim if result is not none {
-    wording.words.has("accuse") and not wording.has_question_mark
-  }
-
-  words = wording.words
-  verb = try words.find("accuse")
-  if wording.has_question_mark or not words[..verb].all(word => word == "i") { return none }
-
-  rest = words[verb + 1..]
-  name = rest[..(rest.find("of") else rest.size)].filter(word => word != "the").join(" ")
-  try guests.find_where(guest => {
-    villager = guest.villager
-    [villager.surname, villager.title, villager.full_name()[..]].any(
-      form => form.lower_ascii() == name
-    )
-  })
-}
-
 // The first reading that fits is taken, so the more exact ones come first.
 pub fn Request.of(line: Str, guests: [Guest; guest_count]) -> Request {
+  claim if result is :accuse(guest) { accuses(line, guests[guest].villager) }
+  claim every guest in guests {
+    if accuses(line, guest.villager) { result is :accuse(_) }
+  }
+
+  if accused_in(line) is some(villager)
+      and guests.find_where(guest => guest.villager == villager) is some(guest) {
+    return :accuse(guest)
+  }
+
   wording = Wording.of(line)
   if line.is_blank() { return :nothing }
   if wording.is_only("quit exit bye goodbye") { return :quit }
-  if accused_in(wording, guests) is some(guest) { return :accuse(guest) }
   if wording.mentions("accuse arrest") { return :accuse_whom }
   if wording.mentions("help command") or line.trim() == "?" { return :help }
   question(wording, guests) catch e {

@@ -64,6 +64,8 @@ test "nothing doubtful counts as an accusation" {
     "accuse plum",
     "accuse medlar",  // who isn't at this fête
     "accuse mrs",
+    "accuse burdock of, no wait, tansy",
+    "accuse major of course not",
   )
   expect request(line) == :accuse_whom
   expect request("it was plumb") == :packet(0)
