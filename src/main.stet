@@ -20,6 +20,23 @@ data Options {
 Options is cli.Cli { case as "CASE" }
 
 fn play(number: CaseNumber) {
+  // The questions and the ending are about one case.
+  claim deal.calls.size <= 1
+  claim before Inquiry.new(evidence) {
+    last deal(number) returned dealt and dealt.evidence == evidence
+  }
+
+  claim before story.ending(told, _) { last deal(number) returned dealt and dealt == told }
+
+  // The answer is given only for an accusation, and it's about that guest.
+  claim before story.ending(_, accused) {
+    last Inquiry.answer returned :accuse(guest) and guest == accused
+  }
+
+  // There's one go, and it always gets its ending.
+  claim story.ending.calls.size <= 1
+  claim after Inquiry.answer returned :accuse(_) { story.ending called }
+
   mystery = deal(number)
   var inquiry = Inquiry(mystery.evidence), input = io.stdin()
   Console.print("{briefing.opening(number)}\n")

@@ -37,3 +37,21 @@ test "an accusation ends the game with the flop" with scenarios {
     expect result.stdout.ends_with("\nFLOP.\n")
   })
 }
+
+test "a line that isn't quite an accusation leaves the one go unused" with scenarios {
+  with_game(() => {
+    slips = "accuse Yarrow of, no wait, Tansy\naccuse major of course not\naccuse mr\n"
+    result = run_command("7", input: "{slips}accuse tansy\n")
+    expect result.stdout.count("You only get the one go") == 3
+    expect result.stdout.count("You point at") == 1 and result.stdout.contains("YOU ARE RIGHT")
+  })
+}
+
+test "leaving doesn't give the answer" with scenarios {
+  with_game(() => {
+    result = run_command("7", input: each("", "quit\naccuse tansy\n"))
+    expect result.exit_code == 0
+    expect result.stdout
+      == "{briefing.opening(7)}\n\n\nCase 7 stays open. Gladstone can wait. He is good at it.\n"
+  })
+}

@@ -23,3 +23,8 @@ expect_text 'YOU ARE RIGHT'
 yes 'rock 3' | head -n 150000 | tr '\n' ' ' | "$PROGRAM" 9223372036854775807 > out
 expect_text 'Rock 3 at 2:20'
 expect_text 'stays open'
+
+# Input that can't be read.
+status=0
+"$PROGRAM" 7 < . > out 2> errors || status=$?
+[ "$status" = 1 ] && grep -q '^witness: ' errors || { echo "exit $status:"; cat errors; exit 1; }
