@@ -2,7 +2,7 @@
 import random
 import ./afternoon { Afternoon, Haze, Recall, is_truthful, no_haze }
 import ./compass { Direction }
-import ./deduction { solve }
+import ./deduction { Solution, is_cleared, never_stalls, solve }
 import ./evidence { Evidence, bump_count, fits, spell_count }
 import ./guests { GuestIndex }
 import ./staging { draw_afternoon }
@@ -17,6 +17,16 @@ pub type Mystery { pub readonly truth: Afternoon, pub readonly evidence: Evidenc
   claim every suspect: GuestIndex, facings: [Direction; spell_count] {
     if fits(@evidence, suspect, facings) { suspect == @truth.thief and facings == @truth.facings }
   }
+
+  // The player never has to guess. The facings follow one by one, and then a single glimpse clears
+  // each innocent guest.
+  claim never_stalls(@evidence, @truth.facings)
+  claim every guest: GuestIndex {
+    is_cleared(@evidence, @truth.facings, guest) == (guest != @truth.thief)
+  }
+
+  // The solver, which the hints follow, finishes the case.
+  claim solve(@evidence) == Solution { facings: @truth.facings, thief: @truth.thief }
 
 // Returns none if this much haze would leave the player to guess.
 pub fn Mystery.of(truth: Afternoon, haze: Haze) -> Mystery? {
