@@ -4,3 +4,6 @@ stet 55 sha384:26ddffcae810c9e652173bd82c143449b901fbec22662ef3d37be99e9c436ea6b
 limits src/main.stet
   may run nothing
   only src/main may use src/mystery.deal, src/story.stet
+  // Play never works out who the thief is, even for a hint.
+  only src/mystery may use src/deduction.solve
+  only src/story may use src/deduction.rock_that_clears

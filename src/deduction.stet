@@ -163,7 +163,7 @@ pub fn next_step(evidence: Evidence, known: Bearings) -> Step? {
   none
 }
 
-fn find_facings(evidence: Evidence) -> [Direction; spell_count]? {
+pub fn find_facings(evidence: Evidence) -> [Direction; spell_count]? {
   claim if result is some(found) {
     every suspect: GuestIndex, facings: [Direction; spell_count] {
       if fits(evidence, suspect, facings) { facings == found }
@@ -261,6 +261,7 @@ pub fn solve(evidence: Evidence) -> Solution? {
     }
   }
 
+  claim if result is some(solution) { find_facings(evidence) == solution.facings }
   claim never panics
   claim terminates
 
@@ -280,4 +281,21 @@ pub fn solve(evidence: Evidence) -> Solution? {
   }
 
   Solution { facings, thief: try thief }
+}
+
+// Whether the solver finishes, with a story that fits.
+pub spec fn is_solvable(evidence: Evidence) -> Bool {
+  solve(evidence) is some(solution) and fits(evidence, solution.thief, solution.facings)
+}
+
+// Whichever of its facings have been found so far, the solver can go on from there.
+pub proof fn solver_goes_on(
+  evidence: Evidence,
+  facings: [Direction; spell_count],
+  known: Bearings,
+) {
+  require is_solvable(evidence), find_facings(evidence) == facings, agrees(known, facings)
+  claim is_complete(known) or next_step(evidence, known) is not none
+
+  prove every spell: Spell { could_face(evidence, known, spell, facings[spell]) }
 }

@@ -1,7 +1,11 @@
 // The constable's hints, which follow the same steps that showed the case to be solvable.
-import ./deduction { Bearings, Clue, Step, clues_to, facings_allowed, is_stray, next_step, solve }
+import ./deduction {
+  Bearings, Clue, Step, agrees, clues_to, facings_allowed, find_facings, is_solvable, is_stray,
+  next_step, solver_goes_on,
+}
 import ./compass { Direction }
-import ./evidence { Evidence, Spell, spell_count }
+import ./evidence { Evidence, Spell, fits, spell_count }
+import ./guests { GuestIndex }
 import ./page
 import ./rocking { rock_count, side_of, spot_seen }
 import ./scuffs
@@ -68,29 +72,67 @@ fn toward_thief(evidence: Evidence, facings: [Direction; spell_count]) -> Hint {
   }
 }
 
-fn warning(spell: Spell, pencilled: Direction, actual: Direction) -> Text {
-  mirror = if pencilled == actual.opposite() {
-    " Being on his back swaps his sides, mind."
-  } else {
-    ""
-  }
-
+fn warning(spell: Spell, is_reversed: Bool) -> Text {
+  mirror = if is_reversed { " Being on his back swaps his sides, mind." } else { "" }
   "I don't like your bearing for spell {spell + 1}.{mirror} "
 }
 
-pub fn for_bearings(evidence: Evidence, pencilled: Bearings) -> Hint {
-  solution = solve(evidence) else panic("a case is only dealt if it can be solved")
+// What the constable makes of the player's bearings, before he puts it into words.
+type Advice {
+  facings: [Direction; spell_count],
+  known: Bearings,  // the player's bearings, without the wrong ones
+  doubted: Spell?,
+  step: Step?,
+}
 
-  // Nothing is built on a wrong bearing, and the earliest one is pointed out.
-  var known = pencilled, doubt = ""
+spec fn is_wrong(bearing: Direction?, facing: Direction) -> Bool {
+  bearing is not none and bearing != facing
+}
+
+fn advise(evidence: Evidence, pencilled: Bearings) -> Advice {
+  proved require is_solvable(evidence)
+  claim never panics
+  claim terminates
+
+  // He goes by the only facings that fit, which in a mystery are the true ones.
+  claim every suspect: GuestIndex, facings: [Direction; spell_count] {
+    if fits(evidence, suspect, facings) { result.facings == facings }
+  }
+
+  // He builds nothing on a wrong bearing, and points out the earliest.
+  claim agrees(result.known, result.facings)
+  claim if result.doubted is some(spell) { is_wrong(pencilled[spell], result.facings[spell]) }
+  claim every spell in 0..(result.doubted else spell_count) {
+    not is_wrong(pencilled[spell], result.facings[spell])
+  }
+
+  // Until all six are right, he has a right one to offer that the player lacks.
+  claim (result.step is none)
+    == every spell in 0..spell_count { pencilled[spell] == result.facings[spell] }
+  claim if result.step is some(step) {
+    step.facing == result.facings[step.spell] and pencilled[step.spell] != step.facing
+  }
+
+  facings = find_facings(evidence) else never
+  var known = pencilled, doubted: Spell? = none
   for spell in reverse 0..spell_count {
-    if pencilled[spell] is some(facing) and facing != solution.facings[spell] {
+    if pencilled[spell] is some(facing) and facing != facings[spell] {
       known[spell] = none
-      doubt = warning(spell, facing, solution.facings[spell])
+      doubted = spell
     }
   }
 
-  step = next_step(evidence, known) else return toward_thief(evidence, solution.facings)
-  hint = toward_bearing(evidence, known, step)
+  proof solver_goes_on(evidence, facings, known)
+  Advice { facings, known, doubted, step: next_step(evidence, known) }
+}
+
+pub fn for_bearings(evidence: Evidence, pencilled: Bearings) -> Hint {
+  proved require is_solvable(evidence)
+
+  advice = advise(evidence, pencilled)
+  step = advice.step else return toward_thief(evidence, advice.facings)
+  hint = toward_bearing(evidence, advice.known, step)
+  spell = advice.doubted else return hint
+  doubt = warning(spell, pencilled[spell] == advice.facings[spell].opposite())
   Hint { gentle: doubt + hint.gentle, full: doubt + hint.full }
 }

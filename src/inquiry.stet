@@ -2,6 +2,7 @@
 import ./accusation { accuses }
 import ./briefing
 import ./compass { Direction }
+import ./deduction { is_solvable }
 import ./evidence { Bump, Evidence, Spell, bump_count, spell_count }
 import ./guests { GuestIndex }
 import ./hints { Hint }
@@ -21,10 +22,15 @@ pub type Inquiry {
   latest_rocks: List<Rock> = [],  // what "what do you mean?" refers to
   latest_hint: Hint? = none,
 }
+  claim is_solvable(@evidence)
 
 pub type Reply = silence | say(Text) | quit | accuse(GuestIndex)
 
-pub fn Inquiry.new(evidence: Evidence) -> Inquiry { Inquiry { evidence } }
+pub fn Inquiry.new(evidence: Evidence) -> Inquiry {
+  proved require is_solvable(evidence)
+
+  Inquiry { evidence }
+}
 
 const puzzled = "Gladstone blinks, which takes some time. \"Ask me what happened next, or what I "
   + "saw, or who bumped me.\" (Or type help.)"
