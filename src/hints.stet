@@ -128,6 +128,7 @@ fn advise(evidence: Evidence, pencilled: Bearings) -> Advice {
 
 pub fn for_bearings(evidence: Evidence, pencilled: Bearings) -> Hint {
   proved require is_solvable(evidence)
+  claim never panics
 
   advice = advise(evidence, pencilled)
   step = advice.step else return toward_thief(evidence, advice.facings)

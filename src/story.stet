@@ -13,14 +13,23 @@ fn name_of(truth: Afternoon, guest: GuestIndex) -> Text {
 }
 
 fn verdict(mystery: Mystery, accused: GuestIndex) -> Text {
+  claim never panics
+
+  // The last line says truly whether the player was right, and names the real thief.
+  spec thief = mystery.truth.fete.guests[mystery.truth.thief].villager
+  claim if accused == mystery.truth.thief {
+    result.ends_with("\nYOU ARE RIGHT. The thief is {thief.title} {thief.surname}.")
+  } else {
+    result.ends_with("\nYOU ARE WRONG. The thief is {thief.title} {thief.surname}.")
+  }
+
   truth = mystery.truth
   name = name_of(truth, accused)
   if accused == truth.thief {
     return "You point at {name}, who wilts on the spot.\n\nYOU ARE RIGHT. The thief is {name}."
   }
 
-  rock = rock_that_clears(mystery.evidence, truth.facings, accused)
-    else panic("a case is only dealt if some glimpse clears each innocent guest")
+  rock = rock_that_clears(mystery.evidence, truth.facings, accused) else never
   seen = testimony.right_way_up(mystery.evidence.sights[rock])
   place = truth.fete.garden.place_name(truth.spot_seen(rock))
   actual = testimony.described(truth.fete.guests[accused].mark_in(reach_of(rock)))
@@ -101,5 +110,8 @@ fn retelling(mystery: Mystery) -> Text {
 const flop = "FLOP."
 
 pub fn ending(mystery: Mystery, accused: GuestIndex) -> Text {
+  claim never panics
+  claim before verdict(judged, guest) { judged == mystery and guest == accused }
+
   page.prose("{verdict(mystery, accused)}\n\n{retelling(mystery)}\n\n{flop}")
 }
