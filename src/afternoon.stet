@@ -1,7 +1,7 @@
 // What really happened, and the evidence that it leaves.
 import ./compass { Axis, Direction, Eighths }
 import ./evidence { Bump, Evidence, Fete, Sight, Spin, bump_count, could_see, fits, spell_count }
-import ./guests { GuestIndex, guest_count }
+import ./guests { GuestIndex, are_distinct, guest_count }
 import ./rocking { Rock, Spot, rock_count, scuff_left_by, spot_seen }
 
 // Where the thief is at one rock, away from the position on the packet.
@@ -16,8 +16,38 @@ pub data Afternoon {
   getaway: Trip,  // to the hedge, to hide the marrow
 }
 
+// He looked straight at the thief on this trip, at a spot that no packet gives.
+spec fn is_caught(afternoon: Afternoon, trip: Trip) -> Bool {
+  trip.spot == afternoon.spot_seen(trip.rock)
+    and every guest in afternoon.fete.guests { guest.position != trip.spot }
+}
+
+// What the story takes for granted: every bump turns him, and he glimpses the thief on the lawn,
+// then at the marrow table, and then at the hedge.
+pub spec fn is_well_staged(afternoon: Afternoon) -> Bool {
+  Afternoon { fete, facings, prowl, theft, getaway, .. } = afternoon
+  are_distinct(fete.guests)
+    and (every bump in 0..bump_count { facings[bump] != facings[bump + 1] })
+    and (every trip in [prowl, theft, getaway] { is_caught(afternoon, trip) })
+    and prowl.spot.ring == :lawn
+    and theft.spot.ring == :stalls
+    and fete.garden.landmark_at(theft.spot) == :marrow_table
+    and getaway.spot.ring == :hedge
+    and prowl.rock < theft.rock < getaway.rock
+}
+
 pub fn Afternoon.whereabouts(self, guest: GuestIndex, rock: Rock) -> Spot {
   claim guest == @thief or result == @fete.guests[guest].position
+
+  // The thief is away at each trip's rock, and at no other.
+  claim if is_well_staged(self) {
+    every trip in [@prowl, @theft, @getaway] {
+      (result == trip.spot) == (guest == @thief and rock == trip.rock)
+    }
+  }
+
+  claim [@prowl.rock, @theft.rock, @getaway.rock].has(rock)
+    or result == @fete.guests[guest].position
 
   if guest == @thief {
     for trip in [@prowl, @theft, @getaway] {
@@ -35,6 +65,13 @@ pub fn Afternoon.spot_seen(self, rock: Rock) -> Spot {
 pub fn Afternoon.turn_at(self, bump: Bump) -> Eighths { @facings[bump].turn_to(@facings[bump + 1]) }
 
 pub fn Afternoon.guest_seen(self, rock: Rock) -> GuestIndex? {
+  // It's whoever stood there, and two guests never stand at one spot.
+  claim if is_well_staged(self) {
+    every guest: GuestIndex {
+      (result == guest) == (@whereabouts(guest, rock) == @spot_seen(rock))
+    }
+  }
+
   spot = @spot_seen(rock)
   for guest in 0..guest_count {
     if @whereabouts(guest, rock) == spot { return guest }

@@ -28,6 +28,8 @@ pub data Garden { lawn: [Landmark; 8], stalls: [Landmark; 8] }
 // Everything on the lawn comes in pairs, so that one glimpse of it can't give a bearing. Each stall
 // is the only one of its kind, and the hedge is the same all the way round.
 pub fn Garden.laid_out(edit rng: random.Rng) -> Garden {
+  claim every landmark in result.lawn { landmark.ring == :lawn }
+
   others = rng.sample(Landmark.all.filter(kind => kind.ring == :lawn and kind != :bucket), 3)
   kinds: [Landmark; 4] = [:bucket, others[0], others[1], others[2]]
   stalls = Landmark.all.filter(kind => kind.ring == :stalls)

@@ -38,9 +38,17 @@ pub fn Mark.word(self) -> Str {
 // a ring differ in the mark that shows there, so any figure could be one of them until it's placed.
 const looks = [(0, 0, 0), (1, 0, 0), (0, 1, 1), (0, 0, 1), (1, 1, 0), (1, 1, 1)]
 
+// No two guests share a name or a position.
+pub spec fn are_distinct(guests: [Guest]) -> Bool {
+  guests.all_distinct(guest => guest.villager) and guests.all_distinct(guest => guest.position)
+}
+
 // `positions` has two spots in each ring, nearest first. The guests are returned in no order.
 pub fn invite(edit rng: random.Rng, positions: [Spot]) -> [Guest; guest_count] {
   require positions.size == guest_count
+  proved require every i in 0..guest_count, j in 0..i { positions[i] != positions[j] }
+  claim are_distinct(result)
+  claim every guest in result { positions.has(guest.position) }
 
   villagers = rng.sample(Villager.all, guest_count)
   var boots: [Boots; 2] = [:green, Boots.all[rng.between(1, Boots.all.size - 1)]]
@@ -56,7 +64,12 @@ pub fn invite(edit rng: random.Rng, positions: [Spot]) -> [Guest; guest_count] {
   })
 
   var guests = [invited[0], invited[1], invited[2], invited[3], invited[4], invited[5]]
+  spec unshuffled = guests
+  prove every i in 0..guest_count, j in 0..i { villagers[i] != villagers[j] }
+  prove are_distinct(unshuffled)
   rng.shuffle(edit guests)
+  proof permutation_distinct(guests, unshuffled, guest => guest.villager)
+  proof permutation_distinct(guests, unshuffled, guest => guest.position)
   guests
 }
 

@@ -1,6 +1,6 @@
 // Deals a case that is fair: truthful, with one answer, and solvable without a guess.
 import random
-import ./afternoon { Afternoon, Haze, Recall, is_truthful, no_haze }
+import ./afternoon { Afternoon, Haze, Recall, is_truthful, is_well_staged, no_haze }
 import ./compass { Direction }
 import ./deduction { Solution, is_cleared, never_stalls, solve }
 import ./evidence { Evidence, bump_count, fits, spell_count }
@@ -10,6 +10,9 @@ import ./staging { draw_afternoon }
 pub type CaseNumber = Int where it >= 1, "has to be 1 or more"
 
 pub type Mystery { pub readonly truth: Afternoon, pub readonly evidence: Evidence }
+  // The afternoon is one that the ending can tell.
+  claim is_well_staged(@truth)
+
   // The tortoise never lies, and the real thief fits what he says.
   claim is_truthful(@truth, @evidence)
 
@@ -30,6 +33,8 @@ pub type Mystery { pub readonly truth: Afternoon, pub readonly evidence: Evidenc
 
 // Returns none if this much haze would leave the player to guess.
 pub fn Mystery.of(truth: Afternoon, haze: Haze) -> Mystery? {
+  proved require is_well_staged(truth)
+
   evidence = truth.evidence(haze)
   if solve(evidence) is none { return none }
   Mystery { truth, evidence }
@@ -37,6 +42,8 @@ pub fn Mystery.of(truth: Afternoon, haze: Haze) -> Mystery? {
 
 // Tramples a scuff or two and blurs the bumps, as far as the case stays solvable.
 fn draw_haze(edit rng: random.Rng, truth: Afternoon) -> Haze {
+  proved require is_well_staged(truth)
+
   var haze = no_haze
   for _ in 0..2 {
     var thicker = haze

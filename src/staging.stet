@@ -1,6 +1,6 @@
 // Makes up afternoons at random. Whether one can be solved is for mystery.stet to decide.
 import random
-import ./afternoon { Afternoon, Trip, no_haze }
+import ./afternoon { Afternoon, Trip, is_well_staged, no_haze }
 import ./compass { Direction }
 import ./evidence { Evidence, Fete, Spell, spell_count }
 import ./garden { Garden, spots_in }
@@ -22,6 +22,8 @@ fn draw_spells(edit rng: random.Rng) -> [Spell; rock_count] {
 
 // Every bump leaves him facing somewhere new.
 fn draw_facings(edit rng: random.Rng) -> [Direction; spell_count] {
+  claim every spell in 1..spell_count { result[spell] != result[spell - 1] }
+
   var facings = [Direction.all[rng.below(8)]; spell_count]
   for spell in 1..spell_count {
     facings[spell] = facings[spell - 1].turned(rng.between(1, 7))
@@ -30,8 +32,18 @@ fn draw_facings(edit rng: random.Rng) -> [Direction; spell_count] {
   facings
 }
 
+// Returns two other spots in the same ring, for two guests to stand at.
+fn draw_pair(edit rng: random.Rng, taken: Spot) -> List<Spot> {
+  claim result.size == 2 and result[0] != result[1]
+  claim every spot in result { spot.ring == taken.ring and spot != taken }
+
+  rng.sample(spots_in(taken.ring).filter(spot => spot != taken), 2)
+}
+
 // Returns none if the draw makes a poor puzzle, and has to be made again.
 pub fn draw_afternoon(edit rng: random.Rng) -> Afternoon? {
+  claim if result is some(afternoon) { is_well_staged(afternoon) }
+
   garden = Garden.laid_out(edit rng)
   spell_of = draw_spells(edit rng)
   facings = draw_facings(edit rng)
@@ -45,11 +57,15 @@ pub fn draw_afternoon(edit rng: random.Rng) -> Afternoon? {
   prowl = try rng.choice(views.filter(view => view.spot.ring == :lawn))
   theft = try rng.choice(views.filter(view => garden.landmark_at(view.spot) == :marrow_table))
   getaway = try rng.choice(views.filter(view => view.spot.ring == :hedge))
-  var positions = List<Spot>()
-  for trip in [prowl, theft, getaway] {
-    positions.append(rng.sample(spots_in(trip.spot.ring).filter(spot => spot != trip.spot), 2))
+  positions = draw_pair(edit rng, prowl.spot)
+    + draw_pair(edit rng, theft.spot)
+    + draw_pair(edit rng, getaway.spot)
+  prove prowl.spot.ring == :lawn and theft.spot.ring == :stalls and getaway.spot.ring == :hedge
+  prove every trip in [prowl, theft, getaway] {
+    trip.spot == spot_seen(facings[spell_of[trip.rock]], trip.rock)
   }
 
+  prove every trip in [prowl, theft, getaway] { not positions.has(trip.spot) }
   fete = Fete { garden, guests: invite(edit rng, positions), spell_of }
   afternoon = Afternoon { fete, facings, thief: rng.below(guest_count), prowl, theft, getaway }
   if is_repetitive(fete) or has_shortcut(afternoon) { none } else { afternoon }
