@@ -3,6 +3,7 @@
 ## Open questions
 - SPEC.md doesn't say what follows a wrong accusation. Here the player gets one accusation, and the true story is told whether it was right or wrong.
 - SPEC.md doesn't say how an alibi can be false. Here an innocent guest stays at the packet's position all afternoon, and only the thief ever leaves it.
+- SPEC.md doesn't say how much the scuffs have to matter. Here a case needs them if the facings can't be settled one at a time without them. A player who tries every story against the alibis can usually do without: in cases 1 to 500, that leaves one thief in 475, and one set of facings in 303. Refusing such cases would change what most numbers deal.
 
 ## Rules that must always hold
 1. The tortoise never lies. Every glimpse follows from which way he lay and how far he tipped, and what he says of a bump, or a scuff shows, is what happened.
@@ -17,7 +18,7 @@
 - He rocks from side to side. On his back with his head to the north, his left is east.
 - A person hides the landmark behind them, and shows one mark: boots on the lawn, a habit at the stalls, or a height at the hedge.
 - The thief is glimpsed away from their position three times: on the lawn, at the marrow table and at the hedge. Two particular marks of those three settle it, and the other confirms it.
-- Up to two scuffs are trampled, and he may recall only part of a bump, or none of it. Every case needs its scuffs.
+- Up to two scuffs are trampled, and he may recall only part of a bump, or none of it. Every case needs its scuffs: without them, the facings can't be settled one at a time from the landmarks and the bumps.
 - Questions and hints are free and unlimited. A second hint at the same point gives the reasoning, but no hint names the thief.
 - The notebook accepts a wrong bearing without comment. Only a hint points it out.
 - An accusation is `accuse` or `I accuse`, perhaps `the`, then one guest's surname, title or both, and perhaps one of a few set charges, such as `of theft` or `of stealing the marrow`. Mr and Mrs need their surnames. With any other word, or any mark but `.` and `!`, it doesn't count, and the constable says how to accuse.

@@ -134,6 +134,7 @@ pub spec fn is_truthful(afternoon: Afternoon, evidence: Evidence) -> Bool {
 
 pub fn Afternoon.evidence(self, haze: Haze) -> Evidence {
   claim is_truthful(self, result)
+  claim every spell in 0..spell_count { (result.scuffs[spell] is none) == haze.is_trampled[spell] }
 
   var sights: [Sight; rock_count] = [:bare_table; rock_count]
   for rock in 0..rock_count { sights[rock] = @sight(rock) }

@@ -171,6 +171,10 @@ pub fn find_facings(evidence: Evidence) -> [Direction; spell_count]? {
   }
 
   claim if result is some(found) { never_stalls(evidence, found) }
+  claim every suspect: GuestIndex, facings: [Direction; spell_count] {
+    if fits(evidence, suspect, facings) and never_stalls(evidence, facings) { result is not none }
+  }
+
   claim never panics
   claim terminates
 
@@ -190,6 +194,12 @@ pub fn find_facings(evidence: Evidence) -> [Direction; spell_count]? {
     decreases known.count(facing => facing is none)
 
     known[step.spell] = step.facing
+  }
+
+  prove every suspect: GuestIndex, facings: [Direction; spell_count] {
+    if fits(evidence, suspect, facings) {
+      every spell: Spell { could_face(evidence, known, spell, facings[spell]) }
+    }
   }
 
   [try known[0], try known[1], try known[2], try known[3], try known[4], try known[5]]

@@ -2,7 +2,7 @@
 import random
 import ./afternoon { Afternoon, Haze, Recall, is_truthful, is_well_staged, no_haze }
 import ./compass { Direction }
-import ./deduction { Solution, is_cleared, never_stalls, solve }
+import ./deduction { Solution, find_facings, is_cleared, never_stalls, solve }
 import ./evidence { Evidence, bump_count, fits, spell_count }
 import ./guests { GuestIndex }
 import ./staging { draw_afternoon }
@@ -34,6 +34,9 @@ pub type Mystery { pub readonly truth: Afternoon, pub readonly evidence: Evidenc
 // Returns none if this much haze would leave the player to guess.
 pub fn Mystery.of(truth: Afternoon, haze: Haze) -> Mystery? {
   proved require is_well_staged(truth)
+  claim if result is some(mystery) {
+    mystery.truth == truth and mystery.evidence == truth.evidence(haze)
+  }
 
   evidence = truth.evidence(haze)
   if solve(evidence) is none { return none }
@@ -43,9 +46,12 @@ pub fn Mystery.of(truth: Afternoon, haze: Haze) -> Mystery? {
 // Tramples a scuff or two and blurs the bumps, as far as the case stays solvable.
 fn draw_haze(edit rng: random.Rng, truth: Afternoon) -> Haze {
   proved require is_well_staged(truth)
+  claim result.is_trampled.count(is_lost => is_lost) <= 2
 
   var haze = no_haze
-  for _ in 0..2 {
+  for tries in 0..2 {
+    invariant haze.is_trampled.count(is_lost => is_lost) <= tries
+
     var thicker = haze
     thicker.is_trampled[rng.below(spell_count)] = true
     if Mystery.of(truth, thicker) is not none { haze = thicker }
@@ -62,11 +68,21 @@ fn draw_haze(edit rng: random.Rng, truth: Afternoon) -> Haze {
 
 // The same number always gives the same case.
 pub fn deal(number: CaseNumber) -> Mystery {
+  claim result.evidence.scuffs.count(scuff => scuff is none) <= 2
+
+  // Without the scuffs, a player comes to a point where no facing is forced.
+  claim not never_stalls(
+    Evidence { ..result.evidence, scuffs: [none; spell_count] },
+    result.truth.facings,
+  )
+
   var rng = random.new(number)
   loop {
     truth = draw_afternoon(edit rng) else continue
     haze = draw_haze(edit rng, truth)
-    needs_scuffs = Mystery.of(truth, Haze { ..haze, is_trampled: [true; spell_count] }) is none
-    if needs_scuffs and Mystery.of(truth, haze) is some(mystery) { return mystery }
+    mystery = Mystery.of(truth, haze) else continue
+    needs_scuffs =
+      find_facings(Evidence { ..mystery.evidence, scuffs: [none; spell_count] }) is none
+    if needs_scuffs { return mystery }
   }
 }
