@@ -4,7 +4,7 @@ import ./inquiry { Inquiry }
 import ./mystery { CaseNumber, deal }
 import ./story
 
-const points: List<Text> = [
+pub const points: List<Text> = [
   "north", "north-east", "east", "south-east", "south", "south-west", "west", "north-west",
 ]
 
@@ -43,11 +43,11 @@ const phrasebook: List<(Text, Text)> = [
 ]
 
 // A place is a ring, from 0 for the lawn, and a compass point, clockwise from 0 for north.
-type Place = (Int, Int)
-type Suspect { surname: Text, packet: Text, place: Place }
-type Glimpse { spell: Int, ring: Int, is_left: Bool, word: Text }
+pub type Place = (Int, Int)
+pub data Suspect { surname: Text, packet: Text, place: Place }
+pub data Glimpse { spell: Int, ring: Int, is_left: Bool, word: Text }
 
-type Findings {
+pub data Findings {
   landmarks: Map<Place, Text>,
   suspects: List<Suspect>,
   glimpses: List<Glimpse>,
@@ -55,14 +55,14 @@ type Findings {
   bumps: List<Text>,
 }
 
-fn ask(edit inquiry: Inquiry, line: Str) -> Text {
+pub fn ask(edit inquiry: Inquiry, line: Str) -> Text {
   :say(text) = inquiry.answer(line) else panic("the line should have had an answer")
   text
 }
 
-fn on_one_line(text: Str) -> Text { text.words().list().join(" ") }
+pub fn on_one_line(text: Str) -> Text { text.words().list().join(" ") }
 
-fn between(text: Str, before: Str, after: Str) -> Text {
+pub fn between(text: Str, before: Str, after: Str) -> Text {
   (_, some(rest)) = text.cut_text(before) else panic("{before} should be in {text}")
   rest.cut_text(after).0
 }
@@ -123,7 +123,7 @@ fn read_glimpse(text: Str, earlier: [Glimpse]) -> Glimpse {
   }
 }
 
-fn investigate(edit inquiry: Inquiry) -> Findings {
+pub fn investigate(edit inquiry: Inquiry) -> Findings {
   landmarks = read_map(ask(edit inquiry, "map"))
   names = between(on_one_line(ask(edit inquiry, "accuse")), "one name: ", ".")
   var suspects = List<Suspect>(), glimpses = List<Glimpse>(), bumps = List<Text>()
@@ -198,22 +198,30 @@ fn Findings.stories(self, thief: Suspect) -> List<List<Int>> {
   stories
 }
 
+pub data Answer { thief: Suspect, heads: List<Int> }
+
+// Returns the one story that fits.
+pub fn Findings.answer(self) -> Answer {
+  fitting = @suspects.filter(suspect => not @stories(suspect).is_empty())
+  expect fitting.size == 1
+
+  stories = @stories(fitting[0])
+  expect stories.size == 1
+
+  Answer { thief: fitting[0], heads: stories[0] }
+}
+
 fn solves_from_the_page(number: CaseNumber) {
   mystery = deal(number)
   var inquiry = Inquiry(mystery.evidence)
-  findings = investigate(edit inquiry)
-  fitting = findings.suspects.filter(suspect => not findings.stories(suspect).is_empty())
-  expect fitting.size == 1
-
-  stories = findings.stories(fitting[0])
-  expect stories.size == 1
-
-  :accuse(guest) = inquiry.answer("accuse {fitting[0].surname}") else panic("that's an accusation")
+  answer = investigate(edit inquiry).answer()
+  :accuse(guest) =
+    inquiry.answer("accuse {answer.thief.surname}") else panic("that's an accusation")
   ending = on_one_line(story.ending(mystery, guest))
   expect ending.contains("YOU ARE RIGHT")
 
   retold = ending.replace("his head to the ", "to face ").split_text("to face ").list()[1..]
-  expect retold.map(rest => copy rest.cut('.').0) == stories[0].map(head => copy points[head])
+  expect retold.map(rest => copy rest.cut('.').0) == answer.heads.map(head => copy points[head])
 }
 
 test "the printed words fit just one guest, who is the thief" {

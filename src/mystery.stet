@@ -5,7 +5,7 @@ import ./compass { Direction }
 import ./deduction { Solution, find_facings, is_cleared, never_stalls, solve }
 import ./evidence { Evidence, bump_count, fits, spell_count }
 import ./guests { GuestIndex }
-import ./staging { draw_afternoon }
+import ./staging { draw_afternoon, hides_the_thief }
 
 pub type CaseNumber = Int where it >= 1, "has to be 1 or more"
 
@@ -68,6 +68,7 @@ fn draw_haze(edit rng: random.Rng, truth: Afternoon) -> Haze {
 
 // The same number always gives the same case.
 pub fn deal(number: CaseNumber) -> Mystery {
+  claim hides_the_thief(result.truth)
   claim result.evidence.scuffs.count(scuff => scuff is none) <= 2
 
   // Without the scuffs, a player comes to a point where no facing is forced.

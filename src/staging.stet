@@ -40,9 +40,32 @@ fn draw_pair(edit rng: random.Rng, taken: Spot) -> List<Spot> {
   rng.sample(spots_in(taken.ring).filter(spot => spot != taken), 2)
 }
 
+// The glimpses don't point to the thief until they're placed. In each ring he sees someone who
+// doesn't look like the thief, and only at the marrow table does anyone come or go between two
+// looks.
+pub spec fn hides_the_thief(afternoon: Afternoon) -> Bool {
+  fete = afternoon.fete
+  (every ring: Ring {
+    any rock in 0..rock_count { shows_decoy(afternoon, ring, rock) }
+  })
+    and every rock in 2..rock_count {
+      if fete.is_second_look(rock)
+          and afternoon.guest_seen(rock) != afternoon.guest_seen(rock - 2) {
+        fete.garden.landmark_at(afternoon.spot_seen(rock)) == :marrow_table
+      }
+    }
+}
+
+spec fn shows_decoy(afternoon: Afternoon, ring: Ring, rock: Rock) -> Bool {
+  guests = afternoon.fete.guests
+  reach_of(rock) == ring
+    and afternoon.guest_seen(rock) is some(guest)
+    and guests[guest].mark_in(ring) != guests[afternoon.thief].mark_in(ring)
+}
+
 // Returns none if the draw makes a poor puzzle, and has to be made again.
 pub fn draw_afternoon(edit rng: random.Rng) -> Afternoon? {
-  claim if result is some(afternoon) { is_well_staged(afternoon) }
+  claim if result is some(afternoon) { is_well_staged(afternoon) and hides_the_thief(afternoon) }
 
   garden = Garden.laid_out(edit rng)
   spell_of = draw_spells(edit rng)
@@ -73,9 +96,38 @@ pub fn draw_afternoon(edit rng: random.Rng) -> Afternoon? {
 
 // Whether a player could pick out the thief's marks without working out any facing.
 fn has_shortcut(afternoon: Afternoon) -> Bool {
+  proved require is_well_staged(afternoon)
+  claim result or hides_the_thief(afternoon)
+
   evidence = afternoon.evidence(no_haze)
   thief = afternoon.fete.guests[afternoon.thief]
   tallies = Ring.all.map(ring => tally(evidence, thief, ring))
+  prove every ring: Ring { tallies[Int(ring)] == tally(evidence, thief, ring) }
+  prove every ring: Ring, rock: Rock {
+    if reach_of(rock) == ring
+        and evidence.sights[rock] is :figure(mark)
+        and mark != thief.mark_in(ring) {
+      shows_decoy(afternoon, ring, rock)
+    }
+  }
+
+  prove every rock in 2..rock_count {
+    if afternoon.fete.is_second_look(rock) {
+      afternoon.spot_seen(rock) == afternoon.spot_seen(rock - 2)
+    }
+  }
+
+  prove every rock in 2..rock_count {
+    if afternoon.fete.is_second_look(rock)
+        and afternoon.guest_seen(rock) != afternoon.guest_seen(rock - 2) {
+      any trip in [afternoon.prowl, afternoon.theft, afternoon.getaway] {
+        (trip.rock == rock or trip.rock == rock - 2) and trip.spot == afternoon.spot_seen(rock)
+      }
+    }
+  } by {
+    only_a_trip_changes_a_view(afternoon, rock - 2, rock)
+  }
+
   tallies.any(seen => seen.unlike == 0)
     or tallies.count(seen => seen.alike > seen.unlike) > 1
     or tallies.count(seen => seen.alike < seen.unlike) > 1
@@ -83,11 +135,27 @@ fn has_shortcut(afternoon: Afternoon) -> Bool {
     or is_seen_twice(afternoon.fete, afternoon.getaway.rock)
 }
 
+proof fn only_a_trip_changes_a_view(afternoon: Afternoon, first: Rock, second: Rock) {
+  require is_well_staged(afternoon)
+  claim if afternoon.spot_seen(first) == afternoon.spot_seen(second)
+      and afternoon.guest_seen(first) != afternoon.guest_seen(second) {
+    any trip in [afternoon.prowl, afternoon.theft, afternoon.getaway] {
+      trip.rock == first or trip.rock == second
+    }
+  }
+}
+
 // How many of the figures seen in a ring look like the thief, and how many don't. A figure who
 // stays for a second look is left out, since a regular player learns that the thief never lingers.
 type Tally { alike: Int, unlike: Int }
 
 fn tally(evidence: Evidence, thief: Guest, ring: Ring) -> Tally {
+  claim if result.unlike != 0 {
+    any rock, sight in evidence.sights {
+      reach_of(rock) == ring and sight is :figure(mark) and mark != thief.mark_in(ring)
+    }
+  }
+
   var seen = Tally { alike: 0, unlike: 0 }
   for rock, sight in evidence.sights {
     :figure(mark) = sight else continue
