@@ -45,7 +45,7 @@ const phrasebook: List<(Text, Text)> = [
 // A place is a ring, from 0 for the lawn, and a compass point, clockwise from 0 for north.
 pub type Place = (Int, Int)
 pub data Suspect { surname: Text, packet: Text, place: Place }
-pub data Glimpse { spell: Int, ring: Int, is_left: Bool, word: Text }
+pub data Glimpse { spell: Int, ring: Int, is_left: Bool, word: Text, time: Text }
 
 pub data Findings {
   landmarks: Map<Place, Text>,
@@ -120,7 +120,13 @@ fn read_glimpse(text: Str, earlier: [Glimpse]) -> Glimpse {
       else panic("{text}"),
     is_left: text.contains("to my left"),
     word,
+    time: between(text, " at ", ","),
   }
+}
+
+// "With his head to the north, his left was EAST."
+pub fn Glimpse.place(self, head: Int) -> Place {
+  (@ring, (head + if @is_left { 2 } else { 6 }) % 8)
 }
 
 pub fn investigate(edit inquiry: Inquiry) -> Findings {
@@ -141,14 +147,22 @@ pub fn investigate(edit inquiry: Inquiry) -> Findings {
   Findings { landmarks, suspects, glimpses, scuffs, bumps }
 }
 
+// Returns the places that these words name. Only a stall's name will do without a compass point.
+pub fn Findings.places_in(self, text: Str) -> List<Place> {
+  capitals = text.upper_ascii()
+  @landmarks.keys().filter(place => {
+    capitals.contains(@landmarks[place].trim_suffix("S"))
+      and (place.0 == 1 or text.contains("the {points[place.1]} "))
+  })
+}
+
 fn Findings.spell_fits(self, thief: Suspect, spell: Int, head: Int) -> Bool {
-  // "With his head to the north, his left was EAST."
-  (left, right) = ((head + 2) % 8, (head + 6) % 8)
+  left = (head + 2) % 8
   scuff = @scuffs[spell]
   if not (scuff.contains("trampled") or scuff.contains(" {points[left]} ")) { return false }
 
   @glimpses.filter(glimpse => glimpse.spell == spell).all(glimpse => {
-    place = (glimpse.ring, if glimpse.is_left { left } else { right })
+    place = glimpse.place(head)
     resident = @suspects.first_where(suspect => suspect.place == place and suspect != thief)
     thief.packet.contains(glimpse.word)
       or if resident is some(guest) {
