@@ -75,3 +75,27 @@ pub fn Notebook.show(self, evidence: Evidence) -> Text {
 
   lines.join("\n")
 }
+
+// Whether two cases are alike in all that the player has asked about. They may differ in any other
+// glimpse, scuff or bump.
+pub spec fn Notebook.cannot_tell_apart(self, one: Evidence, other: Evidence) -> Bool {
+  one.fete == other.fete
+    and (every rock in 0..rock_count {
+      if @has_rock[rock] { one.sights[rock] == other.sights[rock] }
+    })
+    and (every spell in 0..spell_count {
+      if @has_scuff[spell] { one.scuffs[spell] == other.scuffs[spell] }
+    })
+    and every bump in 0..bump_count {
+      if @has_bump[bump] { one.spins[bump] == other.spins[bump] }
+    }
+}
+
+pub proof fn shows_nothing_unasked(notebook: Notebook, one: Evidence, other: Evidence) {
+  require notebook.cannot_tell_apart(one, other)
+  claim every spell: Spell {
+    notebook.spell_page(one, spell) == notebook.spell_page(other, spell)
+  }
+
+  claim notebook.show(one) == notebook.show(other)
+}

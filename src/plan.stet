@@ -1,9 +1,9 @@
 // Draws the garden from above, with the glimpses where the player's bearings put them.
 import ./compass { Direction }
-import ./evidence { Evidence, Sight }
+import ./evidence { Evidence, Fete, Sight }
 import ./garden { spots_in }
 import ./notebook { Notebook }
-import ./rocking { Ring, Side, Spot, rock_count, toward }
+import ./rocking { Ring, Side, Spot, rock_count, spot_seen, toward }
 
 const plan_width = 77
 const middle = plan_width / 2
@@ -30,7 +30,31 @@ table spread(ring: Ring) -> Int {
 // A few short lines, centered on a column.
 type Cell { column: Int, lines: List<Text> }
 
-fn pin(sight: Sight) -> Str {
+// A glimpse that has been placed on the map.
+type Pin { spot: Spot, sight: Sight }
+type Pins = [Pin?; rock_count]
+
+fn pins_of(evidence: Evidence, notebook: Notebook) -> Pins {
+  // Just the glimpses that the player has heard are placed, by the player's bearings, right or
+  // wrong.
+  claim every rock in 0..rock_count {
+    if notebook.has_rock[rock] and notebook.bearings[evidence.fete.spell_of[rock]] is some(facing) {
+      result[rock] == Pin { spot: spot_seen(facing, rock), sight: evidence.sights[rock] }
+    } else {
+      result[rock] is none
+    }
+  }
+
+  var pins: Pins = [none; rock_count]
+  for rock in 0..rock_count {
+    spot = notebook.placing(evidence.fete, rock) else continue
+    pins[rock] = Pin { spot, sight: evidence.sights[rock] }
+  }
+
+  pins
+}
+
+fn caption(sight: Sight) -> Str {
   match sight {
     :thing(:hedge) => "nobody"
     :thing(landmark) => landmark.label
@@ -39,16 +63,15 @@ fn pin(sight: Sight) -> Str {
   }
 }
 
-fn cell_at(evidence: Evidence, notebook: Notebook, spot: Spot) -> Cell {
-  fete = evidence.fete
+fn cell_at(fete: Fete, pins: Pins, spot: Spot) -> Cell {
   label = fete.garden.landmark_at(spot).label.upper_ascii()
   var lines: List<Text> = [
     if spot.ring == :hedge { "{spot.direction.letters} {label}" } else { label },
   ]
   if fete.claimant(spot) is some(guest) { lines.push("[{guest.villager.surname}]") }
   for rock in 0..rock_count {
-    if notebook.placing(fete, rock) == spot {
-      lines.push("{rock + 1}:{pin(evidence.sights[rock])}")
+    if pins[rock] is some(pin) and pin.spot == spot {
+      lines.push("{rock + 1}:{caption(pin.sight)}")
     }
   }
 
@@ -93,17 +116,28 @@ fn sides_table() -> List<Text> {
 }
 
 pub fn show(evidence: Evidence, notebook: Notebook) -> Text {
+  draw(evidence.fete, pins_of(evidence, notebook))
+}
+
+pub proof fn shows_nothing_unasked(notebook: Notebook, one: Evidence, other: Evidence) {
+  require notebook.cannot_tell_apart(one, other)
+  claim show(one, notebook) == show(other, notebook)
+
+  prove pins_of(one, notebook) == pins_of(other, notebook)
+}
+
+fn draw(fete: Fete, pins: Pins) -> Text {
   var lines: List<Text> = ["%".repeat(plan_width)]
   for ring in Ring.all.reversed() {
-    lines.append(band(cells_in(evidence, notebook, ring, -1)))
+    lines.append(band(cells_in(fete, pins, ring, -1)))
     lines.append(spokes(ring, -1))
   }
 
-  level = Ring.all.flat_map(ring => cells_in(evidence, notebook, ring, 0))
+  level = Ring.all.flat_map(ring => cells_in(fete, pins, ring, 0))
   lines.append(band(level + [Cell { column: middle, lines: ["(G)"] }]))
   for ring in Ring.all {
     lines.append(spokes(ring, 1))
-    lines.append(band(cells_in(evidence, notebook, ring, 1)))
+    lines.append(band(cells_in(fete, pins, ring, 1)))
   }
 
   lines.push("%".repeat(plan_width))
@@ -114,8 +148,8 @@ pub fn show(evidence: Evidence, notebook: Notebook) -> Text {
 }
 
 // Returns a ring's cells to the north of the tortoise (-1), level with him (0) or to the south (1).
-fn cells_in(evidence: Evidence, notebook: Notebook, ring: Ring, south: Int) -> List<Cell> {
+fn cells_in(fete: Fete, pins: Pins, ring: Ring, south: Int) -> List<Cell> {
   spots_in(ring)
     .filter(spot => step(spot.direction).1 == south)
-    .map(spot => cell_at(evidence, notebook, spot))
+    .map(spot => cell_at(fete, pins, spot))
 }
