@@ -1,3 +1,4 @@
+import ./deduction { no_bearings }
 import ./mystery { CaseNumber, deal }
 import ./sample
 
@@ -84,4 +85,75 @@ test "any mix of words gets a reply that fits the screen, and never ends the gam
 test "any text is taken calmly" (line: Text) {
   var inquiry = Inquiry(sample.clues())
   expect inquiry.answer(line) is not :accuse(_) or line.lower_ascii().contains("accuse")
+}
+
+type Move =
+  | rock(Rock)
+  | explain(Rock)
+  | spell(Spell)
+  | bump(Bump)
+  | scuff(Spell)
+  | face(Spell, Direction)
+  | erase(Spell)
+  | other(Aside)
+
+table Aside | line: Str {
+  next      | "what happened next?"
+  all       | "tell me everything"
+  meaning   | "what do you mean?"
+  boots     | "did you see green boots?"
+  marrow    | "did you see the marrow?"
+  people    | "who did you see?"
+  culprit   | "who did it?"
+  hint      | "hint"
+  map       | "map"
+  notes     | "notes"
+  packets   | "packets"
+  accuse    | "accuse"
+}
+
+table typed(move: Move) -> Text {
+  :rock(rock)          => "rock {rock + 1}"
+  :explain(rock)       => "explain {rock + 1}"
+  :spell(spell)        => "spell {spell + 1}"
+  :bump(bump)          => "bump {bump + 1}"
+  :scuff(spell)        => "scuff {spell + 1}"
+  :face(spell, facing) => "face {spell + 1} {facing.word}"
+  :erase(spell)        => "erase {spell + 1}"
+  :other(aside)        => aside.line
+}
+
+test "the notebook holds just what has been told, and the bearings as they were written" (
+  number: CaseNumber,
+  moves: List<Move>,
+) {
+  var inquiry = Inquiry(deal(number).evidence), told = "", bearings = no_bearings
+  for move in moves {
+    reply = inquiry.ask(typed(move))
+    if move != :other(:hint) { told.add(reply) }
+    if move is :face(spell, facing) { bearings[spell] = facing }
+    if move is :erase(spell) { bearings[spell] = none }
+
+    notebook = inquiry.notebook
+    expect notebook.bearings == bearings
+    for rock, is_noted in notebook.has_rock {
+      expect is_noted == (told.contains("Rock {rock + 1} at") or told.contains("Rock {rock + 1},"))
+    }
+
+    for bump, is_noted in notebook.has_bump { expect is_noted == told.contains("Bump {bump + 1},") }
+    for spell, is_noted in notebook.has_scuff {
+      expect is_noted == told.contains("Spell {spell + 1}  (")
+    }
+  }
+}
+
+test "a bearing gets the same words whether it's right or wrong" (
+  number: CaseNumber,
+  spell: Spell,
+) {
+  var inquiry = Inquiry(deal(number).evidence)
+  replies = Direction.all.map(
+    facing => inquiry.ask(typed(:face(spell, facing))).replace("facing: {facing.word}", "")
+  )
+  expect replies.all(reply => reply == replies[0])
 }
