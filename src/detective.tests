@@ -42,6 +42,10 @@ const phrasebook: List<(Text, Text)> = [
   ("halfway", "Short"),
 ]
 
+pub fn word_for(phrase: Str) -> Text? {
+  copy (try phrasebook.first_where(((telltale, _)) => phrase.contains(telltale))).1
+}
+
 // A place is a ring, from 0 for the lawn, and a compass point, clockwise from 0 for north.
 pub type Place = (Int, Int)
 pub data Suspect { surname: Text, packet: Text, place: Place }
@@ -111,7 +115,7 @@ fn read_glimpse(text: Str, earlier: [Glimpse]) -> Glimpse {
   word = if text.contains("the same as at") {
     copy earlier[earlier.size - 2].word
   } else {
-    copy (phrasebook.first_where(((phrase, _)) => text.contains(phrase)) else panic("{text}")).1
+    word_for(text) else panic("{text}")
   }
 
   Glimpse {
