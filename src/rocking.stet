@@ -31,6 +31,10 @@ pub fn toward(facing: Direction, side: Side) -> Direction {
 }
 
 pub fn spot_seen(facing: Direction, rock: Rock) -> Spot {
+  // These are the printed rules. The other claims about glimpses all take this function's word.
+  claim result.ring == if rock < 6 { :lawn } else if rock < 12 { :stalls } else { :hedge }
+  claim Int(result.direction) == (Int(facing) + if rock % 2 == 0 { 2 } else { 6 }) % 8
+
   Spot { ring: reach_of(rock), direction: toward(facing, side_of(rock)) }
 }
 
@@ -54,6 +58,13 @@ pub fn time_of(rock: Rock) -> Text { "{2 + rock / 6}:{(rock % 6 * 10).zero_pad(2
 pub fn rock_at(hour: Int, minute: Int) -> Rock? {
   if hour is not (2..=4 | 14..=16) or minute is not 0..=59 or minute % 10 != 0 { return none }
   (hour % 12 - 2) * 6 + minute / 10
+}
+
+test "the time that he gives for a rock asks for that rock" {
+  rock = each(0..rock_count)
+  (hour, minute) = (2 + rock * 10 / 60, rock * 10 % 60)
+  expect time_of(rock) == "{hour}:{minute.zero_pad(2)}"
+  expect rock_at(hour + each(0, 12), minute) == rock
 }
 
 expect rock_at(2, 30) == 3 and rock_at(16, 50) == 17
