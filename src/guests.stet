@@ -68,7 +68,11 @@ pub fn invite(edit rng: random.Rng, positions: [Spot]) -> [Guest; guest_count] {
   prove every i in 0..guest_count, j in 0..i { villagers[i] != villagers[j] }
   prove are_distinct(unshuffled)
   rng.shuffle(edit guests)
+
+  // A shuffle keeps the names distinct,
   proof permutation_distinct(guests, unshuffled, guest => guest.villager)
+
+  // and the positions too.
   proof permutation_distinct(guests, unshuffled, guest => guest.position)
   guests
 }

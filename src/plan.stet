@@ -122,8 +122,6 @@ pub fn show(evidence: Evidence, notebook: Notebook) -> Text {
 pub proof fn shows_nothing_unasked(notebook: Notebook, one: Evidence, other: Evidence) {
   require notebook.cannot_tell_apart(one, other)
   claim show(one, notebook) == show(other, notebook)
-
-  prove pins_of(one, notebook) == pins_of(other, notebook)
 }
 
 fn draw(fete: Fete, pins: Pins) -> Text {

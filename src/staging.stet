@@ -112,12 +112,6 @@ fn has_shortcut(afternoon: Afternoon) -> Bool {
   }
 
   prove every rock in 2..rock_count {
-    if afternoon.fete.is_second_look(rock) {
-      afternoon.spot_seen(rock) == afternoon.spot_seen(rock - 2)
-    }
-  }
-
-  prove every rock in 2..rock_count {
     if afternoon.fete.is_second_look(rock)
         and afternoon.guest_seen(rock) != afternoon.guest_seen(rock - 2) {
       any trip in [afternoon.prowl, afternoon.theft, afternoon.getaway] {
