@@ -21,18 +21,29 @@ Work out which way he faced between each bump and the next, and his nonsense tur
 When you're sure, type `accuse` and a surname. You get one go. `help` lists everything, and `quit` leaves.
 
 ## What's proved
-These are about the facts of a case, before they're put into words.
-- **The tortoise never lies.** Each glimpse shows who or what was at the spot that he looked at, and each scuff and remembered bump agrees with the ways he faced. His rocks go to opposite sides by turns, and never reach less far than before.
-- **Exactly one guest fits.** The real thief fits the evidence, and no innocent guest does, whichever ways he's supposed to have faced. Only the true facings fit.
+Apart from the accusation, the verdict and what's kept hidden, these are about the facts of a case, before they're put into words.
+- **The tortoise never lies.** Each glimpse shows who or what was at the spot that he looked at, and each scuff and remembered bump agrees with the ways he faced. His rocks go to opposite sides by turns, six to each ring, and his left is a quarter turn clockwise from his head.
+- **The afternoon is as the story tells it.** No two guests share a name or a position, and every bump turns him. Only the thief moves, and is glimpsed away on the lawn, at the marrow table and at the hedge, in that order. At most two scuffs are trampled.
+- **Only an accusation counts as one.** A line counts just if it has no question mark and is, word for word, a set opening, one guest's name and perhaps a listed charge. It falls on that guest, and has no other villager's title or surname in it. The ending comes once, for that guest, and for no other line. The proof takes the lists, and the splitting of a line into words, as they are, so those are only tested.
+- **The verdict is true.** It ends by saying whether you were right, and naming the real thief. Wrapping it into lines is only tested. The ending can't panic.
+- **The notebook and the map show nothing unasked.** Their text is the same whatever the glimpses, scuffs and bumps that haven't been noted. Each noted glimpse is placed by your bearing, right or wrong. What gets noted, and where a place is drawn, are only tested.
+- **The constable's advice is right.** Until your six bearings are right, he has a true one that you lack, and he doubts just the earliest wrong one. A hint can't panic. Its wording is only tested.
 
 ## What's checked on every deal
-- **You needn't guess.** A case is dealt only if a solver can finish it from the evidence alone, fixing one facing at a time without trial and error. That solver's conclusions are proved to be right, which is how we know that one guest fits. That a deal soon finds such a case is only tested.
+A deal draws cases until one passes its checks. It's proved that a case which passes has each of these. That a deal soon finds one is only tested, on every case up to 9999 and some beyond.
+- **Exactly one guest fits.** The real thief fits the evidence, and no innocent guest does, whichever ways he's supposed to have faced. Only the true facings fit.
+- **You needn't guess.** Whichever true facings you've found so far, another follows directly from its spell's scuff and landmarks, and the bumps beside it. With all six, a single glimpse clears each innocent guest, and none clears the thief.
+- **You need the scuffs for that.** Without them, those steps come to a stop. Trying every story may still find the thief (see NOTES.md).
+- **Two shortcuts are closed.** Each ring shows someone who looks unlike the thief, and only at the marrow table does anyone come or go between two looks at one spot.
 
 ## What's only tested
-- The wording, the packets and the map, and that left and right are what the rules say. A test player who has only the printed text tries every story in hundreds of cases, and finds just one that fits.
-- That hints lead to the true bearings, and that the notebook shows only what you've asked for.
-- Understanding your questions, and taking nothing doubtful for an accusation.
-- The verdict and the retelling.
+Most of these use a test player who has only the printed text, on 50 to 200 numbered cases, on drawn ones, or on both.
+- The wording, the packets and the map. That player tries every story, and finds just one that fits.
+- That the notebook, the map, the constable's translations and the answers about a thing all agree with the tortoise's words.
+- That the retelling has who stood where, and each deed's time and place, and that the reason given for a wrong accusation is true.
+- That counting the figures doesn't pick out the thief. Other tricks aren't ruled out.
+- That the notebook notes just what you've been told, and that no hint names a guest. The build also refuses code in play that deals a case, calls `solve` or tells the story.
+- Understanding your questions, and that none panics. That no slip of one key in `accuse NAME` accuses someone else.
 
 ## Where things are
 | In src/ | Job |
@@ -40,6 +51,6 @@ These are about the facts of a case, before they're put into words.
 | compass, rocking, garden, villagers, guests | The world |
 | afternoon, evidence | What happened, and what can be found out about it |
 | staging, deduction, mystery | Making up a case, solving it, and dealing it if it's fair |
-| wording, request, topics | Reading the player's line |
+| wording, request, accusation, topics | Reading the player's line |
 | inquiry, notebook, hints | Play, which is given the evidence and never the truth |
 | briefing, testimony, scuffs, packets, plan, story, page | What's printed |
