@@ -157,3 +157,25 @@ test "a bearing gets the same words whether it's right or wrong" (
   )
   expect replies.all(reply => reply == replies[0])
 }
+
+test "a question, a denial or a misspelling leaves a bearing as it was" {
+  var inquiry = Inquiry(sample.clues())
+  _ = inquiry.ask("face 1 south")
+  _ = inquiry.ask(
+    each(
+      "in spell 1 did you face north",
+      "in spell 1 his left was east",
+      "spell 1 wasn't north",
+      "spell 1 scuff runs east",
+      "face 1 north no east",
+      "face 1 nroth-east",
+      "clear as mud, that one",
+    )
+  )
+  expect inquiry.ask("notes").starts_with("SPELL 1   scuff: not inspected   facing: south\n")
+}
+
+test "asking about the exits, or about quitting, doesn't leave the game" {
+  var inquiry = Inquiry(sample.clues())
+  expect inquiry.answer(each("exits", "quit?", "bye?")) is :say(_)
+}
