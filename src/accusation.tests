@@ -1,3 +1,5 @@
+import ./typing { slips_of }
+
 test "an accusation may have a title, a charge, capitals and full stops" {
   line = each(
     "accuse sorrel",
@@ -37,22 +39,6 @@ test "second thoughts, questions and unfinished lines accuse nobody" {
     "i i accuse tansy",
   )
   expect accused_in(line) is none
-}
-
-// The lines that come of stopping early, or of dropping, adding, changing or swapping one key.
-fn slips_of(line: Str) -> List<Text> {
-  var slips = List<Text>()
-  for at in 0..=line.size {
-    (before, after) = (line[..at], line[at..])
-    rest = after[min(1, after.size)..]
-    slips.append([copy before, before + rest])
-    if after.size >= 2 { slips.push("{before}{after[1..2]}{after[..1]}{after[2..]}") }
-    for key in "abcdefghijklmnopqrstuvwxyz .,/?!'".chars {
-      slips.append(["{before}{key}{after}", "{before}{key}{rest}"])
-    }
-  }
-
-  slips
 }
 
 test "no slip of one key accuses the wrong villager" {

@@ -47,6 +47,10 @@ pub fn Inquiry.answer(edit self, line: Str) -> Reply {
   // No question changes the case.
   claim @evidence == old @evidence
 
+  // A line with a question mark never ends the game, or changes a bearing.
+  claim if line.has('?') { result is :say(_) | :silence }
+  claim if line.has('?') { @notebook.bearings == old @notebook.bearings }
+
   fete = @evidence.fete
   :say(match Request.of(line, fete.guests) {
     :nothing => return :silence
