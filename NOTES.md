@@ -10,7 +10,7 @@
 2. Exactly one guest fits the evidence, and that guest is the thief.
 3. I never have to guess. Each way he faced can be worked out in turn from what I'm shown, and the thief follows from that.
 4. Nothing spoils the answer. The notebook holds only what I've found out, and the map follows my bearings, right or wrong.
-5. A question or a slip of the keyboard never counts as an accusation.
+5. A question or a slip of the keyboard never counts as an accusation, and a question never changes my bearings or leaves the game.
 6. When I accuse someone, I'm told truly whether I was right, and I hear the whole story, down to the flop.
 
 ## Other rules
@@ -23,6 +23,7 @@
 - Questions and hints are free and unlimited. A second hint at the same point gives the reasoning, but no hint names the thief. A hint may cite something that hasn't been asked about, and doesn't put it in the notebook.
 - The notebook accepts a wrong bearing without comment. Only a hint points it out.
 - An accusation is `accuse` or `I accuse`, perhaps `the`, then one guest's surname, title or both, and perhaps one of a few set charges, such as `of theft` or `of stealing the marrow`. Mr and Mrs need their surnames. With any other word, or any mark but `.` and `!`, it doesn't count, and the constable says how to accuse.
+- An order is a set phrase, such as `face 2 north-east`, `in spell 2 he faced south`, `erase 2` or `quit`. With any other word, or any mark but `. , : ! - "`, it changes nothing.
 - `quit` or the end of the input leaves the case open, and doesn't give the answer. Nothing is saved.
 - Case numbers start at 1, and a random one is at most 9999. A change to how cases are drawn changes what each number deals.
 - The exit code is 0 however the game ends, 2 for a bad argument, and 1 if the input can't be read.

@@ -172,7 +172,7 @@ test "a question, a denial or a misspelling leaves a bearing as it was" {
       "clear as mud, that one",
     )
   )
-  expect inquiry.ask("notes").starts_with("SPELL 1   scuff: not inspected   facing: south\n")
+  expect inquiry.notebook.bearings[0] == :south
 }
 
 test "asking about the exits, or about quitting, doesn't leave the game" {

@@ -3,6 +3,7 @@ import ./accusation { accused_in, accuses }
 import ./compass { Direction }
 import ./evidence { Bump, Spell, bump_count, spell_count }
 import ./guests { Guest, GuestIndex, guest_count }
+import ./orders { order_in }
 import ./rocking { Rock, rock_at, rock_count }
 import ./topics { Remark, Topic, remark_on, topics_in }
 import ./wording { Wording, is_among }
@@ -62,19 +63,11 @@ fn picked_rocks(wording: Wording) -> List<Rock> {
   [rock]
 }
 
-// Reads "face 2 north" or "erase 2". A question about a facing isn't an order to write it down.
-fn pencil_mark(wording: Wording) -> Request? {
-  opening = try wording.words.first()
-  is_erasing = is_among(opening, "erase rub unface clear")
-  is_facing = is_among(opening, "face facing faced")
-    or (is_among(opening, "spell in he") and wording.direction() is not none)
-  if wording.has_question_mark or not (is_erasing or is_facing) { return none }
-  if wording.mentions("rock bump not") { return :pencil_what }
-
-  [spell] = picked(wording, :spell) else return :pencil_what
-  if is_erasing { return :pencil(spell, none) }
-  facing = wording.direction() else return :pencil_what
-  :pencil(spell, facing)
+// Whether the line starts out as an order to write in the notebook.
+fn is_meant_for_pencil(wording: Wording) -> Bool {
+  not wording.has_question_mark
+    and wording.words.first() is some(opening)
+    and is_among(opening, "face facing faced erase rub unface clear")
 }
 
 // Reads a question about a numbered part of the afternoon.
@@ -127,9 +120,13 @@ pub fn Request.of(line: Str, guests: [Guest; guest_count]) -> Request {
     return :accuse(guest)
   }
 
+  if order_in(line) is some(order) {
+    :pencil(number, facing) = order else return :quit
+    return if 1 <= number <= spell_count { :pencil(number - 1, facing) } else { :no_such(:spell) }
+  }
+
   wording = Wording.of(line)
   if line.is_blank() { return :nothing }
-  if wording.is_only("quit exit bye goodbye") { return :quit }
   if wording.mentions("accuse arrest") { return :accuse_whom }
   if wording.mentions("help command") or line.trim() == "?" { return :help }
   question(wording, guests) catch e {
@@ -145,7 +142,7 @@ fn question(wording: Wording, guests: [Guest; guest_count]) -> Request {
   if wording.mentions("rule instruction") { return :rules }
   if wording.mentions("map plan garden compass") or wording.is_only("look") { return :map }
   if wording.mentions("note notebook") { return :notes }
-  if pencil_mark(wording) is some(request) { return request }
+  if is_meant_for_pencil(wording) { return :pencil_what }
   if numbered_question(wording) is some(request) { return request }
   if guests.find_where(guest => wording.names(guest.villager)) is some(guest) {
     return :packet(guest)

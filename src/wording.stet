@@ -1,6 +1,5 @@
 // Picks the words that matter out of whatever the player types.
 import unicode
-import ./compass { Direction }
 import ./villagers { Villager }
 
 pub type Wording { pub readonly words: List<Text>, pub readonly has_question_mark: Bool }
@@ -60,7 +59,7 @@ const ordinals = "first second third fourth fifth sixth seventh eighth ninth ten
   + "twelfth thirteenth fourteenth fifteenth sixteenth seventeenth eighteenth"
 
 // Reads "3", "3rd", "three" or "third".
-fn number_in(word: Str) -> Int? {
+pub fn number_in(word: Str) -> Int? {
   for spellings in [cardinals, ordinals] {
     if spellings.words().list().find(word) is some(at) { return at + 1 }
   }
@@ -83,20 +82,6 @@ pub fn Wording.time(self) -> (Int, Int)? {
   none
 }
 
-// Reads "ne", "north east", "north-east" or "northeast". Returns none unless there's just one.
-pub fn Wording.direction(self) -> Direction? {
-  spelled = @words.filter(word => direction_named(word) is not none).join("")
-  direction_named(spelled)
-}
-
-fn direction_named(word: Str) -> Direction? {
-  Direction.all.first_where(
-    direction => word == direction.letters.lower_ascii() or word == direction.word.replace("-", "")
-  )
-}
-
-expect Wording.of(each("NE", "north-east", "to the northeast")).direction() == :north_east
-expect Wording.of(each("north or south", "what's up")).direction() is none
 expect Wording.of("the 2nd, 11 or twelfth of three").numbers() == [2, 11, 12, 3]
 expect Wording.of("at 2:30?").time() == (2, 30) and Wording.of("four o'clock").time() == (4, 0)
 expect Wording.of("  What's at the FÊTE?").words == ["what", "at", "the", "fête"]
