@@ -179,3 +179,19 @@ test "asking about the exits, or about quitting, doesn't leave the game" {
   var inquiry = Inquiry(sample.clues())
   expect inquiry.answer(each("exits", "quit?", "bye?")) is :say(_)
 }
+
+test "a number that's given for a rock, a spell or the hour isn't taken for another of them" {
+  var inquiry = Inquiry(sample.clues())
+  (line, wanted) = each(
+    ("the scuff for rock 4", "Spell 2  ("),
+    ("which spell was rock 4 in?", "Rock 4 at 2:30, in spell 2"),
+    ("explain spell 2", "Rock 5, that'd be"),
+    ("what does scuff 3 mean?", "Spell 3  ("),
+    ("explain bump 2", "Bump 2,"),
+    ("what happened at 3?", "at 3:00,"),
+    ("what did you see at half past two?", "at 2:30,"),
+    ("what happened at 2:30 and 3:10?", "at 3:10,"),
+    ("next one", "Bump 1,"),
+  )
+  expect inquiry.ask(line).contains(wanted)
+}
