@@ -52,7 +52,7 @@ pub fn Inquiry.answer(edit self, line: Str) -> Reply {
   claim if line.has('?') { @notebook.bearings == old @notebook.bearings }
 
   fete = @evidence.fete
-  :say(match Request.of(line, fete.guests) {
+  :say(match Request.of(line, fete) {
     :nothing => return :silence
     :quit => return :quit
     :accuse(guest) => return :accuse(guest)

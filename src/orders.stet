@@ -1,7 +1,7 @@
 // Reads an order to write in the notebook, or to leave. Either can lose the player's work, so
 // unlike a question it has to be a set phrase, with every word accounted for.
 import ./compass { Direction }
-import ./wording { Wording, number_in }
+import ./wording { Wording, cardinal_in, ordinal_in }
 
 // The spell's number is as it was typed, and may be out of range. None rubs the bearing out.
 pub type Order = quit | pencil(Int, Direction?)
@@ -44,7 +44,7 @@ pub fn order_in(line: Str) -> Order? {
 
   var parts = List<Text>(), number = 0, direction = ""
   for word in Wording.of(line).words {
-    if number_in(word) is some(found) {
+    if (cardinal_in(word) else ordinal_in(word)) is some(found) {
       number = found
       parts.push("N")
     } else if direction_named(word) is not none {

@@ -1,6 +1,6 @@
 import ./sample
 
-fn request(line: Str) -> Request { Request.of(line, sample.afternoon().fete.guests) }
+fn request(line: Str) -> Request { Request.of(line, sample.afternoon().fete) }
 
 test "looking around" {
   expect request(each("packets", "Compare the alibis.", "who are the suspects?")) == :packets

@@ -7,7 +7,8 @@ pub type Wording { pub readonly words: List<Text>, pub readonly has_question_mar
 // An 's is dropped, so that "Major's" is a name, and the end of "what's" isn't taken for south.
 // A time such as 2:30 stays one word.
 pub fn Wording.of(line: Str) -> Wording {
-  plain = unicode.lower(line).replace("’", "'").replace("'s", "").replace("'", "")
+  plain =
+    unicode.lower(line).replace("’", "'").replace("'s", "").replace("'", "").replace("p.m", "pm")
   var words = List<Text>()
   for run in unicode.split_where(
     plain,
@@ -30,7 +31,7 @@ pub fn Wording.of(line: Str) -> Wording {
 const time_separators = ascii_set(":.")
 
 // Reads "2:30", "14.30", "2:30pm" or "3pm", as an hour and a minute.
-fn time_in(word: Str) -> (Int, Int)? {
+pub fn time_in(word: Str) -> (Int, Int)? {
   match word.trim_suffix("pm").split_in(time_separators).list() {
     [hour, minute] => (try hour.to_int(), try minute.to_int())
     [hour] if word.ends_with("pm") => (try hour.to_int(), 0)
@@ -52,38 +53,28 @@ pub fn Wording.names(self, villager: Villager) -> Bool {
   @mentions(villager.surname.lower_ascii()) or @words.has(villager.title.lower_ascii())
 }
 
-const cardinals = "one two three four five six seven eight nine ten eleven twelve thirteen "
-  + "fourteen fifteen sixteen seventeen eighteen"
+const cardinals: List<Text> = (
+  "one two three four five six seven eight nine ten eleven twelve "
+    + "thirteen fourteen fifteen sixteen seventeen eighteen nineteen twenty"
+).words().map(word => copy word)
 
-const ordinals = "first second third fourth fifth sixth seventh eighth ninth tenth eleventh "
-  + "twelfth thirteenth fourteenth fifteenth sixteenth seventeenth eighteenth"
+const ordinals: List<Text> = (
+  "first second third fourth fifth sixth seventh eighth ninth tenth "
+    + "eleventh twelfth thirteenth fourteenth fifteenth sixteenth seventeenth eighteenth"
+).words().map(word => copy word)
 
-// Reads "3", "3rd", "three" or "third".
-pub fn number_in(word: Str) -> Int? {
-  for spellings in [cardinals, ordinals] {
-    if spellings.words().list().find(word) is some(at) { return at + 1 }
-  }
-
-  word.trim_suffix("st").trim_suffix("nd").trim_suffix("rd").trim_suffix("th").to_int()
+// Reads "3" or "three".
+pub fn cardinal_in(word: Str) -> Int? {
+  if cardinals.find(word) is some(at) { at + 1 } else { word.to_int() }
 }
 
-// Returns each number in the line once.
-pub fn Wording.numbers(self) -> List<Int> {
-  Set.of(@words.filter_map(word => number_in(word))).keys()
+// Reads "3rd" or "third".
+pub fn ordinal_in(word: Str) -> Int? {
+  if ordinals.find(word) is some(at) { return at + 1 }
+  ending = word.last_bytes(2)
+  if ending is "st" | "nd" | "rd" | "th" { word.trim_suffix(ending).to_int() } else { none }
 }
 
-// Returns the first time of day in the line, which may also be written as "three o'clock".
-pub fn Wording.time(self) -> (Int, Int)? {
-  for at, word in @words {
-    if time_in(word) is some(time) { return time }
-    if at > 0 and is_among(word, "oclock pm") { return (try number_in(@words[at - 1]), 0) }
-  }
-
-  none
-}
-
-expect Wording.of("the 2nd, 11 or twelfth of three").numbers() == [2, 11, 12, 3]
-expect Wording.of("at 2:30?").time() == (2, 30) and Wording.of("four o'clock").time() == (4, 0)
 expect Wording.of("  What's at the FÊTE?").words == ["what", "at", "the", "fête"]
 expect Wording.of("Plumb's boots").mentions("thrift plumb")
 expect not Wording.of("plumber").mentions("plumb")
