@@ -195,3 +195,20 @@ test "a number that's given for a rock, a spell or the hour isn't taken for anot
   )
   expect inquiry.ask(line).contains(wanted)
 }
+
+test "a question about something that he saw is put to him" {
+  var inquiry = Inquiry(sample.clues())
+  (line, echo) = each(
+    ("what was stuck to the grass above the trapeze?", "the croquet hoop?"),
+    ("did you see the garden gnome?", "the gnome?"),
+    ("did you see the small stiff man?", "the gnome?"),
+    ("did you see a 'sponge'?", "the cake stall?"),
+  )
+  expect inquiry.ask(line).contains(echo)
+}
+
+test "a question that only has the word stuck or clue in it gives no bearing away" {
+  var inquiry = Inquiry(sample.clues())
+  line = each("what was stuck to the grass?", "are the scuffs a clue?")
+  for _ in 0..2 { expect not inquiry.ask(line).contains("Constable Dock") }
+}
