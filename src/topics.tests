@@ -1,0 +1,51 @@
+// A player will ask about a glimpse in any of the words that the game has used for it.
+import ./evidence { Evidence }
+import ./request { Request }
+import ./sample
+
+fn every_sight() -> List<Sight> {
+  marks = Boots.all.map(color => Mark.boots(color))
+    + Habit.all.map(habit => Mark.habit(habit))
+    + Height.all.map(height => Mark.height(height))
+  Landmark.all.map(landmark => Sight.thing(landmark))
+    + marks.map(mark => Sight.figure(mark))
+    + [Sight.bare_table]
+}
+
+// Returns what he says that he saw, what the notebook has, and what the constable calls it.
+fn words_for(sight: Sight) -> List<Text> {
+  told = testimony.glimpse(Evidence { ..sample.clues(), sights: [sight; 18] }, 0)
+  (_, some(riddle)) = told.words().list().join(" ").cut_text("saw ") else panic("he saw something")
+  [riddle.trim_suffix(".\""), testimony.gist(sight), testimony.right_way_up(sight)]
+}
+
+fn request(line: Str) -> Request { Request.of(line, sample.afternoon().fete) }
+
+test "any of the game's words for a sight ask about that sight" {
+  sight = each(every_sight())
+  for phrase in words_for(sight) {
+    quoted = phrase.words().map(word => "'{word}'").join(" ")
+    for asked in [phrase, quoted, "{phrase} in the garden"] {
+      line = "did you see {asked}?"
+      :about(topics) = request(line) else panic("{line} should be about something")
+      expect topics.any(topic => topic.covers(sight))
+    }
+  }
+}
+
+test "a question with one of his words in it never gets a hint" {
+  for phrase in words_for(each(every_sight())) {
+    for word in phrase.words() {
+      line = "what was {word}?"
+      expect (line, request(line)) != (line, Request.hint)
+    }
+  }
+}
+
+test "asking outright for a hint or the map gets it" {
+  expect request(each("hint", "a hint about the bucket", "I'm stuck", "I am so stuck!", "stuck"))
+    == :hint
+  expect request(each("clue", "give me a clue", "any clues?", "can I have another clue please?"))
+    == :hint
+  expect request(each("is the bucket on the map?", "garden", "show the plan", "compass")) == :map
+}
