@@ -20,7 +20,7 @@
 - The thief is glimpsed away from their position three times: on the lawn, at the marrow table and at the hedge. Two particular marks of those three settle it, and the other confirms it.
 - Up to two scuffs are trampled, and he may recall only part of a bump, or none of it. Every case needs its scuffs: without them, the facings can't be settled one at a time from the landmarks and the bumps.
 - The thief can't be picked out without working out a facing. Each ring shows someone who looks unlike the thief, counting the figures that he saw just once never singles out the thief, and only at the marrow table does anyone come or go between two looks.
-- Questions and hints are free and unlimited. A second hint at the same point gives the reasoning, but no hint names the thief. A hint may cite something that hasn't been asked about, and doesn't put it in the notebook.
+- Questions and hints are free and unlimited. A hint comes only for the word `hint`, or a bare plea such as `I'm stuck`. A second hint at the same point gives the reasoning, but no hint names the thief. A hint may cite something that hasn't been asked about, and doesn't put it in the notebook.
 - A number goes with its noun, and `at 3` is three o'clock. Asked about a rock or a spell, the scuff is that spell's, and the bumps are those on either side of it.
 - The notebook accepts a wrong bearing without comment. Only a hint points it out.
 - An accusation is `accuse` or `I accuse`, perhaps `the`, then one guest's surname, title or both, and perhaps one of a few set charges, such as `of theft` or `of stealing the marrow`. Mr and Mrs need their surnames. With any other word, or any mark but `.` and `!`, it doesn't count, and the constable says how to accuse.

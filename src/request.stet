@@ -82,7 +82,11 @@ fn numbered_question(wording: Wording, fete: Fete) -> Request? {
     return :explain(rocks_of(parts_in(wording, :rock), fete))
   }
 
-  if wording.mentions("facing face faced") { return :remark(:bearing) }
+  // A face that tears run up isn't a bearing.
+  if wording.mentions("facing face faced") and topics_in(wording).is_empty() {
+    return :remark(:bearing)
+  }
+
   if wording.mentions("spell rock glimpse") or has_time(wording) {
     return glimpse_question(wording, fete)
   }
@@ -132,10 +136,19 @@ pub fn Request.of(line: Str, fete: Fete) -> Request {
   }
 }
 
+const plea_words = "stuck clue i im am so very really completely a an another any some no give me "
+  + "can could may have get need want please"
+
+// A hint can't be taken back, so "stuck" or "clue" won't do in a line about something else.
+fn asks_for_hint(wording: Wording) -> Bool {
+  wording.mentions("hint")
+    or (wording.mentions("stuck clue") and wording.words.all(word => is_among(word, plea_words)))
+}
+
 fn question(wording: Wording, fete: Fete) -> Request {
-  if wording.mentions("hint stuck clue") { return :hint }
+  if asks_for_hint(wording) { return :hint }
   if wording.mentions("rule instruction") { return :rules }
-  if wording.mentions("map plan garden compass") or wording.is_only("look") { return :map }
+  if wording.mentions("map plan compass") or wording.is_only("look") { return :map }
   if wording.mentions("note notebook") { return :notes }
   if is_meant_for_pencil(wording) { return :pencil_what }
   if numbered_question(wording, fete) is some(request) { return request }
@@ -147,6 +160,7 @@ fn question(wording: Wording, fete: Fete) -> Request {
   remark = remark_on(wording)
   if remark == :culprit { return :remark(:culprit) }  // even though it mentions the marrow
   if topics_in(wording) is [_, ..] { return :about(topics_in(wording)) }
+  if wording.mentions("garden") { return :map }  // but not for the garden gnome
   if remark is some(found) { return :remark(found) }
   open_question(wording, fete) else :unclear
 }

@@ -13,7 +13,7 @@ table landmark_words(landmark: Landmark) -> Str {
   :bucket       => "bucket water"
   :deckchair    => "deckchair chair hammock"
   :hoop         => "croquet hoop trapeze"
-  :gnome        => "gnome"
+  :gnome        => "gnome stiff"
   :wheelbarrow  => "wheelbarrow barrow roof"
   :molehill     => "molehill mole stalactite"
   :marrow_table => "marrow duchess table airship"

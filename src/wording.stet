@@ -4,17 +4,16 @@ import ./villagers { Villager }
 
 pub type Wording { pub readonly words: List<Text>, pub readonly has_question_mark: Bool }
 
-// An 's is dropped, so that "Major's" is a name, and the end of "what's" isn't taken for south.
+// A final 's is dropped, so that "Major's" is a name.
 // A time such as 2:30 stays one word.
 pub fn Wording.of(line: Str) -> Wording {
-  plain =
-    unicode.lower(line).replace("’", "'").replace("'s", "").replace("'", "").replace("p.m", "pm")
+  plain = unicode.lower(line).replace("’", "'").replace("p.m", "pm")
   var words = List<Text>()
   for run in unicode.split_where(
     plain,
-    c => not (unicode.is_letter(c) or c is '0'..='9' | ':' | '.'),
+    c => not (unicode.is_letter(c) or c is '0'..='9' | ':' | '.' | '\''),
   ) {
-    trimmed = run.trim_chars(time_separators)
+    trimmed = run.trim_chars(outer_marks).trim_suffix("'s").replace("'", "")
     if time_in(trimmed) is not none {
       words.push(trimmed)
       continue
@@ -29,6 +28,7 @@ pub fn Wording.of(line: Str) -> Wording {
 }
 
 const time_separators = ascii_set(":.")
+const outer_marks = ascii_set(":.'")
 
 // Reads "2:30", "14.30", "2:30pm" or "3pm", as an hour and a minute.
 pub fn time_in(word: Str) -> (Int, Int)? {
