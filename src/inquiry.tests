@@ -212,3 +212,9 @@ test "a question that only has the word stuck or clue in it gives no bearing awa
   line = each("what was stuck to the grass?", "are the scuffs a clue?")
   for _ in 0..2 { expect not inquiry.ask(line).contains("Constable Dock") }
 }
+
+test "he doesn't deny having spoken when he has told of a bump" {
+  var inquiry = Inquiry(sample.clues())
+  _ = inquiry.ask("who bumped you?")
+  expect not inquiry.ask("what do you mean?").contains("not said anything")
+}
