@@ -218,3 +218,21 @@ test "he doesn't deny having spoken when he has told of a bump" {
   _ = inquiry.ask("who bumped you?")
   expect not inquiry.ask("what do you mean?").contains("not said anything")
 }
+
+test "what he says of the conversation so far is true" (number: CaseNumber, moves: List<Move>) {
+  var inquiry = Inquiry(deal(number).evidence), told = ""
+  for move in moves {
+    told.add(inquiry.ask(typed(move)))
+    has_rock = inquiry.notebook.has_rock
+
+    // He may deny having spoken, or having told a glimpse, only until he has.
+    var aside = copy inquiry
+    meaning = aside.ask("what do you mean?")
+    expect meaning.starts_with("\"I have not") == not has_rock.has(true)
+    if meaning.starts_with("\"I have not") and not meaning.contains("glimpse") {
+      expect not told.contains("\"I ")
+    }
+
+    if aside.ask("next").contains("That is all") { expect not has_rock.has(false) }
+  }
+}
