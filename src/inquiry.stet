@@ -126,9 +126,10 @@ fn Inquiry.tell_about(edit self, topic: Topic) -> Text {
 
 fn Inquiry.explain(edit self, rocks: [Rock]) -> Text {
   if rocks.is_empty() {
-    return "\"I have not said anything yet. Ask me what happened.\""
+    return "\"I have not told you a glimpse yet. Ask me what happened.\""
   }
 
+  @latest_rocks = copy rocks
   var lines: List<Text> = ["Constable Dock bends over, and considers it from between his knees."]
   for rock in rocks {
     @notebook.note_rock(rock)

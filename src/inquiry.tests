@@ -17,7 +17,7 @@ test "asking what happened next goes through the whole afternoon once" {
 
 test "the constable translates the latest glimpse" {
   var inquiry = Inquiry(sample.clues())
-  expect inquiry.ask("what do you mean?").contains("not said anything yet")
+  expect inquiry.ask("what do you mean?").contains("not told you a glimpse yet")
   expect inquiry.ask("what did you see at 3:30?").contains("a round boat")
   expect inquiry.ask("what do you mean?").contains("Rock 10, that'd be the bandstand.")
 }
