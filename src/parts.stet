@@ -92,14 +92,19 @@ fn telling_words(wording: Wording) -> List<Text> {
 
 // "One" is a number in "rock one", but not in "the next one" or "one more".
 fn is_pronoun(words: [Text], at: Int) -> Bool {
+  require 0 <= at < words.size
+
   before = words.get(at - 1) else ""
   words[at] == "one" and words.size > 1 and before != "and" and counted_by(before) is none
 }
 
-type Time { hour: Int, minute: Int, word_count: Int }
+type WordCount = Int where 1 <= it <= 3
+type Time { hour: Int, minute: Int, word_count: WordCount }
 
 // Reads a time of day that starts at this word.
 fn time_at(words: [Text], at: Int) -> Time? {
+  require 0 <= at < words.size
+
   first = words[at]
   if time_in(first) is some((hour, minute)) { return Time { hour, minute, word_count: 1 } }
 

@@ -114,6 +114,8 @@ pub fn Request.of(line: Str, fete: Fete) -> Request {
     if accuses(line, guest.villager) { result is :accuse(_) }
   }
 
+  claim never panics
+
   if accused_in(line) is some(villager)
       and fete.guests.find_where(guest => guest.villager == villager) is some(guest) {
     return :accuse(guest)
