@@ -18,6 +18,7 @@ const facing: List<Text> = [
   "face N D",
   "facing N D",
   "faced N D",
+  "face N to the D",
   "face D N",
   "face spell N D",
   "face D in spell N",

@@ -95,7 +95,10 @@ fn is_pronoun(words: [Text], at: Int) -> Bool {
   require 0 <= at < words.size
 
   before = words.get(at - 1) else ""
-  words[at] == "one" and words.size > 1 and before != "and" and counted_by(before) is none
+  words[at] == "one"
+    and words.size > 1
+    and before is not "and" | "explain"
+    and counted_by(before) is none
 }
 
 type WordCount = Int where 1 <= it <= 3

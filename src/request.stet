@@ -139,7 +139,7 @@ pub fn Request.of(line: Str, fete: Fete) -> Request {
 }
 
 const plea_words = "stuck clue i im am so very really completely a an another any some no give me "
-  + "can could may have get need want please"
+  + "us can could may have get need want please"
 
 // A hint can't be taken back, so "stuck" or "clue" won't do in a line about something else.
 fn asks_for_hint(wording: Wording) -> Bool {

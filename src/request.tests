@@ -93,4 +93,7 @@ test "questions that came up in play" {
   expect request("what did you see before the first bump?") == :spells([0])
   expect request("which way did you face in spell 2?") == :remark(:bearing)
   expect request("how far did you tip?") == :remark(:tipping)
+  expect request("face 2 to the north") == :pencil(1, :north)
+  expect request("give us a clue") == :hint
+  expect request("explain one") == :explain([0])
 }
