@@ -21,12 +21,13 @@ Work out which way he faced between each bump and the next, and his nonsense tur
 When you're sure, type `accuse` and a surname. You get one go. `help` lists everything, and `quit` leaves.
 
 ## What's proved
-Apart from the accusation, the verdict and what's kept hidden, these are about the facts of a case, before they're put into words.
+Apart from reading your line, the verdict and what's kept hidden, these are about the facts of a case, before they're put into words.
 - **The tortoise never lies.** Each glimpse shows who or what was at the spot that he looked at, and each scuff and remembered bump agrees with the ways he faced. His rocks go to opposite sides by turns, six to each ring, and his left is a quarter turn clockwise from his head.
 - **The afternoon is as the story tells it.** No two guests share a name or a position, and every bump turns him. Only the thief moves, and is glimpsed away on the lawn, at the marrow table and at the hedge, in that order. At most two scuffs are trampled.
 - **Only an accusation counts as one.** A line counts just if it has no question mark and is, word for word, a set opening, one guest's name and perhaps a listed charge. It falls on that guest, and has no other villager's title or surname in it. The ending comes once, for that guest, and for no other line. The proof takes the lists, and the splitting of a line into words, as they are, so those are only tested.
+- **A question costs nothing.** A line with a question mark never ends the game or changes a bearing. For a question without its mark, that's only tested. Reading a line can't panic.
 - **The verdict is true.** It ends by saying whether you were right, and naming the real thief. That the ending prints it intact is only tested. The ending can't panic.
-- **The notebook and the map show nothing unasked.** Their text is the same whatever the glimpses, scuffs and bumps that haven't been noted. The map puts each noted glimpse at the spot that your bearing gives, right or wrong. What gets noted, and how a spot is drawn or listed, are only tested.
+- **The notebook and the map show nothing unasked.** Their text is the same whatever the glimpses, scuffs and bumps that haven't been noted, though the notebook always shows which rocks fall in which spell. The map puts each noted glimpse at the spot that your bearing gives, right or wrong. What gets noted, and how a spot is drawn or listed, are only tested.
 - **The constable's advice is right.** Until your six bearings are right, he has a true one that you lack, and he doubts just the earliest wrong one. A hint can't panic. Its wording is only tested.
 
 ## What's checked on every deal
@@ -41,9 +42,9 @@ Most of these use a test player who has only the printed text, on 50 to 200 numb
 - The wording, the packets and the map. That player tries every story, and finds just one that fits.
 - That the notebook, the map, the constable's translations and the answers about a thing all agree with the tortoise's words.
 - That the retelling has who stood where, and each deed's time and place, and that the reason given for a wrong accusation is true.
-- That counting the figures doesn't pick out the thief. Other tricks aren't ruled out.
+- That counting the figures doesn't pick out the thief. Comparing opposite glimpses sometimes does (see NOTES.md).
 - That the notebook notes just what you've been told, and that no hint names a guest. The build also refuses code in play that deals a case, calls `solve` or tells the story.
-- Understanding your questions, and that none panics. That no slip of one key in `accuse NAME` accuses someone else.
+- Understanding your questions, and that no answer panics. That no slip of one key in `accuse NAME` accuses someone else, and that sample orders to pencil, erase or quit survive a slip or do nothing.
 
 ## Where things are
 | In src/ | Job |
@@ -51,6 +52,6 @@ Most of these use a test player who has only the printed text, on 50 to 200 numb
 | compass, rocking, garden, villagers, guests | The world |
 | afternoon, evidence | What happened, and what can be found out about it |
 | staging, deduction, mystery | Making up a case, solving it, and dealing it if it's fair |
-| wording, request, accusation, topics | Reading the player's line |
+| wording, request, accusation, orders, parts, topics | Reading the player's line |
 | inquiry, notebook, hints | Play, which is given the evidence and never the truth |
 | briefing, testimony, scuffs, packets, plan, story, page | What's printed |
