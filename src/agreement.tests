@@ -78,14 +78,21 @@ test "the map draws each glimpse where the bearing puts it, and each alibi where
   }
 }
 
-test "the constable translates each glimpse truly" (number: CaseNumber) {
+fn translates_truly(number: CaseNumber) {
   var inquiry = Inquiry(deal(number).evidence)
   for at, glimpse in investigate(edit inquiry).glimpses {
     meaning = on_one_line(ask(edit inquiry, "explain {at + 1}"))
     expect is_about(meaning.cut_text("that'd be").1 else "", glimpse)
-    expect meaning.contains("marrow gone") == ask(edit inquiry, "rock {at + 1}").contains("EZIRP")
+
+    told = on_one_line(ask(edit inquiry, "rock {at + 1}"))
+    is_bare = told.contains(if told.contains("the same as at") { "no airship" } else { "EZIRP" })
+    expect meaning.contains("marrow gone") == is_bare
   }
 }
+
+test "the constable translates each glimpse truly" (number: CaseNumber) { translates_truly(number) }
+
+test "that holds for a second look at the bare table" { translates_truly(147) }
 
 // Things to ask about, and the words of the glimpses that each answer has to tell.
 const questions: List<(Text, Text)> = [
