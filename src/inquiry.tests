@@ -220,18 +220,16 @@ test "he doesn't deny having spoken when he has told of a bump" {
 }
 
 test "what he says of the conversation so far is true" (number: CaseNumber, moves: List<Move>) {
-  var inquiry = Inquiry(deal(number).evidence), told = ""
+  var inquiry = Inquiry(deal(number).evidence)
   for move in moves {
-    told.add(inquiry.ask(typed(move)))
+    _ = inquiry.ask(typed(move))
     has_rock = inquiry.notebook.has_rock
 
-    // He may deny having spoken, or having told a glimpse, only until he has.
     var aside = copy inquiry
     meaning = aside.ask("what do you mean?")
-    expect meaning.starts_with("\"I have not") == not has_rock.has(true)
-    if meaning.starts_with("\"I have not") and not meaning.contains("glimpse") {
-      expect not told.contains("\"I ")
-    }
+    expect meaning.starts_with(
+      if has_rock.has(true) { "Constable Dock bends" } else { "\"I have not told you a glimpse" }
+    )
 
     if aside.ask("next").contains("That is all") { expect not has_rock.has(false) }
   }
