@@ -4,7 +4,7 @@
 - SPEC.md doesn't say what follows a wrong accusation. Here the player gets one accusation, and the true story is told whether it was right or wrong.
 - SPEC.md doesn't say how an alibi can be false. Here an innocent guest stays at the packet's position all afternoon, and only the thief ever leaves it.
 - SPEC.md doesn't say how much the scuffs have to matter. Here a case needs them if the facings can't be settled one at a time without them. A player who tries every story against the alibis can usually do without: in cases 1 to 500, that leaves one thief in 475, and one set of facings in 303. Refusing such cases would change what most numbers deal.
-- SPEC.md doesn't say whether the thief may be found without any facing. Here that's sometimes possible, because two rocks in a row show opposite spots: it leaves one thief in 148 of cases 1 to 1000. In case 11, rocks 17 and 18 both show someone tall, though no two alibis at the hedge are opposite, and someone twining appears at the marrow table. Only Plumb is both. Refusing such cases would change what about one number in seven deals.
+- SPEC.md doesn't say whether the thief may be found without any facing. Here that's sometimes possible, because within a spell his left and right are opposite ways: it leaves one thief in 148 of cases 1 to 1000. In case 11, rocks 17 and 18 both show someone tall, though no two alibis at the hedge are opposite, and someone twining appears at the marrow table. Only Plumb is both. Refusing such cases would change what about one number in seven deals.
 
 ## Rules that must always hold
 1. The tortoise never lies. Every glimpse follows from which way he lay and how far he tipped, and what he says of a bump, or a scuff shows, is what happened.
