@@ -1,10 +1,7 @@
 # Notes
 
 ## Open questions
-- SPEC.md doesn't say what follows a wrong accusation. Here the player gets one accusation, and the true story is told whether it was right or wrong.
-- SPEC.md doesn't say how an alibi can be false. Here an innocent guest stays at the packet's position all afternoon, and only the thief ever leaves it.
-- SPEC.md doesn't say how much the scuffs have to matter. Here a case needs them if the facings can't be settled one at a time without them. A player who tries every story against the alibis can usually do without: in cases 1 to 500, that leaves one thief in 475, and one set of facings in 303. Refusing such cases would change what most numbers deal.
-- SPEC.md doesn't say whether the thief may be found without any facing. Here that's sometimes possible, because within a spell his left and right are opposite ways: it leaves one thief in 148 of cases 1 to 1000. In case 11, rocks 17 and 18 both show someone tall, though no two alibis at the hedge are opposite, and someone twining appears at the marrow table. Only Plumb is both. Refusing such cases would change what about one number in seven deals.
+None.
 
 ## Rules that must always hold
 1. The tortoise never lies. Every glimpse follows from which way he lay and how far he tipped, and what he says of a bump, or a scuff shows, is what happened.
@@ -15,12 +12,15 @@
 6. When I accuse someone, I'm told truly whether I was right, and I hear the whole story, down to the flop.
 
 ## Other rules
+- There's one accusation, and then the true story is told, whether it was right or wrong.
+- An innocent guest stays at the packet's position all afternoon. Only the thief ever leaves it.
 - There are 18 rocks, ten minutes apart, in six spells. He lies in the middle of the lawn throughout, and a bump only turns him.
 - He rocks from side to side. On his back with his head to the north, his left is east.
 - A person hides the landmark behind them, and shows one mark: boots on the lawn, a habit at the stalls, or a height at the hedge.
 - The thief is glimpsed away from their position three times: on the lawn, at the marrow table and at the hedge. Two particular marks of those three settle it, and the other confirms it.
-- Up to two scuffs are trampled, and he may recall only part of a bump, or none of it. Every case needs its scuffs: without them, the facings can't be settled one at a time from the landmarks and the bumps.
+- Up to two scuffs are trampled, and he may recall only part of a bump, or none of it. Every case needs its scuffs: without them, the facings can't be settled one at a time from the landmarks and the bumps. That's enough, though a player who tries every story against the alibis can usually do without them.
 - The simplest tricks don't pick out the thief. Each ring shows someone who looks unlike the thief, counting the figures that he saw just once never singles out the thief, and only at the marrow table does anyone come or go between two looks.
+- A player who finds the thief by comparing opposite glimpses has earned it, so cases that allow it, such as case 11, are still dealt.
 - Questions and hints are free and unlimited. A hint comes only for the word `hint`, or a bare plea such as `I'm stuck`. A second hint at the same point gives the reasoning, but no hint names the thief. A hint may cite something that hasn't been asked about, and doesn't put it in the notebook.
 - A question is read by its key words, and each answer says what it's about. A range such as `rocks 1 to 6` tells just its two ends, `before` and `after` work only with a bump, and a line that names two guests shows one packet.
 - A number goes with its noun, and `at 3` is three o'clock. Asked about a rock or a spell, the scuff is that spell's, and the bumps are those on either side of it.
@@ -28,5 +28,5 @@
 - An accusation is `accuse` or `I accuse`, perhaps `the`, then one guest's surname, title or both, and perhaps one of a few set charges, such as `of theft` or `of stealing the marrow`. Mr and Mrs need their surnames. With any other word, or any mark but `.` and `!`, it doesn't count, and the constable says how to accuse.
 - An order is a set phrase, such as `face 2 north-east`, `in spell 2 he faced south`, `erase 2` or `quit`. With any other word, or any mark but `. , : ! - "`, it changes nothing.
 - `quit` or the end of the input leaves the case open, and doesn't give the answer. Nothing is saved.
-- Case numbers start at 1, and a random one is at most 9999. A change to how cases are drawn changes what each number deals.
+- Case numbers start at 1, and a random one is at most 9999. Every number keeps the case that it deals now, so how cases are drawn mustn't change.
 - The exit code is 0 however the game ends, 2 for a bad argument, 1 if the input can't be read, and 101 if the output can't be written.
