@@ -192,6 +192,7 @@ test "each end of a range is read as what it was given for" {
     ("spell 2 to rock 8", 4, 8),
     ("what happened between bump 1 and 3:10?", 4, 8),
     ("2 to 4", 2, 4),
+    ("rocks thirteen, fourteen, fifteen", 13, 15),
     ("explain one to three", 1, 3),
     ("explain 13 to 11", 11, 13),
     ("rocks ten to three", 3, 10),

@@ -1,11 +1,13 @@
 // Works out what a line of input asks for.
 import ./accusation { accused_in, accuses }
 import ./compass { Direction }
-import ./evidence { Bump, Fete, Spell, spell_count }
+import ./evidence { Bump, Fete, Spell, bump_count, spell_count }
 import ./guests { GuestIndex }
 import ./orders { order_in }
-import ./parts { Counted, NoSuchTime, Part, has_time, parts_in }
+import ./parts { Counted, Part }
+import ./phrases { names_a_stretch }
 import ./rocking { Rock }
+import ./stretches { NoSuchTime, bumps_of, parts_of, stretches_in }
 import ./topics { Remark, Topic, remark_on, topics_in }
 import ./wording { Wording, is_among }
 
@@ -43,10 +45,8 @@ fn is_meant_for_pencil(wording: Wording) -> Bool {
     and is_among(opening, "face facing faced erase rub unface clear")
 }
 
-// Returns the parts that the line names, or every spell if it names none.
-fn parts_or_all(wording: Wording, usual: Counted) -> List<Part> {
-  named = parts_in(wording, usual)
-  if named.is_empty() { List.filled_by(spell_count, spell => Part.spell(spell)) } else { named }
+fn parts_in(wording: Wording, usual: Counted, fete: Fete) -> List<Part> {
+  parts_of(stretches_in(wording, usual, fete), fete)
 }
 
 fn rocks_of(named: [Part], fete: Fete) -> List<Rock> {
@@ -55,7 +55,7 @@ fn rocks_of(named: [Part], fete: Fete) -> List<Rock> {
 
 // Reads a question about what he saw in the rocks or spells that it names.
 fn glimpse_question(wording: Wording, fete: Fete) -> Request? {
-  named = parts_in(wording, :rock)
+  named = parts_in(wording, :rock, fete)
   if named.is_empty() { return none }
   if named.all(part => part is :spell(_)) {
     return :spells(named.flat_map(part => part.spells(fete)))
@@ -64,22 +64,37 @@ fn glimpse_question(wording: Wording, fete: Fete) -> Request? {
   :rocks(rocks_of(named, fete))
 }
 
+fn scuff_question(wording: Wording, fete: Fete) -> Request {
+  named = parts_in(wording, :spell, fete)
+  if named.is_empty() { return :scuffs(List.filled_by(spell_count, spell => spell)) }
+  :scuffs(Set.of(named.flat_map(part => part.spells(fete))).keys())
+}
+
+fn bump_question(wording: Wording, fete: Fete) -> Request {
+  stretches = stretches_in(wording, :bump, fete)
+  if stretches.is_empty() { return :bumps(List.filled_by(bump_count, bump => bump)) }
+  named = parts_of(stretches, fete)
+  if named is [:bump(bump)] and wording.mentions("before") { return :spells([bump]) }
+  if named is [:bump(bump)] and wording.mentions("after") { return :spells([bump + 1]) }
+
+  // In "between bump 1 and 3:10", the bump only says when.
+  if stretches.all(stretch => stretch.has_bump_end and stretch.unit != :bump) {
+    return :rocks(rocks_of(named, fete))
+  }
+
+  :bumps(bumps_of(stretches, fete))
+}
+
 // Reads a question about a numbered part of the afternoon.
 fn numbered_question(wording: Wording, fete: Fete) -> Request? {
   if wording.mentions("scuff groove furrow graze mark inspect") {
-    named = parts_or_all(wording, :spell)
-    return :scuffs(Set.of(named.flat_map(part => part.spells(fete))).keys())
+    return scuff_question(wording, fete)
   }
 
-  if wording.mentions("bump bumped spin spun struck passer") {
-    named = parts_or_all(wording, :bump)
-    if named is [:bump(bump)] and wording.mentions("before") { return :spells([bump]) }
-    if named is [:bump(bump)] and wording.mentions("after") { return :spells([bump + 1]) }
-    return :bumps(Set.of(named.flat_map(part => part.bumps(fete))).keys())
-  }
+  if wording.mentions("bump bumped spin spun struck passer") { return bump_question(wording, fete) }
 
   if wording.mentions("explain mean meant translate") {
-    return :explain(rocks_of(parts_in(wording, :rock), fete))
+    return :explain(rocks_of(parts_in(wording, :rock, fete), fete))
   }
 
   // A face that tears run up isn't a bearing.
@@ -87,7 +102,7 @@ fn numbered_question(wording: Wording, fete: Fete) -> Request? {
     return :remark(:bearing)
   }
 
-  if wording.mentions("spell rock glimpse") or has_time(wording) {
+  if wording.mentions("spell rock glimpse") or names_a_stretch(wording) {
     return glimpse_question(wording, fete)
   }
 

@@ -55,20 +55,13 @@ pub proof fn rocks_alternate_and_grow(facing: Direction, rock: Rock, next: Rock)
 // He rocks every ten minutes from two o'clock.
 pub fn time_of(rock: Rock) -> Text { "{2 + rock / 6}:{(rock % 6 * 10).zero_pad(2)}" }
 
-pub fn rock_at(hour: Int, minute: Int) -> Rock? {
-  if hour is not (2..=4 | 14..=16) or minute is not 0..=59 or minute % 10 != 0 { return none }
-  (hour % 12 - 2) * 6 + minute / 10
-}
+pub const minutes_per_day = 24 * 60
 
-test "the time that he gives for a rock asks for that rock" {
-  rock = each(0..rock_count)
-  (hour, minute) = (2 + rock * 10 / 60, rock * 10 % 60)
-  expect time_of(rock) == "{hour}:{minute.zero_pad(2)}"
-  expect rock_at(hour + each(0, 12), minute) == rock
-}
+// Counted from midnight.
+pub type Minute = Int where 0 <= it < minutes_per_day
 
-expect rock_at(2, 30) == 3 and rock_at(16, 50) == 17
-expect rock_at(2, 35) is none and rock_at(5, 0) is none and rock_at(2, 60) is none
+pub fn minute_of(rock: Rock) -> Minute { 14 * 60 + 10 * rock }
+
 expect spot_seen(:north, 0) == Spot { ring: :lawn, direction: :east }
 expect spot_seen(:north, 5) == Spot { ring: :lawn, direction: :west }
 expect spot_seen(:south_west, 6) == Spot { ring: :stalls, direction: :north_west }

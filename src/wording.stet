@@ -2,12 +2,26 @@
 import unicode
 import ./villagers { Villager }
 
-pub type Wording { pub readonly words: List<Text>, pub readonly has_question_mark: Bool }
+pub type Wording {
+  pub readonly words: List<Text>,
+  pub readonly dashes: Set<Int>,  // the positions of the words that follow a dash, as 3 does in 1-3
+  pub readonly has_question_mark: Bool,
+}
 
 // A final 's is dropped, so that "Major's" is a name.
 // A time such as 2:30 stays one word.
 pub fn Wording.of(line: Str) -> Wording {
-  plain = unicode.lower(line).replace("’", "'").replace("p.m", "pm")
+  plain = unicode.lower(line).replace("’", "'").replace("–", "-").replace("p.m", "pm")
+  var words = List<Text>(), dashes = Set<Int>()
+  for piece in plain.split('-') {
+    if not words.is_empty() { dashes.add(words.size) }
+    words.append(words_in(piece))
+  }
+
+  Wording { words, dashes, has_question_mark: line.has('?') }
+}
+
+fn words_in(plain: Str) -> List<Text> {
   var words = List<Text>()
   for run in unicode.split_where(
     plain,
@@ -24,7 +38,18 @@ pub fn Wording.of(line: Str) -> Wording {
     }
   }
 
-  Wording { words, has_question_mark: line.has('?') }
+  words
+}
+
+// Leaves out padding, as in "rock number 4" and "ten minutes past three".
+pub fn Wording.without(self, padding: Str) -> Wording {
+  var words = List<Text>(), dashes = Set<Int>()
+  for at, word in @words {
+    if @dashes.has(at) { dashes.add(words.size) }
+    if not is_among(word, padding) { words.push(word) }
+  }
+
+  Wording { words, dashes, has_question_mark: @has_question_mark }
 }
 
 const time_separators = ascii_set(":.")

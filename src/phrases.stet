@@ -1,0 +1,122 @@
+// Finds the numbers and times in a question, says what each counts, and pairs up the ends of
+// ranges.
+import ./clock { Time, on_the_hour, time_at }
+import ./parts { Counted, counted_by }
+import ./wording { Wording, cardinal_in, is_among, ordinal_in }
+
+// The number is as it was typed, and may be out of range.
+pub type Point = time(Time) | number(Counted, Int)
+
+// A range, or a single point, which is both of its ends. `lead` has the words that came since the
+// last phrase, but for nouns and padding.
+pub data Phrase { lead: List<Text>, from: Point, to: Point }
+
+// `hour` is what a number with no noun of its own would be, if it turns out to be o'clock.
+type Mention { lead: List<Text>, point: Point, hour: Int? = none }
+
+const padding = "the your up about around oclock pm"
+
+pub fn phrases_in(wording: Wording, usual: Counted) -> List<Phrase> {
+  mentions = mentions_in(wording.without("number minute"), usual)
+  says_what_it_counts = wording.words.any(word => counted_by(word) is not none)
+  var phrases = List<Phrase>(), at = 0
+  while at < mentions.size {
+    from = mentions[at]
+    if at + 1 < mentions.size and is_range(from, mentions[at + 1]) { at += 1 }
+    to = mentions[at]
+    at += 1
+
+    expects_hour = from.lead.last() == "between" and not says_what_it_counts
+    is_oclock = [from, to].any(end => end.point is :time(_))
+      or (expects_hour
+        and [from, to].all(end => end.hour is not none)
+        and [from, to].any(end => end.hour is some(2..=5)))
+    phrases.push(Phrase { lead: from.lead, from: from.read(is_oclock), to: to.read(is_oclock) })
+  }
+
+  phrases
+}
+
+// Whether the line plainly asks about a stretch of the afternoon. A lone number needn't.
+pub fn names_a_stretch(wording: Wording) -> Bool {
+  phrases_in(wording, :rock).any(phrase => phrase.from is :time(_) or phrase.from != phrase.to)
+}
+
+fn Mention.read(self, is_oclock: Bool) -> Point {
+  if is_oclock and @hour is some(hour) { :time(on_the_hour(hour)) } else { @point }
+}
+
+fn is_range(from: Mention, to: Mention) -> Bool {
+  (from.lead.last() == "between" and to.lead == ["and"])
+    or (not to.lead.is_empty() and to.lead.all(word => is_link(word)))
+}
+
+fn is_link(word: Str) -> Bool { word is "-" | "to" | "through" | "until" | "till" }
+
+// A number goes with its noun, as in "rocks 4 and 5" or "the third spell", and counts the usual
+// kind if the line has no such noun.
+fn mentions_in(wording: Wording, usual: Counted) -> List<Mention> {
+  words = wording.words
+  var kind = words.filter_map(word => counted_by(word)).first() else usual
+  var mentions = List<Mention>(), lead = List<Text>(), at = 0
+  while at < words.size {
+    word = words[at]
+    follows_noun = counted_by(words.get(at - 1) else "") is not none
+    is_hyphenated = follows_noun and cardinal_in(word) is not none  // as in "rock-3"
+    if wording.dashes.has(at) and not is_hyphenated { lead.push("-") }
+
+    if time_at(words, at, follows_noun) is some(time) {
+      mentions.push(Mention { lead: replace(edit lead, []), point: :time(time) })
+      at += time.word_count
+      continue
+    }
+
+    if counted_by(word) is some(named) {
+      kind = named
+    } else if is_ordinal(word) {
+      counted = noun_for_ordinal(words[at + 1..]) else kind
+      point = Point.number(counted, ordinal_in(word) else counted.count)
+      mentions.push(Mention { lead: replace(edit lead, []), point })
+    } else if cardinal_in(word) is some(number) and not is_pronoun(wording, at) {
+      hour: Int? = if 1 <= number <= 6 and not follows_noun { number } else { none }
+      mentions.push(Mention { lead: replace(edit lead, []), point: :number(kind, number), hour })
+    } else if not is_among(word, padding) {
+      lead.push(word)
+    }
+
+    at += 1
+  }
+
+  mentions
+}
+
+fn is_ordinal(word: Str) -> Bool { word is "last" | "final" or ordinal_in(word) is not none }
+
+// Two ordinals may share a noun, as in "the second and the third spells".
+fn noun_for_ordinal(following: [Text]) -> Counted? {
+  if counted_by(try following.first()) is some(kind) { return kind }
+  near = following.first_items(4)
+  at = try near.find_where(word => not (word is "and" | "the" or is_link(word)))
+  if is_ordinal(near[at]) { counted_by(try near.get(at + 1)) } else { none }
+}
+
+// "One" is a number in "rock one" and "one to six", but not in "the next one" or "one more".
+fn is_pronoun(wording: Wording, at: Int) -> Bool {
+  require 0 <= at < wording.words.size
+
+  words = wording.words
+  before = words.get(at - 1) else ""
+  words[at] == "one"
+    and words.size > 1
+    and before is not "and" | "explain" | "between"
+    and counted_by(before) is none
+    and not is_linked(wording, at - 1, at - 2, wording.dashes.has(at))
+    and not is_linked(wording, at + 1, at + 2, wording.dashes.has(at + 1))
+}
+
+// Whether the near word is a number across a dash, or is a link to a number at the far word.
+fn is_linked(wording: Wording, near: Int, far: Int, has_dash: Bool) -> Bool {
+  word = wording.words.get(near) else ""
+  (has_dash and cardinal_in(word) is not none)
+    or (is_link(word) and cardinal_in(wording.words.get(far) else "") is not none)
+}
