@@ -134,3 +134,95 @@ test "a range of times or bumps is told in full" {
         the right. I was too cross to measure it."
     """
 }
+
+test "he tells each glimpse of a thing before or after, or says that there's none" {
+  var inquiry = Inquiry(deal(7).evidence)
+  expect ask(edit inquiry, "did you see green boots after 2:30?") == """
+    "Someone in green boots? Let me see."
+    Rock 5 at 2:40, in spell 2
+        "I tipped a little to my left, and saw green boots hanging from the lawn,
+        with legs dropping out."
+    """
+
+  expect ask(edit inquiry, "did you see green boots after 2:40?") == `"Not after that."`
+  expect ask(edit inquiry, "did you see red boots before bump 1?") == `"Not before that."`
+  expect ask(edit inquiry, "notes") == """
+    SPELL 1   scuff: not inspected   facing: ?
+       1  (not asked)
+       2  (not asked)
+       3  (not asked)
+       4  (not asked)
+          ~ bump 1: (not asked)
+    SPELL 2   scuff: not inspected   facing: ?
+       5  left  lawn    green boots
+       6  (not asked)
+       7  (not asked)
+          ~ bump 2: (not asked)
+    SPELL 3   scuff: not inspected   facing: ?
+       8  (not asked)
+       9  (not asked)
+      10  (not asked)
+          ~ bump 3: (not asked)
+    SPELL 4   scuff: not inspected   facing: ?
+      11  (not asked)
+      12  (not asked)
+      13  (not asked)
+          ~ bump 4: (not asked)
+    SPELL 5   scuff: not inspected   facing: ?
+      14  (not asked)
+      15  (not asked)
+          ~ bump 5: (not asked)
+    SPELL 6   scuff: not inspected   facing: ?
+      16  (not asked)
+      17  (not asked)
+      18  (not asked)
+    """
+}
+
+test "before or after is the nearest rock or spell on that side" {
+  var inquiry = Inquiry(deal(7).evidence)
+  expect ask(edit inquiry, "what happened after 3:10?") == """
+    Rock 9 at 3:20, in spell 3
+        "I swung well over to my left, and saw someone clicking two sticks, while
+        a sock grew upward out of them."
+    """
+
+  expect ask(edit inquiry, "what happened before 3:15?") == """
+    Rock 8 at 3:10, in spell 3
+        "I swung well over to my right, and saw someone tethered to the lawn by
+        the neck, with a long woolly rope."
+    """
+
+  expect ask(edit inquiry, "what happened before 3?") == """
+    Rock 6 at 2:50, in spell 2
+        "I tipped a little to my right, and saw red boots hanging from the lawn,
+        with legs dropping out."
+    """
+
+  expect ask(edit inquiry, "what happened after rock 3?") == """
+    Rock 4 at 2:30, in spell 1
+        "I tipped a little to my right, and saw the same as at 2:10: green boots."
+    """
+
+  expect ask(edit inquiry, "what happened before spell 2?") == """
+    Rock 1 at 2:00, in spell 1
+        "I tipped a little to my left, and saw a striped hammock that bulged up
+        towards the lawn, for napping underneath."
+    Rock 2 at 2:10, in spell 1
+        "I tipped a little to my right, and saw green boots hanging from the lawn,
+        with legs dropping out."
+    Rock 3 at 2:20, in spell 1
+        "I tipped a little to my left, and saw the same as at 2:00: striped
+        hammock."
+    Rock 4 at 2:30, in spell 1
+        "I tipped a little to my right, and saw the same as at 2:10: green boots."
+    Bump 1, between spells 1 and 2
+        "I was struck by a Morris dancer. My head swung three eighths of a turn to
+        the right."
+    """
+
+  expect ask(edit inquiry, "what happened after rock 18?")
+    == `"I rocked once every ten minutes, from 2:00 to 4:50. The rest was sky."`
+  expect ask(edit inquiry, "what happened before spell 1?")
+    == `"I rocked once every ten minutes, from 2:00 to 4:50. The rest was sky."`
+}
