@@ -1,8 +1,10 @@
 // A glimpse is told again in the notebook, on the map, by the constable and under each topic. These
 // tests check that each agrees with the tortoise's own words, as the detective reads them.
 import ./detective { Findings, Glimpse, Place, ask, investigate, on_one_line, points, word_for }
+import ./evidence { Bump, Spell }
 import ./inquiry { Inquiry }
 import ./mystery { CaseNumber, deal }
+import ./rocking { Rock }
 
 type Head = Int where 0 <= it < 8
 
@@ -142,3 +144,48 @@ test "he tells every glimpse of what he's asked about, and denies only what he n
     expect reply.contains("Let me see.") == glimpses.any(seen => words.words().has(seen.word))
   }
 }
+
+type When = rock(Rock) | spell(Spell) | bump(Bump) | time(PastOne)
+type PastOne = Int where 0 <= it <= 300  // in minutes
+
+// Returns the words for a moment, and whether the glimpse came before it (-1) or after it (1).
+fn placed(moment: When, at: Int, glimpse: Glimpse) -> (Text, Int) {
+  match moment {
+    :rock(rock) => ("rock {rock + 1}", (at - rock).sign())
+    :spell(spell) => ("spell {spell + 1}", (glimpse.spell - spell).sign())
+    :bump(bump) => ("bump {bump + 1}", if glimpse.spell <= bump { -1 } else { 1 })
+    :time(minutes) => {
+      time = "{1 + minutes / 60}:{(minutes % 60).zero_pad(2)}"
+      (time, if glimpse.time < time { -1 } else if glimpse.time > time { 1 } else { 0 })
+    }
+  }
+}
+
+test "before or after any moment, he tells and notes every glimpse of a thing, and no other" (
+  number: CaseNumber,
+  moment: When,
+) {
+  fresh = Inquiry(deal(number).evidence)
+  var witness = copy fresh
+  glimpses = investigate(edit witness).glimpses
+  when = placed(moment, 0, glimpses[0]).0
+  for (thing, words) in questions + [("anyone", people)] {
+    heading = copy ask(edit witness, "did you see {thing}?").lines()[0]
+    for (side, sign) in [("before", -1), ("after", 1)] {
+      var listing = copy fresh, told: List<Text> = [heading]
+      for at, glimpse in glimpses {
+        if words.words().has(glimpse.word) and placed(moment, at, glimpse).1 == sign {
+          told.push(ask(edit listing, "rock {at + 1}"))
+        }
+      }
+
+      var inquiry = copy fresh
+      expect ask(edit inquiry, "did you see {thing} {side} {when}?")
+        == if told.size > 1 { told.join("\n") } else { "\"Not {side} that.\"" }
+      expect ask(edit inquiry, "notes") == ask(edit listing, "notes")
+    }
+  }
+}
+
+const people =
+  "Green Red Yellow Blue White Nodding Weeping Trailing Twining Seeding Bushy Tall Short"

@@ -219,3 +219,105 @@ test "the bumps between two spells are just those" {
   expect told_for("{asking} between the {in_order[one - 1]} and {in_order[other - 1]} spells")
     == Told { bumps }
 }
+
+// Every way to name a moment or a stretch, with its first and last minute, as `minutes_at` counts.
+fn moments() -> List<(Text, Int, Int)> {
+  var found = List<(Text, Int, Int)>()
+  for rock in 1..=18 {
+    names = names_of("rock", rock, 18) + times_of(rock)
+    for name in names { found.push((name, minutes_at(rock), minutes_at(rock))) }
+  }
+
+  for minutes in [0, 59, 61, 135, 229, 231, 240, 300] {
+    found.push((on_the_clock(minutes), minutes, minutes))
+  }
+
+  found + [("5", 240, 240), ("8", 130, 130), ("rocks 2 to 5", 70, 100)]
+}
+
+test "before or after a rock or a time is the nearest rock on that side" {
+  (name, first, last) = each(moments())
+  for (side, nearest) in [
+    ("before", up_to(18).filter(rock => minutes_at(rock) < first).last()),
+    ("after", up_to(18).filter(rock => minutes_at(rock) > last).first()),
+  ] {
+    for asking in ["what happened", "explain what you saw", "who bumped you"] {
+      line = "{asking} {side} {name}?"
+      if name == "8" and asking == "who bumped you" { continue }  // That would be bump 8.
+      rock = nearest else {
+        expect (line, outcome_of(line)) == (line, (ten_minutes, outcome_of("help").1))
+        continue
+      }
+
+      // Bump n comes between rocks 3n and 3n + 1.
+      bumps = bumps_beside((rock + 2) / 3).filter(n => if side == "after" {
+        minutes_at(3 * n + 1) > last + 1
+      } else {
+        minutes_at(3 * n) < first - 1
+      })
+
+      wanted = if asking == "who bumped you" { Told { bumps } } else { Told { rocks: [rock] } }
+      expect (line, told_for(line)) == (line, wanted)
+    }
+  }
+}
+
+test "before or after a spell or a bump is the nearest spell on that side" {
+  number = each(1..=6)
+  asking = each("what happened", "the scuff")
+  var cases = List<(Text, Int)>()
+  for name in names_of("spell", number, 6) {
+    cases.append([("before {name}", number - 1), ("after {name}", number + 1)])
+  }
+
+  if number <= 5 {
+    for name in names_of("bump", number, 5) {
+      cases.append([("before {name}", number), ("after {name}", number + 1)])
+    }
+  }
+
+  for (when, spell) in cases {
+    wanted = if 1 <= spell <= 6 { "{asking} in spell {spell}" } else { "at 5:00" }
+    expect (when, outcome_of("{asking} {when}?")) == (when, outcome_of(wanted))
+  }
+}
+
+test "before and after go with the right words" {
+  (line, rocks) = each(
+    ("the rock after 3", [4][..]),
+    ("what was the first thing you saw after 3?", [8][..]),
+    ("the last rock before 3:00", [6][..]),
+    ("the one before rock 5", [4][..]),
+    ("what happened before and after 3?", [6, 8][..]),
+    ("before or after rock 18", [17][..]),
+    ("after rocks 3 and 7", [4, 8][..]),
+    ("rock 1, and after rock 7", [1, 8][..]),
+    ("what happened after 2:10 and before 2:50?", [3, 4, 5][..]),
+    ("rock 3: what came after that?", [4][..]),
+    ("and after that, at 3:20?", [9][..]),
+    ("what did you see at 3:20, after lunch?", [9][..]),
+    ("bump 1: what happened after the goat left?", [4, 5, 6][..]),
+    ("did you see green boots at 2:40 or after?", [5, 6][..]),
+    ("did you see green boots at or before 2:40?", [4, 5][..]),
+    ("did you see boots in spell 1 after 2:00?", [2, 3][..]),
+    ("did you see green boots after 2:30 and before 2:50?", [5][..]),
+    ("did you glimpse green boots before 3?", [4, 5, 6][..]),
+    ("when did you first see green boots before the theft?", [4, 5, 6][..]),
+    ("when did you last see green boots after 2:30?", [5, 6][..]),
+  )
+  expect told_for(line).rocks == rocks
+}
+
+test "asking who bumped him isn't asking about people that he saw" {
+  expect told_for(each("who bumped you after 3?", "did anyone bump you after 3?"))
+    == Told { bumps: [3] }
+  expect outcome_of("who bumped you after 4:40?").0 == "\"Not after that.\""
+}
+
+test "of two things, he denies just the one that he didn't see" {
+  reply = outcome_of("did you see green boots or yellow boots after 2:40?").0
+  expect reply.starts_with("\"Someone in green boots? Let me see.\"\nRock 6 at")
+  expect reply.ends_with("\n\n\"Someone in yellow boots? Not after that.\"")
+  expect outcome_of("green or yellow boots after 3?").0 == "\"Not after that.\""
+  expect outcome_of("green boots after 2:00 and before 2:30?").0 == "\"Not in that time.\""
+}
