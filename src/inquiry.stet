@@ -13,6 +13,7 @@ import ./plan
 import ./request { Request }
 import ./rocking { Rock, rock_count }
 import ./scuffs
+import ./stretches { Relation }
 import ./testimony
 import ./topics { Topic, reply_to }
 
@@ -71,6 +72,8 @@ pub fn Inquiry.answer(edit self, line: Str) -> Reply {
     :bumps(bumps) => bumps.map(bump => @tell_bump(bump)).join("\n")
     :explain(rocks) => @explain(if rocks.is_empty() { copy @latest_rocks } else { rocks })
     :about(topics) => topics.map(topic => @tell_about(topic)).join("\n\n")
+    :about_then(topics, rocks, relation) => @tell_about_then(topics, rocks, relation)
+    :none_then(relation) => "\"{relation.denial}\""
     :remark(remark) => page.prose("\"{reply_to(remark)}\"")
     :scuffs(spells) => @inspect(spells)
     :map => plan.show(@evidence, @notebook)
@@ -114,12 +117,27 @@ fn Inquiry.tell_next(edit self) -> Text {
 }
 
 fn Inquiry.tell_about(edit self, topic: Topic) -> Text {
-  var rocks = List<Rock>()
-  for rock in 0..rock_count {
-    if topic.covers(@evidence.sights[rock]) { rocks.push(rock) }
+  @tell_sightings(topic, List.filled_by(rock_count, rock => rock))
+    else page.prose("\"{topic.echo()}? {topic.denial()}\"")
+}
+
+fn Inquiry.tell_about_then(edit self, topics: [Topic], rocks: [Rock], relation: Relation) -> Text {
+  var answers = List<Text>(), has_told = false
+  for topic in topics {
+    told = @tell_sightings(topic, rocks)
+    if told is not none { has_told = true }
+
+    // Beside a glimpse of something else, a denial has to say what it's about.
+    answers.push(told else "\"{topic.echo()}? {relation.denial}\"")
   }
 
-  if rocks.is_empty() { return page.prose("\"{topic.echo()}? {topic.denial()}\"") }
+  if has_told { answers.join("\n\n") } else { "\"{relation.denial}\"" }
+}
+
+// Returns none if none of these rocks showed it.
+fn Inquiry.tell_sightings(edit self, topic: Topic, among: [Rock]) -> Text? {
+  rocks = among.filter(rock => topic.covers(@evidence.sights[rock]))
+  if rocks.is_empty() { return none }
 
   "\"{topic.echo()}? Let me see.\"\n{@tell_rocks(rocks)}"
 }

@@ -299,7 +299,7 @@ test "before and after go with the right words" {
     ("bump 1: what happened after the goat left?", [4, 5, 6][..]),
     ("did you see green boots at 2:40 or after?", [5, 6][..]),
     ("did you see green boots at or before 2:40?", [4, 5][..]),
-    ("did you see boots in spell 1 after 2:00?", [2, 3][..]),
+    ("did you see boots in spell 1 after 2:00?", [2][..]),
     ("did you see green boots after 2:30 and before 2:50?", [5][..]),
     ("did you glimpse green boots before 3?", [4, 5, 6][..]),
     ("when did you first see green boots before the theft?", [4, 5, 6][..]),

@@ -7,18 +7,24 @@ import ./wording { Wording, cardinal_in, is_among, ordinal_in }
 // The number is as it was typed, and may be out of range.
 pub type Point = time(Time) | number(Counted, Int)
 
-// A range, or a single point, which is both of its ends. `lead` has the words that came since the
-// last phrase, but for nouns and padding.
-pub data Phrase { lead: List<Text>, from: Point, to: Point }
+// A range, or a single point, which is both of its ends. Its lists of words leave out nouns and
+// padding.
+pub data Phrase {
+  lead: List<Text>,  // the words since the last phrase
+  from: Point,
+  to: Point,
+  trail: List<Text>,  // the rest of the line, if this is its last phrase
+  is_exact: Bool,     // as "rock 2", "2:10" and a range are, and "first" and "two" aren't
+}
 
 // `hour` is what a number with no noun of its own would be, if it turns out to be o'clock.
-type Mention { lead: List<Text>, point: Point, hour: Int? = none }
+type Mention { lead: List<Text>, point: Point, hour: Int? = none, follows_noun: Bool = false }
 
 const padding = "the your up about around oclock pm"
 
 pub fn phrases_in(wording: Wording, usual: Counted) -> List<Phrase> {
-  mentions = mentions_in(wording.without("number minute"), usual)
-  says_what_it_counts = wording.words.any(word => counted_by(word) is not none)
+  (mentions, rest) = mentions_in(wording.without("number minute"), usual)
+  has_noun = says_what_it_counts(wording.words)
   var phrases = List<Phrase>(), at = 0
   while at < mentions.size {
     from = mentions[at]
@@ -26,12 +32,18 @@ pub fn phrases_in(wording: Wording, usual: Counted) -> List<Phrase> {
     to = mentions[at]
     at += 1
 
-    expects_hour = from.lead.last() == "between" and not says_what_it_counts
+    expects_hour = from.lead.last() is some("before" | "after" | "between") and not has_noun
     is_oclock = [from, to].any(end => end.point is :time(_))
       or (expects_hour
         and [from, to].all(end => end.hour is not none)
         and [from, to].any(end => end.hour is some(2..=5)))
-    phrases.push(Phrase { lead: from.lead, from: from.read(is_oclock), to: to.read(is_oclock) })
+    phrases.push(Phrase {
+      lead: from.lead,
+      from: from.read(is_oclock),
+      to: to.read(is_oclock),
+      trail: if at == mentions.size { copy rest } else { [] },
+      is_exact: is_oclock or from.follows_noun or from.point != to.point,
+    })
   }
 
   phrases
@@ -39,7 +51,18 @@ pub fn phrases_in(wording: Wording, usual: Counted) -> List<Phrase> {
 
 // Whether the line plainly asks about a stretch of the afternoon. A lone number needn't.
 pub fn names_a_stretch(wording: Wording) -> Bool {
-  phrases_in(wording, :rock).any(phrase => phrase.from is :time(_) or phrase.from != phrase.to)
+  phrases_in(wording, :rock)
+    .any(phrase => phrase.is_exact or phrase.lead.last() is some("before" | "after" | "between"))
+}
+
+// Beside "you", a noun is a verb, as in "did anyone bump you?"
+fn says_what_it_counts(words: [Text]) -> Bool {
+  for at, word in words {
+    is_verb = words.get(at - 1) == "you" or words.get(at + 1) == "you"
+    if counted_by(word) is not none and not is_verb { return true }
+  }
+
+  false
 }
 
 fn Mention.read(self, is_oclock: Bool) -> Point {
@@ -54,8 +77,8 @@ fn is_range(from: Mention, to: Mention) -> Bool {
 fn is_link(word: Str) -> Bool { word is "-" | "to" | "through" | "until" | "till" }
 
 // A number goes with its noun, as in "rocks 4 and 5" or "the third spell", and counts the usual
-// kind if the line has no such noun.
-fn mentions_in(wording: Wording, usual: Counted) -> List<Mention> {
+// kind if the line has no such noun. Also returns the words after the last one.
+fn mentions_in(wording: Wording, usual: Counted) -> (List<Mention>, List<Text>) {
   words = wording.words
   var kind = words.filter_map(word => counted_by(word)).first() else usual
   var mentions = List<Mention>(), lead = List<Text>(), at = 0
@@ -78,8 +101,9 @@ fn mentions_in(wording: Wording, usual: Counted) -> List<Mention> {
       point = Point.number(counted, ordinal_in(word) else counted.count)
       mentions.push(Mention { lead: replace(edit lead, []), point })
     } else if cardinal_in(word) is some(number) and not is_pronoun(wording, at) {
+      point = Point.number(kind, number)
       hour: Int? = if 1 <= number <= 6 and not follows_noun { number } else { none }
-      mentions.push(Mention { lead: replace(edit lead, []), point: :number(kind, number), hour })
+      mentions.push(Mention { lead: replace(edit lead, []), point, hour, follows_noun })
     } else if not is_among(word, padding) {
       lead.push(word)
     }
@@ -87,7 +111,7 @@ fn mentions_in(wording: Wording, usual: Counted) -> List<Mention> {
     at += 1
   }
 
-  mentions
+  (mentions, lead)
 }
 
 fn is_ordinal(word: Str) -> Bool { word is "last" | "final" or ordinal_in(word) is not none }
@@ -108,7 +132,7 @@ fn is_pronoun(wording: Wording, at: Int) -> Bool {
   before = words.get(at - 1) else ""
   words[at] == "one"
     and words.size > 1
-    and before is not "and" | "explain" | "between"
+    and before is not "and" | "explain" | "before" | "after" | "between"
     and counted_by(before) is none
     and not is_linked(wording, at - 1, at - 2, wording.dashes.has(at))
     and not is_linked(wording, at + 1, at + 2, wording.dashes.has(at + 1))

@@ -7,7 +7,9 @@ import ./orders { order_in }
 import ./parts { Counted, Part }
 import ./phrases { names_a_stretch }
 import ./rocking { Rock }
-import ./stretches { NoSuchTime, bumps_of, parts_of, stretches_in }
+import ./stretches {
+  NoSuchTime, Relation, bumps_of, parts_of, relation_of, rocks_during, stretches_in,
+}
 import ./topics { Remark, Topic, remark_on, topics_in }
 import ./wording { Wording, is_among }
 
@@ -29,6 +31,8 @@ pub type Request =
   | bumps(List<Bump>)
   | explain(List<Rock>)  // or the latest glimpses, if the list is empty
   | about(List<Topic>)
+  | about_then(List<Topic>, List<Rock>, Relation)  // looking only in these rocks
+  | none_then(Relation)
   | remark(Remark)
   | scuffs(List<Spell>)
   | map
@@ -53,15 +57,18 @@ fn rocks_of(named: [Part], fete: Fete) -> List<Rock> {
   Set.of(named.flat_map(part => part.rocks(fete))).keys()
 }
 
-// Reads a question about what he saw in the rocks or spells that it names.
-fn glimpse_question(wording: Wording, fete: Fete) -> Request? {
-  named = parts_in(wording, :rock, fete)
-  if named.is_empty() { return none }
+fn glimpses_of(named: [Part], fete: Fete) -> Request {
   if named.all(part => part is :spell(_)) {
     return :spells(named.flat_map(part => part.spells(fete)))
   }
 
   :rocks(rocks_of(named, fete))
+}
+
+// Reads a question about what he saw in the rocks or spells that it names.
+fn glimpse_question(wording: Wording, fete: Fete) -> Request? {
+  named = parts_in(wording, :rock, fete)
+  if named.is_empty() { none } else { glimpses_of(named, fete) }
 }
 
 fn scuff_question(wording: Wording, fete: Fete) -> Request {
@@ -74,15 +81,38 @@ fn bump_question(wording: Wording, fete: Fete) -> Request {
   stretches = stretches_in(wording, :bump, fete)
   if stretches.is_empty() { return :bumps(List.filled_by(bump_count, bump => bump)) }
   named = parts_of(stretches, fete)
-  if named is [:bump(bump)] and wording.mentions("before") { return :spells([bump]) }
-  if named is [:bump(bump)] and wording.mentions("after") { return :spells([bump + 1]) }
 
-  // In "between bump 1 and 3:10", the bump only says when.
+  // In "after bump 2" or "between bump 1 and 3:10", the bump only says when.
   if stretches.all(stretch => stretch.has_bump_end and stretch.unit != :bump) {
-    return :rocks(rocks_of(named, fete))
+    return glimpses_of(named, fete)
   }
 
-  :bumps(bumps_of(stretches, fete))
+  bumps = bumps_of(stretches, fete)
+  if bumps.is_empty() { :none_then(relation_of(stretches)) } else { :bumps(bumps) }
+}
+
+const bump_verbs = "bumped spin spun struck passer"
+
+// Reads a question about something that he saw before or after some moment.
+fn sighting_question(wording: Wording, fete: Fete) -> Request? {
+  topics = topics_in(wording)
+  if topics.is_empty() or not wording.mentions("before after") { return none }
+  has_bump = wording.mentions("bump") or wording.mentions(bump_verbs)
+  if not (has_bump or wording.mentions("spell rock glimpse") or names_a_stretch(wording)) {
+    return none
+  }
+
+  stretches = stretches_in(wording, if has_bump { :bump } else { :rock }, fete)
+  if not stretches.any(stretch => stretch.is_relative()) { return none }
+
+  // "Who bumped you after 3?" isn't about the people that he saw.
+  asks_who_bumped = wording.mentions(bump_verbs)
+    or (has_bump and not stretches.any(stretch => stretch.has_bump_end))
+  if topics == [:people] and asks_who_bumped and not wording.mentions("see saw seen") {
+    return none
+  }
+
+  :about_then(topics, rocks_during(stretches), relation_of(stretches))
 }
 
 // Reads a question about a numbered part of the afternoon.
@@ -91,7 +121,10 @@ fn numbered_question(wording: Wording, fete: Fete) -> Request? {
     return scuff_question(wording, fete)
   }
 
-  if wording.mentions("bump bumped spin spun struck passer") { return bump_question(wording, fete) }
+  if sighting_question(wording, fete) is some(request) { return request }
+  if wording.mentions("bump") or wording.mentions(bump_verbs) {
+    return bump_question(wording, fete)
+  }
 
   if wording.mentions("explain mean meant translate") {
     return :explain(rocks_of(parts_in(wording, :rock, fete), fete))

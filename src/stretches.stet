@@ -2,24 +2,62 @@
 import ./evidence { Bump, Fete }
 import ./parts { Counted, Part, Span, numbered }
 import ./phrases { Phrase, Point, phrases_in }
+import ./rocking { Rock, minute_of, minutes_per_day, rock_count }
 import ./wording { Wording }
 
 pub type NoSuchTime {}
 
+// How a stretch was asked for, and what he says if what's wanted isn't in it.
+pub table Relation | denial: Str {
+  during           | "Not in that time."  // a point, or "A to B"
+  between          | "Not in that time."  // "between A and B"
+  before           | "Not before that."
+  after            | "Not after that."
+  within           | "Not in that time."  // "after A and before B", or "in A after B"
+}
+
 // It's told in rocks, spells or bumps, whichever is its unit.
-pub data Stretch { span: Span, unit: Counted, is_between: Bool, has_bump_end: Bool }
+pub data Stretch { relation: Relation, span: Span, unit: Counted, has_bump_end: Bool }
+
+// Whether "before" or "after" went into it.
+pub fn Stretch.is_relative(self) -> Bool { @relation is :before | :after | :within }
 
 pub fn stretches_in(wording: Wording, usual: Counted, fete: Fete) -> List<Stretch> {
-  phrases_in(wording, usual).map(phrase => Stretch.of(phrase, fete))
+  var stretches = List<Stretch>(), sides = List<Relation>(), was_exact = false
+  for phrase in phrases_in(wording, usual) {
+    named = Stretch.of(phrase, fete)
+
+    // In "after rocks 3 and 7", the one word goes for both.
+    is_listed = phrase.lead is [] | ["and"] | ["or"] and not sides.is_empty()
+    if not is_listed { sides = sides_of(phrase, named.unit) }
+
+    var found = if sides.is_empty() { [named] } else { sides.map(side => named.beyond(side)) }
+    if not sides.is_empty() and includes_itself(phrase) and named.unit != :bump {
+      found.push(Stretch { ..named, relation: :within })
+    }
+
+    if found is [next]
+        and stretches.last() is some(previous)
+        and combined(previous, was_exact, next, phrase) is some(both) {
+      _ = stretches.pop()
+      stretches.push(both)
+    } else {
+      stretches.append(found)
+    }
+
+    was_exact = phrase.is_exact
+  }
+
+  stretches
 }
 
 fn Stretch.of(phrase: Phrase, fete: Fete) -> Stretch {
   (from, from_unit) = span_of(phrase.from, fete)
   (to, to_unit) = span_of(phrase.to, fete)
   Stretch {
+    relation: if phrase.lead.last() == "between" { :between } else { :during },
     span: Span { start: min(from.start, to.start), end: max(from.end, to.end) },
     unit: if from_unit == to_unit { from_unit } else { :rock },
-    is_between: phrase.lead.last() == "between",
     has_bump_end: from_unit == :bump or to_unit == :bump,
   }
 }
@@ -31,34 +69,125 @@ fn span_of(point: Point, fete: Fete) -> (Span, Counted) {
   }
 }
 
-// Returns the parts of one kind that fall in the span, earliest first.
-fn parts_during(span: Span, kind: Counted, fete: Fete) -> List<Part> {
-  kind.parts().filter(part => part.span(fete).overlaps(span))
+// The word has to come just before the phrase, or end the line, since "before the end of spell 2"
+// isn't before spell 2. A bump has no length, so with one it may be anywhere.
+fn sides_of(phrase: Phrase, unit: Counted) -> List<Relation> {
+  (lead, trail) = (phrase.lead, phrase.trail)
+  var words = last_sides(lead)
+  if words.is_empty() {
+    words = last_sides(trail.filter(word => word is not "that" | "it"))
+  }
+
+  if words.is_empty() and unit == :bump { words = lead + trail }
+  [Relation.before, Relation.after].filter(side => words.has(side.name))
 }
 
-// Returns each part once. Fails if a stretch has no rock in it.
+// Returns the "after" or the "before and after" that these words end with, if they do.
+fn last_sides(words: [Text]) -> List<Text> {
+  match words.last_items(3) {
+    ["before" | "after", "and" | "or", "before" | "after"] => copy words.last_items(3)
+    [.., "before" | "after"] => copy words.last_items(1)
+    else => []
+  }
+}
+
+// As in "at or after 3:10", or "rock 3 and the one after".
+fn includes_itself(phrase: Phrase) -> Bool {
+  phrase.lead is [.., "at" | "in" | "during", "and" | "or", _]
+    or phrase.trail is ["and" | "or", .., "before" | "after"]
+}
+
+// Returns all the time on one side of this stretch.
+fn Stretch.beyond(self, side: Relation) -> Stretch {
+  span = if side == :before {
+    Span { start: 0, end: @span.start }
+  } else {
+    Span { start: @span.end, end: minutes_per_day }
+  }
+
+  Stretch { ..self, relation: side, span, unit: if @unit == :bump { :spell } else { @unit } }
+}
+
+// Returns what two stretches in a row come to, if one narrows the other and they aren't a list.
+fn combined(previous: Stretch, was_exact: Bool, next: Stretch, phrase: Phrase) -> Stretch? {
+  if phrase.lead.has("or") { return none }
+  match (previous.is_relative(), next.is_relative()) {
+    (false, false) => return none
+    (true, true) => if previous.relation == next.relation or not previous.span.overlaps(next.span) {
+      return none
+    }
+    _ if phrase.lead.has("and") => return none
+    // "The first thing after 3:00" isn't rock 1.
+    (false, true) => if not was_exact { return next }
+    (true, false) => if not phrase.is_exact { return previous }
+  }
+
+  (one, other) = (previous.span, next.span)
+  units = [previous.unit, next.unit]
+  Stretch {
+    relation: :within,
+    span: Span { start: max(one.start, other.start), end: min(one.end, other.end) },
+    unit: if units.has(:bump) { :bump } else if units.has(:rock) { :rock } else { :spell },
+    has_bump_end: previous.has_bump_end or next.has_bump_end,
+  }
+}
+
+// Returns the nearest part before or after, and otherwise all that fall in it, earliest first.
+fn Stretch.parts(self, fete: Fete) -> List<Part> {
+  inside = @unit.parts().filter(part => part.span(fete).overlaps(@span))
+  match @relation {
+    :before => copy inside.last_items(1)
+    :after => copy inside.first_items(1)
+    :during | :between | :within => inside
+  }
+}
+
+// Returns each part once. Fails for a time or a range with no rock in it, or if there's nothing on
+// any side that was asked about.
 pub fn parts_of(stretches: [Stretch], fete: Fete) -> List<Part> {
   var parts = Set<Part>()
   for stretch in stretches {
-    found = parts_during(stretch.span, stretch.unit, fete)
-    if found.is_empty() { fail NoSuchTime {} }
+    found = stretch.parts(fete)
+    if found.is_empty() and not stretch.is_relative() { fail NoSuchTime {} }
     parts.extend(found)
   }
 
+  if parts.is_empty() and not stretches.is_empty() { fail NoSuchTime {} }
   parts.keys()
 }
 
-// Between two spells, the bumps that began the first and ended the second don't count.
+// Returns every rock in the stretches, and not just the nearest.
+pub fn rocks_during(stretches: [Stretch]) -> List<Rock> {
+  var rocks = List<Rock>()
+  for rock in 0..rock_count {
+    if stretches.any(stretch => stretch.span.overlaps(Span.at(minute_of(rock)))) {
+      rocks.push(rock)
+    }
+  }
+
+  rocks
+}
+
+// Returns the bumps beside each part. Before, after or between spells, those on the wrong side
+// don't count.
 pub fn bumps_of(stretches: [Stretch], fete: Fete) -> List<Bump> {
   var bumps = Set<Bump>()
   for stretch in stretches {
-    named = parts_of([stretch], fete)
+    named = stretch.parts(fete)
     beside = named.flat_map(part => part.bumps(fete))
-    is_inside_only = stretch.is_between and stretch.unit == :spell and named.size > 1
+    is_inside_only = stretch.is_relative()
+      or (stretch.relation == :between and stretch.unit == :spell and named.size > 1)
     bumps.extend(
       beside.filter(bump => not is_inside_only or Part.bump(bump).span(fete).overlaps(stretch.span))
     )
   }
 
   bumps.keys()
+}
+
+// Returns the relation whose denial is true of all the stretches together.
+pub fn relation_of(stretches: [Stretch]) -> Relation {
+  [Relation.before, Relation.after].first_where(
+    side => stretches.all(stretch => stretch.relation == side)
+  ) else :within
 }
