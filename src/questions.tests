@@ -226,3 +226,95 @@ test "before or after is the nearest rock or spell on that side" {
   expect ask(edit inquiry, "what happened before spell 1?")
     == `"I rocked once every ten minutes, from 2:00 to 4:50. The rest was sky."`
 }
+
+test "inspecting the packets, a guest or a landmark shows that, and not the scuffs" {
+  var inquiry = Inquiry(deal(7).evidence)
+  expect ask(edit inquiry, "inspect the packets") == ask(edit inquiry, "packets")
+  expect ask(edit inquiry, "inspect tansy") == """
+    Gladstone knows nobody by name, but the constable finds the packet.
+
+    .-----------------------.
+    |      LADY TANSY       |
+    |  Aristocrata frigida  |
+    |         (o.o)~~~      |
+    |          \\|/          |
+    |        __\\|/__        |
+    | HEIGHT   Tall         |
+    | ROOTS    Green boots  |
+    | HABIT    Trailing:    |
+    | wears a long scarf    |
+    | POSITION Full sun,    |
+    | by the west bucket    |
+    |                       |
+    | "One does not move.   |
+    | People come to one."  |
+    |                       |
+    '-----------------------'
+    """
+
+  expect ask(edit inquiry, "inspect the hedge") == """
+    "What you call the hedge? Let me see."
+    Rock 13 at 4:00, in spell 4
+        "I lurched wildly to my left, and saw someone who dangled only halfway
+        down the hedge, holding down a sack."
+    Rock 14 at 4:10, in spell 5
+        "I lurched wildly to my right, and saw someone who dangled only halfway
+        down the hedge, holding down a sack."
+    Rock 15 at 4:20, in spell 5
+        "I lurched wildly to my left, and saw a long green curtain let down from
+        the lawn, and nobody in front of it."
+    Rock 16 at 4:30, in spell 6
+        "I lurched wildly to my right, and saw a long green curtain let down from
+        the lawn, and nobody in front of it."
+    Rock 17 at 4:40, in spell 6
+        "I lurched wildly to my left, and saw someone so long that their hat
+        dipped below the hedge and into the sky, holding down a sack."
+    Rock 18 at 4:50, in spell 6
+        "I lurched wildly to my right, and saw the same as at 4:30: green
+        curtain."
+    """
+
+  expect ask(edit inquiry, "notes") == """
+    SPELL 1   scuff: not inspected   facing: ?
+       1  (not asked)
+       2  (not asked)
+       3  (not asked)
+       4  (not asked)
+          ~ bump 1: (not asked)
+    SPELL 2   scuff: not inspected   facing: ?
+       5  (not asked)
+       6  (not asked)
+       7  (not asked)
+          ~ bump 2: (not asked)
+    SPELL 3   scuff: not inspected   facing: ?
+       8  (not asked)
+       9  (not asked)
+      10  (not asked)
+          ~ bump 3: (not asked)
+    SPELL 4   scuff: not inspected   facing: ?
+      11  (not asked)
+      12  (not asked)
+      13  left  hedge   someone short
+          ~ bump 4: (not asked)
+    SPELL 5   scuff: not inspected   facing: ?
+      14  right hedge   someone short
+      15  left  hedge   green curtain
+          ~ bump 5: (not asked)
+    SPELL 6   scuff: not inspected   facing: ?
+      16  right hedge   green curtain
+      17  left  hedge   someone tall
+      18  right hedge   green curtain
+    """
+
+  expect ask(edit inquiry, "inspect the lawn") == """
+    You kneel on the lawn. Each spell of rocking left one scuff, which runs from
+    his left to his right, and doesn't say which was which.
+
+      Spell 1  (-)  a faint graze, running east and west
+      Spell 2  (\\)  a long groove, running south-east and north-west
+      Spell 3  (|)  a long groove, running north and south
+      Spell 4  (?)  trampled past reading
+      Spell 5  (/)  a deep furrow, running north-east and south-west
+      Spell 6  (\\)  a deep furrow, running south-east and north-west
+    """
+}
