@@ -49,3 +49,23 @@ test "asking outright for a hint or the map gets it" {
     == :hint
   expect request(each("is the bucket on the map?", "garden", "show the plan", "compass")) == :map
 }
+
+test "inspect does as examine does for the packets, any guest or any landmark" {
+  guests = sample.afternoon().fete.guests.map(guest => guest.villager)
+  things = ["the packets", "the alibis", "the guests", "the suspects"].map(thing => copy thing)
+    + guests.flat_map(villager => [copy villager.surname, copy villager.title])
+    + Landmark.all.flat_map(landmark => words_for(:thing(landmark)))
+  thing = each(things)
+  expect request("inspect {thing}") is :packets | :packet(_) | :about(_)
+  for rest in ["", " at 3:10", " after rock 4", " and the scuffs"] {
+    expect request("inspect {thing}{rest}") == request("examine {thing}{rest}")
+  }
+}
+
+test "with anything else, inspect shows the scuffs" {
+  expect request(
+    "inspect {each("", "the lawn", "the grass", "the stalls", "green boots", "a dog")}"
+  ) == :scuffs([0, 1, 2, 3, 4, 5])
+  expect request(each("inspect 2", "inspect spell 2", "inspect the scuff by the hedge in spell 2"))
+    == :scuffs([1])
+}
