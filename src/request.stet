@@ -71,6 +71,17 @@ fn glimpse_question(wording: Wording, fete: Fete) -> Request? {
   if named.is_empty() { none } else { glimpses_of(named, fete) }
 }
 
+const packet_words = "packet alibi guest suspect villager"
+
+// "Inspect" means the scuffs, unless the line has something else that can be examined.
+fn asks_for_scuffs(wording: Wording, fete: Fete) -> Bool {
+  if wording.mentions("scuff groove furrow graze mark") { return true }
+  wording.mentions("inspect")
+    and not wording.mentions(packet_words)
+    and not fete.guests.any(guest => wording.names(guest.villager))
+    and not topics_in(wording).any(topic => topic is :landmark(_))
+}
+
 fn scuff_question(wording: Wording, fete: Fete) -> Request {
   named = parts_in(wording, :spell, fete)
   if named.is_empty() { return :scuffs(List.filled_by(spell_count, spell => spell)) }
@@ -117,9 +128,7 @@ fn sighting_question(wording: Wording, fete: Fete) -> Request? {
 
 // Reads a question about a numbered part of the afternoon.
 fn numbered_question(wording: Wording, fete: Fete) -> Request? {
-  if wording.mentions("scuff groove furrow graze mark inspect") {
-    return scuff_question(wording, fete)
-  }
+  if asks_for_scuffs(wording, fete) { return scuff_question(wording, fete) }
 
   if sighting_question(wording, fete) is some(request) { return request }
   if wording.mentions("bump") or wording.mentions(bump_verbs) {
@@ -206,7 +215,7 @@ fn question(wording: Wording, fete: Fete) -> Request {
     return :packet(guest)
   }
 
-  if wording.mentions("packet alibi guest suspect villager") { return :packets }
+  if wording.mentions(packet_words) { return :packets }
   remark = remark_on(wording)
   if remark == :culprit { return :remark(:culprit) }  // even though it mentions the marrow
   if topics_in(wording) is [_, ..] { return :about(topics_in(wording)) }
