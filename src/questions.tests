@@ -318,3 +318,67 @@ test "inspecting the packets, a guest or a landmark shows that, and not the scuf
       Spell 6  (\\)  a deep furrow, running south-east and north-west
     """
 }
+
+test "comparing guests shows each one's packet" {
+  var inquiry = Inquiry(deal(7).evidence)
+  expect ask(edit inquiry, "compare tansy and borage") == """
+    Gladstone knows nobody by name, but the constable finds the packets.
+
+    .-----------------------. .-----------------------.
+    |      LADY TANSY       | |     FARMER BORAGE     |
+    |  Aristocrata frigida  | |  Rusticus taciturnus  |
+    |         (o.o)~~~      | |        &(o.o)&        |
+    |          \\|/          | |          \\|/          |
+    |        __\\|/__        | |        __\\|/__        |
+    | HEIGHT   Tall         | | HEIGHT   Tall         |
+    | ROOTS    Green boots  | | ROOTS    Green boots  |
+    | HABIT    Trailing:    | | HABIT    Twining:     |
+    | wears a long scarf    | | is forever knitting   |
+    | POSITION Full sun,    | | POSITION Deep shade,  |
+    | by the west bucket    | | by the south hedge    |
+    |                       | |                       |
+    | "One does not move.   | | "Stood there. Kept on |
+    | People come to one."  | | standing there."      |
+    |                       | |                       |
+    '-----------------------' '-----------------------'
+    """
+
+  expect ask(edit inquiry, "compare borage, sorrel, thrift and yarrow") == """
+    Gladstone knows nobody by name, but the constable finds the packets.
+
+    .-----------------------. .-----------------------. .-----------------------.
+    |   PROFESSOR YARROW    | |       MR SORREL       | |      MISS THRIFT      |
+    | Pedanticus horribilis | | Publicanus rubicundus | | Postmistressa curiosa |
+    |         (o.o)~~~      | |                       | |                       |
+    |          \\|/          | |        &(o.o)&        | |        &(o.o)&        |
+    |        __\\|/__        | |        __\\|/__        | |        __\\|/__        |
+    | HEIGHT   Tall         | | HEIGHT   Short        | | HEIGHT   Short        |
+    | ROOTS    Red boots    | | ROOTS    Green boots  | | ROOTS    Red boots    |
+    | HABIT    Trailing:    | | HABIT    Twining:     | | HABIT    Twining:     |
+    | wears a long scarf    | | is forever knitting   | | is forever knitting   |
+    | POSITION Full sun,    | | POSITION Deep shade,  | | POSITION Part shade,  |
+    | by the south-east     | | by the north-east     | | by the Punch and Judy |
+    | gnome                 | | hedge                 | | booth                 |
+    | "My displacement was, | | "Never budged. Too    | | "I never stirred. One |
+    | strictly, nil."       | | full to budge."       | | might miss            |
+    |                       | |                       | | something."           |
+    '-----------------------' '-----------------------' '-----------------------'
+    .-----------------------.
+    |     FARMER BORAGE     |
+    |  Rusticus taciturnus  |
+    |        &(o.o)&        |
+    |          \\|/          |
+    |        __\\|/__        |
+    | HEIGHT   Tall         |
+    | ROOTS    Green boots  |
+    | HABIT    Twining:     |
+    | is forever knitting   |
+    | POSITION Deep shade,  |
+    | by the south hedge    |
+    |                       |
+    | "Stood there. Kept on |
+    | standing there."      |
+    |                       |
+    '-----------------------'
+    """
+}
