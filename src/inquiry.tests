@@ -234,3 +234,21 @@ test "what he says of the conversation so far is true" (number: CaseNumber, move
     if aside.ask("next").contains("That is all") { expect not has_rock.has(false) }
   }
 }
+
+test "whichever guests are named, in whatever order, just their packets are shown" {
+  var inquiry = Inquiry(sample.clues())
+  fete = sample.afternoon().fete
+  choice = each(1..64)
+  guests = [0, 1, 2, 3, 4, 5].filter(at => (choice >> at) % 2 == 1).map(at => fete.guests[at])
+  surnames = guests.map(guest => copy guest.villager.surname)
+  names = each(
+    surnames,
+    surnames.reversed() + surnames,
+    guests.map(guest => guest.villager.full_name()),
+    guests.map(guest => copy guest.villager.title),
+  )
+  noun = if guests.size == 1 { "packet" } else { "packets" }
+  expect inquiry.ask("{each("compare", "the alibis of")} {names.join(", ")}")
+    == "Gladstone knows nobody by name, but the constable finds the {noun}.\n\n"
+      + packets.show(fete.garden, guests)
+}
