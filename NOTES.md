@@ -22,7 +22,7 @@ None.
 - The simplest tricks don't pick out the thief. Each ring shows someone who looks unlike the thief, counting the figures that he saw just once never singles out the thief, and only at the marrow table does anyone come or go between two looks.
 - A player who finds the thief by comparing opposite glimpses has earned it, so cases that allow it, such as case 11, are still dealt.
 - Questions and hints are free and unlimited. A hint comes only for the word `hint`, or a bare plea such as `I'm stuck`. A second hint at the same point gives the reasoning, but no hint names the thief. A hint may cite something that hasn't been asked about, and doesn't put it in the notebook.
-- A question is read by its key words, and each answer says what it's about. A line that names two guests shows one packet.
+- A question is read by its key words, and each answer says what it's about. A line that names guests shows the packet of each, in the order that `packets` has them.
 - Before or after a rock or a time is the nearest rock on that side, and for a spell or a bump, the nearest spell. Where there's none, he gives the "ten minutes" answer. If the question names something seen, he tells every glimpse of it on that side, or says only "Not before that." or "Not after that."
 - `after A and before B`, or `in A after B`, is all of the time that they share, and his denial for it is "Not in that time." Asked about two things, of which he saw one, he names the one that he denies. Asked who bumped him before or after, he leaves out a bump on the wrong side.
 - `A to B`, `A-B` and `between A and B` answer as listing everything from the earlier end to the later would, and so do `through` and `until`. A time needn't fall on a rock, and a range with no rock in it gets the "ten minutes" answer. If the ends are of different kinds, it's the rocks from one to the other. The bumps between two spells are just those.

@@ -63,8 +63,7 @@ pub fn Inquiry.answer(edit self, line: Str) -> Reply {
     :hint => @hint()
     :rules => briefing.rules()
     :packets => packets.show(fete.garden, fete.guests)
-    :packet(guest) => "Gladstone knows nobody by name, but the constable finds the packet.\n\n"
-      + packets.show(fete.garden, [fete.guests[guest]])
+    :packets_of(guests) => @find_packets(guests)
     :next => @tell_next()
     :everything => "\"One does not hurry a tortoise.\"\n\n{@tell_next()}"
     :rocks(rocks) => @tell_rocks(rocks)
@@ -83,6 +82,13 @@ pub fn Inquiry.answer(edit self, line: Str) -> Reply {
     :no_such(kind) => "The {kind.name}s are numbered from 1 to {kind.count}."
     :no_such_time => "\"I rocked once every ten minutes, from 2:00 to 4:50. The rest was sky.\""
   })
+}
+
+fn Inquiry.find_packets(self, guests: [GuestIndex]) -> Text {
+  fete = @evidence.fete
+  noun = if guests.size == 1 { "packet" } else { "packets" }
+  "Gladstone knows nobody by name, but the constable finds the {noun}.\n\n"
+    + packets.show(fete.garden, guests.map(guest => fete.guests[guest]))
 }
 
 fn Inquiry.tell_rocks(edit self, rocks: [Rock]) -> Text {

@@ -2,7 +2,7 @@
 import ./accusation { accused_in, accuses }
 import ./compass { Direction }
 import ./evidence { Bump, Fete, Spell, bump_count, spell_count }
-import ./guests { GuestIndex }
+import ./guests { GuestIndex, guest_count }
 import ./orders { order_in }
 import ./parts { Counted, Part }
 import ./phrases { names_a_stretch }
@@ -23,7 +23,7 @@ pub type Request =
   | rules
   | hint
   | packets
-  | packet(GuestIndex)
+  | packets_of(List<GuestIndex>)
   | next
   | everything
   | rocks(List<Rock>)
@@ -73,12 +73,22 @@ fn glimpse_question(wording: Wording, fete: Fete) -> Request? {
 
 const packet_words = "packet alibi guest suspect villager"
 
+// Returns them in the order of the packets.
+fn guests_named(wording: Wording, fete: Fete) -> List<GuestIndex> {
+  var named = List<GuestIndex>()
+  for guest in 0..guest_count {
+    if wording.names(fete.guests[guest].villager) { named.push(guest) }
+  }
+
+  named
+}
+
 // "Inspect" means the scuffs, unless the line has something else that can be examined.
 fn asks_for_scuffs(wording: Wording, fete: Fete) -> Bool {
   if wording.mentions("scuff groove furrow graze mark") { return true }
   wording.mentions("inspect")
     and not wording.mentions(packet_words)
-    and not fete.guests.any(guest => wording.names(guest.villager))
+    and guests_named(wording, fete).is_empty()
     and not topics_in(wording).any(topic => topic is :landmark(_))
 }
 
@@ -211,10 +221,7 @@ fn question(wording: Wording, fete: Fete) -> Request {
   if wording.mentions("note notebook") { return :notes }
   if is_meant_for_pencil(wording) { return :pencil_what }
   if numbered_question(wording, fete) is some(request) { return request }
-  if fete.guests.find_where(guest => wording.names(guest.villager)) is some(guest) {
-    return :packet(guest)
-  }
-
+  if guests_named(wording, fete) is [_, ..] { return :packets_of(guests_named(wording, fete)) }
   if wording.mentions(packet_words) { return :packets }
   remark = remark_on(wording)
   if remark == :culprit { return :remark(:culprit) }  // even though it mentions the marrow

@@ -4,7 +4,7 @@ fn request(line: Str) -> Request { Request.of(line, sample.afternoon().fete) }
 
 test "looking around" {
   expect request(each("packets", "Compare the alibis.", "who are the suspects?")) == :packets
-  expect request(each("burdock", "What is the Major's alibi?")) == :packet(2)
+  expect request(each("burdock", "What is the Major's alibi?")) == :packets_of([2])
   expect request(each("map", "look", "show me the garden")) == :map
   expect request("explain the rules") == :rules
   expect request(each("help", "?")) == :help
@@ -68,7 +68,7 @@ test "nothing doubtful counts as an accusation" {
     "accuse major of course not",
   )
   expect request(line) == :accuse_whom
-  expect request("it was plumb") == :packet(0)
+  expect request("it was plumb") == :packets_of([0])
 }
 
 test "questions about things and people" {

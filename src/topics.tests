@@ -56,7 +56,7 @@ test "inspect does as examine does for the packets, any guest or any landmark" {
     + guests.flat_map(villager => [copy villager.surname, copy villager.title])
     + Landmark.all.flat_map(landmark => words_for(:thing(landmark)))
   thing = each(things)
-  expect request("inspect {thing}") is :packets | :packet(_) | :about(_)
+  expect request("inspect {thing}") is :packets | :packets_of(_) | :about(_)
   for rest in ["", " at 3:10", " after rock 4", " and the scuffs"] {
     expect request("inspect {thing}{rest}") == request("examine {thing}{rest}")
   }
