@@ -382,3 +382,89 @@ test "comparing guests shows each one's packet" {
     '-----------------------'
     """
 }
+
+test "a dog, a small man, the stalls and the lawn each get their own answer" {
+  var inquiry = Inquiry(deal(7).evidence)
+  expect ask(edit inquiry, "did you see a dog?") == """
+    Gladstone blinks, which takes some time. "Ask me what happened next, or what I
+    saw, or who bumped me." (Or type help.)
+    """
+
+  expect ask(edit inquiry, "did you see a small man?") == """
+    "What you call the gnome? I never saw it. But people will stand in front of
+    things."
+    """
+
+  expect ask(edit inquiry, "what did you see at the stalls?") == """
+    Rock 7 at 3:00, in spell 2
+        "I swung well over to my left, and saw a row of hairy heads dangling from
+        poles. One was hit, and flew up to the lawn."
+    Rock 8 at 3:10, in spell 3
+        "I swung well over to my right, and saw someone tethered to the lawn by
+        the neck, with a long woolly rope."
+    Rock 9 at 3:20, in spell 3
+        "I swung well over to my left, and saw someone clicking two sticks, while
+        a sock grew upward out of them."
+    Rock 10 at 3:30, in spell 3
+        "I swung well over to my right, and saw the same as at 3:10: someone
+        trailing."
+    Rock 11 at 3:40, in spell 4
+        "I swung well over to my left, and saw a tall jellyfish on a stick, its
+        ribbons all reaching up for the grass."
+    Rock 12 at 3:50, in spell 4
+        "I swung well over to my right, and saw someone tethered to the lawn by
+        the neck, with a long woolly rope."
+    """
+
+  expect ask(edit inquiry, "notes") == """
+    SPELL 1   scuff: not inspected   facing: ?
+       1  (not asked)
+       2  (not asked)
+       3  (not asked)
+       4  (not asked)
+          ~ bump 1: (not asked)
+    SPELL 2   scuff: not inspected   facing: ?
+       5  (not asked)
+       6  (not asked)
+       7  left  stalls  hairy heads
+          ~ bump 2: (not asked)
+    SPELL 3   scuff: not inspected   facing: ?
+       8  right stalls  someone trailing
+       9  left  stalls  someone twining
+      10  right stalls  someone trailing
+          ~ bump 3: (not asked)
+    SPELL 4   scuff: not inspected   facing: ?
+      11  left  stalls  jellyfish
+      12  right stalls  someone trailing
+      13  (not asked)
+          ~ bump 4: (not asked)
+    SPELL 5   scuff: not inspected   facing: ?
+      14  (not asked)
+      15  (not asked)
+          ~ bump 5: (not asked)
+    SPELL 6   scuff: not inspected   facing: ?
+      16  (not asked)
+      17  (not asked)
+      18  (not asked)
+    """
+
+  expect ask(edit inquiry, "what did you see on the lawn?") == """
+    Rock 1 at 2:00, in spell 1
+        "I tipped a little to my left, and saw a striped hammock that bulged up
+        towards the lawn, for napping underneath."
+    Rock 2 at 2:10, in spell 1
+        "I tipped a little to my right, and saw green boots hanging from the lawn,
+        with legs dropping out."
+    Rock 3 at 2:20, in spell 1
+        "I tipped a little to my left, and saw the same as at 2:00: striped
+        hammock."
+    Rock 4 at 2:30, in spell 1
+        "I tipped a little to my right, and saw the same as at 2:10: green boots."
+    Rock 5 at 2:40, in spell 2
+        "I tipped a little to my left, and saw green boots hanging from the lawn,
+        with legs dropping out."
+    Rock 6 at 2:50, in spell 2
+        "I tipped a little to my right, and saw red boots hanging from the lawn,
+        with legs dropping out."
+    """
+}
