@@ -252,3 +252,42 @@ test "whichever guests are named, in whatever order, just their packets are show
     == "Gladstone knows nobody by name, but the constable finds the {noun}.\n\n"
       + packets.show(fete.garden, guests)
 }
+
+type Letter = u8 where 'a' <= it <= 'z'
+
+test "asked if he saw a thing that he doesn't know, he blinks and nothing is noted" (
+  letters: List<Letter>,
+  moves: List<Move>,
+) {
+  var inquiry = Inquiry(sample.clues())
+  for move in moves { _ = inquiry.ask(typed(move)) }
+  notes = inquiry.ask("notes")
+
+  // None of his words begins with zz.
+  thing =
+    each("a zz{letters.map(letter => "{Char(letter)}").join("")}", "an owl", "a small dog", "a man")
+  for ending in ["", "?", " at all?", " then?", " next?"] {
+    line = "{each("did", "Did", "Gladstone, did")} you see {thing}{ending}"
+    expect inquiry.ask(line).starts_with("Gladstone blinks")
+    expect inquiry.ask("notes") == notes
+  }
+}
+
+test "the lawn and the stalls are their six rocks, whatever has been told already" (
+  number: CaseNumber,
+  moves: List<Move>,
+) {
+  var inquiry = Inquiry(deal(number).evidence)
+  for move in moves { _ = inquiry.ask(typed(move)) }
+  for (place, rocks) in [
+    ("on the lawn", "1 to 6"),
+    ("at the stalls", "7 to 12"),
+    ("at the stalls and on the lawn", "1 to 12"),
+  ] {
+    for asking in ["what did you see", "what happened", "what was", "tell me everything you saw"] {
+      var asked = copy inquiry, listed = copy inquiry
+      expect asked.ask("{asking} {place}?") == listed.ask("rocks {rocks}")
+      expect asked.notebook == listed.notebook
+    }
+  }
+}

@@ -69,3 +69,18 @@ test "with anything else, inspect shows the scuffs" {
   expect request(each("inspect 2", "inspect spell 2", "inspect the scuff by the hedge in spell 2"))
     == :scuffs([1])
 }
+
+test "the small man is the gnome, and nothing else that's small is" {
+  expect request(each("did you see a small man?", "who was the very small man?", "small men"))
+    == :about([:landmark(:gnome)])
+  expect request("did you see a small white trapeze?") == :about([:landmark(:hoop)])
+}
+
+test "anything more exact comes before the lawn or the stalls" {
+  place = each("on the lawn", "at the stalls")
+  for asked in ["at 3:10", "in spell 2", "after rock 3", "by the cake stall", "first", "of boots"] {
+    expect request("what did you see {place} {asked}?") == request("what did you see {asked}?")
+  }
+}
+
+expect request(each("what did you see?", "what did you see a bit later?")) == :next
