@@ -27,6 +27,8 @@ None.
 - `after A and before B`, or `in A after B`, is all of the time that they share, and his denial for it is "Not in that time." Asked about two things, of which he saw one, he names the one that he denies. Asked who bumped him before or after, he leaves out a bump on the wrong side.
 - `A to B`, `A-B` and `between A and B` answer as listing everything from the earlier end to the later would, and so do `through` and `until`. A time needn't fall on a rock, and a range with no rock in it gets the "ten minutes" answer. If the ends are of different kinds, it's the rocks from one to the other. The bumps between two spells are just those.
 - A number goes with its noun, and `at 3` is three o'clock. So is a bare number from 2 to 5 after `before`, `after` or `between`, unless the line says what it counts. Without `pm`, 10:00 and 11:00 are in the morning. Asked about a rock or a spell, the scuff is that spell's, and the bumps are those on either side of it.
+- The small man is the gnome. Asked what he saw on the lawn or at the stalls, with nothing more exact in the line, he answers as for rocks 1 to 6, or 7 to 12.
+- `did you see a …` or `an …`, with nothing that he recognizes, gets "Gladstone blinks", and adds nothing to the notebook. `what did you see?` tells the next spell.
 - With the packets, a guest or a landmark, `inspect` does as `examine` does. Otherwise it shows the scuffs.
 - The notebook accepts a wrong bearing without comment. Only a hint points it out.
 - An accusation is `accuse` or `I accuse`, perhaps `the`, then one guest's surname, title or both, and perhaps one of a few set charges, such as `of theft` or `of stealing the marrow`. Mr and Mrs need their surnames. With any other word, or any mark but `.` and `!`, it doesn't count, and the constable says how to accuse.

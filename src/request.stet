@@ -6,7 +6,7 @@ import ./guests { GuestIndex, guest_count }
 import ./orders { order_in }
 import ./parts { Counted, Part }
 import ./phrases { names_a_stretch }
-import ./rocking { Rock }
+import ./rocking { Rock, reach_of, rock_count }
 import ./stretches {
   NoSuchTime, Relation, bumps_of, parts_of, relation_of, rocks_during, stretches_in,
 }
@@ -161,10 +161,37 @@ fn numbered_question(wording: Wording, fete: Fete) -> Request? {
   none
 }
 
+// Reads a question about all that he saw on the lawn or at the stalls.
+fn ring_question(wording: Wording) -> Request? {
+  if not wording.mentions("what happened see saw seen rock glimpse everything all more next") {
+    return none
+  }
+
+  var rocks = List<Rock>()
+  for rock in 0..rock_count {
+    is_named = match reach_of(rock) {
+      :lawn => wording.mentions("lawn")
+      :stalls => wording.mentions("stall")
+      :hedge => false  // It's a landmark, and so a topic.
+    }
+
+    if is_named { rocks.push(rock) }
+  }
+
+  if rocks.is_empty() { none } else { :rocks(rocks) }
+}
+
+fn asks_if_he_saw(wording: Wording) -> Bool {
+  (wording.has_phrase("did you see a") or wording.has_phrase("did you see an"))
+    and not wording.has_phrase("what did you see")
+}
+
 // Reads a question that only asks him to get on with it.
 fn open_question(wording: Wording, fete: Fete) -> Request? {
   if wording.mentions("happened") and wording.mentions("first") { return :spells([0]) }
   if glimpse_question(wording, fete) is some(request) { return request }
+  if ring_question(wording) is some(request) { return request }
+  if asks_if_he_saw(wording) { return :unclear }  // He would have recognized it by now.
   if wording.mentions("everything all whole") { return :everything }
   if wording.mentions("next then more continue happened see saw rock glimpse spell")
       or wording.words == ["go", "on"] {

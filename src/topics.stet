@@ -39,7 +39,10 @@ table habit_words(habit: Habit) -> Str {
 pub fn topics_in(wording: Wording) -> List<Topic> {
   var topics = List<Topic>()
   for landmark in Landmark.all {
-    if wording.mentions(landmark_words(landmark)) { topics.push(:landmark(landmark)) }
+    is_small_man = landmark == :gnome and wording.mentions("small") and wording.mentions("man men")
+    if is_small_man or wording.mentions(landmark_words(landmark)) {
+      topics.push(:landmark(landmark))
+    }
   }
 
   if wording.mentions("boot feet") {

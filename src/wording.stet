@@ -71,6 +71,11 @@ pub fn is_among(word: Str, choices: Str) -> Bool {
 
 pub fn Wording.mentions(self, choices: Str) -> Bool { @words.any(word => is_among(word, choices)) }
 
+// Whether these words come one after another.
+pub fn Wording.has_phrase(self, phrase: Str) -> Bool {
+  " {@words.join(" ")} ".contains(" {phrase} ")
+}
+
 pub fn Wording.is_only(self, choices: Str) -> Bool { @words is [word] and is_among(word, choices) }
 
 // A title has to be exact, since Mrs isn't the plural of Mr.
