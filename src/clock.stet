@@ -31,13 +31,16 @@ fn reading_at(words: [Text], at: Int, follows_noun: Bool) -> (Int, Int, WordCoun
 
   if time_in(words[at]) is some((hour, minute)) { return (hour, minute, 1) }
 
+  before = words.get(at - 1) else ""
   if minutes_at(words, at) is some((minutes, count))
       and hour_in(words.get(at + count + 1) else "") is some(hour) {
     if words.get(at + count) == "past" { return (hour, minutes, count + 2) }
 
     // "Ten to three" is a time, and "three to ten", "13 to 11" and "rocks ten to three" aren't.
-    is_usual = minutes % 5 == 0 and hour <= 6 and not follows_noun
-    is_time = is_usual or minutes > rock_count or words.get(at - 1) == "at"
+    // Nor is "explain 5 to 3", since there's no rock at that time to explain.
+    step = if before is "explain" | "inspect" { 10 } else { 5 }
+    is_usual = minutes % step == 0 and hour <= 6 and not follows_noun
+    is_time = is_usual or minutes > rock_count or before == "at"
     if words.get(at + count) == "to" and minutes > hour and is_time {
       return (hour - 1, 60 - minutes, count + 2)
     }
@@ -46,14 +49,14 @@ fn reading_at(words: [Text], at: Int, follows_noun: Bool) -> (Int, Int, WordCoun
   hour = try hour_in(words[at])
   second = words.get(at + 1) else ""
   if second is "oclock" | "pm" { return (hour, 0, 2) }
-  is_listed = follows_noun or hour > 6 or cardinal_in(words.get(at - 1) else "") is not none
+  is_listed = follows_noun or (hour > 6 and before != "at") or cardinal_in(before) is not none
   if second is "twenty" | "thirty" | "forty" | "fifty"
       or (second is "ten" | "fifteen" and not is_listed) {
     (minutes, count) = try minutes_at(words, at + 1)
     return (hour, minutes, count + 1)
   }
 
-  is_on_the_hour = 2 <= hour <= 5 and words.get(at - 1) == "at" and words.get(at - 2) != "look"
+  is_on_the_hour = 2 <= hour <= 5 and before == "at" and words.get(at - 2) != "look"
   if is_on_the_hour { (hour, 0, 1) } else { none }
 }
 

@@ -195,6 +195,9 @@ test "each end of a range is read as what it was given for" {
     ("rocks thirteen, fourteen, fifteen", 13, 15),
     ("explain one to three", 1, 3),
     ("explain 13 to 11", 11, 13),
+    ("explain 5 to 3", 3, 5),
+    ("explain 10 to 3", 6, 6),
+    ("the second to last rock", 17, 17),
     ("rocks ten to three", 3, 10),
     ("your rock at ten to three", 6, 6),
   )
@@ -301,6 +304,8 @@ test "before and after go with the right words" {
     ("did you see green boots at or before 2:40?", [4, 5][..]),
     ("did you see boots in spell 1 after 2:00?", [2][..]),
     ("did you see green boots after 2:30 and before 2:50?", [5][..]),
+    ("did you see green boots after the rock at 2:30?", [5, 6][..]),
+    ("did you see green boots before the end of spell 2?", [4, 5, 6][..]),
     ("did you glimpse green boots before 3?", [4, 5, 6][..]),
     ("when did you first see green boots before the theft?", [4, 5, 6][..]),
     ("when did you last see green boots after 2:30?", [5, 6][..]),

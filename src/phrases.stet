@@ -96,6 +96,11 @@ fn mentions_in(wording: Wording, usual: Counted) -> (List<Mention>, List<Text>) 
 
     if counted_by(word) is some(named) {
       kind = named
+    } else if words[at..] is ["second", "to", "last", ..] and not lead.has("from") {
+      counted = noun_for_ordinal(words[at + 3..]) else kind
+      point = Point.number(counted, counted.count - 1)
+      mentions.push(Mention { lead: replace(edit lead, []), point })
+      at += 2
     } else if is_ordinal(word) {
       counted = noun_for_ordinal(words[at + 1..]) else kind
       point = Point.number(counted, ordinal_in(word) else counted.count)

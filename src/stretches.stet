@@ -87,6 +87,7 @@ fn last_sides(words: [Text]) -> List<Text> {
   match words.last_items(3) {
     ["before" | "after", "and" | "or", "before" | "after"] => copy words.last_items(3)
     [.., "before" | "after"] => copy words.last_items(1)
+    [.., "before" | "after", "at"] => copy words.last_items(2)  // "after the rock at 2:30"
     else => []
   }
 }

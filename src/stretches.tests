@@ -13,4 +13,4 @@ expect parts_in(each("look at 3", "the third one"), :rock) == [:rock(2)]
 expect parts_in(each("a quarter past two", "at five"), :rock) fails NoSuchTime {}
 expect parts_in("rock twenty-one", :rock) fails Counted.rock
 expect parts_in("2:30 and 16:50", :rock) == [:rock(3), :rock(17)]
-expect parts_in(each("2:35", "5:00", "2:60"), :rock) fails NoSuchTime {}
+expect parts_in(each("2:35", "5:00", "2:60", "at eight ten"), :rock) fails NoSuchTime {}
