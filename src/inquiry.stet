@@ -92,6 +92,10 @@ fn Inquiry.find_packets(self, guests: [GuestIndex]) -> Text {
 }
 
 fn Inquiry.tell_rocks(edit self, rocks: [Rock]) -> Text {
+  claim every rock: Rock {
+    @notebook.has_rock[rock] == ((old @notebook).has_rock[rock] or rocks.has(rock))
+  }
+
   for rock in rocks { @notebook.note_rock(rock) }
   @latest_rocks = copy rocks
   rocks.map(rock => testimony.glimpse(@evidence, rock)).join("\n")
@@ -142,6 +146,19 @@ fn Inquiry.tell_about_then(edit self, topics: [Topic], rocks: [Rock], relation: 
 
 // Returns none if none of these rocks showed it.
 fn Inquiry.tell_sightings(edit self, topic: Topic, among: [Rock]) -> Text? {
+  // He never denies a thing that he saw.
+  claim (result is none) == every rock in among { not topic.covers(@evidence.sights[rock]) }
+
+  // The notebook gains each glimpse of it among these rocks, and nothing else.
+  claim every rock: Rock {
+    @notebook.has_rock[rock]
+      == ((old @notebook).has_rock[rock]
+        or (among.has(rock) and topic.covers(@evidence.sights[rock])))
+  }
+
+  claim @notebook.has_bump == old @notebook.has_bump
+    and @notebook.has_scuff == old @notebook.has_scuff
+
   rocks = among.filter(rock => topic.covers(@evidence.sights[rock]))
   if rocks.is_empty() { return none }
 

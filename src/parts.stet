@@ -65,6 +65,8 @@ pub data Span { start: Edge, end: Edge }
 
 pub fn Span.at(minute: Minute) -> Span { Span { start: minute, end: minute + 1 } }
 
+pub spec fn Span.has(self, minute: Int) -> Bool { @start <= minute < @end }
+
 pub fn Span.overlaps(self, other: Span) -> Bool { max(@start, other.start) < min(@end, other.end) }
 
 // A spell runs from its first rock to its last. Nobody timed the bumps, so each has the whole gap

@@ -242,6 +242,8 @@ fn asks_for_hint(wording: Wording) -> Bool {
 }
 
 fn question(wording: Wording, fete: Fete) -> Request {
+  claim if succeeds { result is not (:accuse(_) | :quit | :pencil(_, _)) }
+
   if asks_for_hint(wording) { return :hint }
   if wording.mentions("rule instruction") { return :rules }
   if wording.mentions("map plan compass") or wording.is_only("look") { return :map }

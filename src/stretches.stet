@@ -2,7 +2,7 @@
 import ./evidence { Bump, Fete }
 import ./parts { Counted, Part, Span, numbered }
 import ./phrases { Phrase, Point, phrases_in }
-import ./rocking { Rock, minute_of, minutes_per_day, rock_count }
+import ./rocking { Minute, Rock, minute_of, minutes_per_day, rock_count }
 import ./wording { Wording }
 
 pub type NoSuchTime {}
@@ -100,6 +100,11 @@ fn includes_itself(phrase: Phrase) -> Bool {
 
 // Returns all the time on one side of this stretch.
 fn Stretch.beyond(self, side: Relation) -> Stretch {
+  claim every minute: Minute {
+    result.span.has(minute)
+      == if side == :before { minute < @span.start } else { minute >= @span.end }
+  }
+
   span = if side == :before {
     Span { start: 0, end: @span.start }
   } else {
@@ -159,6 +164,11 @@ pub fn parts_of(stretches: [Stretch], fete: Fete) -> List<Part> {
 
 // Returns every rock in the stretches, and not just the nearest.
 pub fn rocks_during(stretches: [Stretch]) -> List<Rock> {
+  // He rocks every ten minutes from two o'clock.
+  claim every rock: Rock {
+    result.has(rock) == any stretch in stretches { stretch.span.has(14 * 60 + 10 * rock) }
+  }
+
   var rocks = List<Rock>()
   for rock in 0..rock_count {
     if stretches.any(stretch => stretch.span.overlaps(Span.at(minute_of(rock)))) {
