@@ -67,7 +67,8 @@ test "he doesn't deny having looked at a spot that someone was hiding" {
 const vocabulary =
   "face erase rock spell bump scuffs explain before after last next map notes hint "
     + "packets rules help 0 1 2 5 6 7 18 19 -1 99999999999999999999 3:10 2:65 oclock n se west who "
-    + "green boots marrow sack hedge plumb mrs the of i ? why thief everything happened first"
+    + "green boots marrow sack hedge plumb mrs the of i ? why thief everything happened first "
+    + "to - and or between at 3 4:05 ten past one second inspect thrift lawn stalls see small man"
 
 test "any mix of words gets a reply that fits the screen, and never ends the game" (
   number: CaseNumber,

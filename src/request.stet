@@ -116,8 +116,9 @@ const bump_verbs = "bumped spin spun struck passer"
 
 // Reads a question about something that he saw before or after some moment.
 fn sighting_question(wording: Wording, fete: Fete) -> Request? {
+  if not wording.mentions("before after") { return none }
   topics = topics_in(wording)
-  if topics.is_empty() or not wording.mentions("before after") { return none }
+  if topics.is_empty() { return none }
   has_bump = wording.mentions("bump") or wording.mentions(bump_verbs)
   if not (has_bump or wording.mentions("spell rock glimpse") or names_a_stretch(wording)) {
     return none

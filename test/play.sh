@@ -24,6 +24,13 @@ yes 'rock 3' | head -n 150000 | tr '\n' ' ' | "$PROGRAM" 9223372036854775807 > o
 expect_text 'Rock 3 at 2:20'
 expect_text 'stays open'
 
+# A megabyte of ranges, and one of before and after.
+yes 'rocks 4 to 6' | head -n 80000 | tr '\n' ' ' | "$PROGRAM" 7 > out
+[ "$(grep -c '^Rock ' out)" = 3 ]
+yes 'green boots after 2:30 or' | head -n 40000 | tr '\n' ' ' | "$PROGRAM" 7 > out
+expect_text 'Rock 5 at 2:40'
+[ "$(grep -c '^Rock ' out)" = 1 ]
+
 # Input that can't be read.
 status=0
 "$PROGRAM" 7 < . > out 2> errors || status=$?
