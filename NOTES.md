@@ -1,7 +1,9 @@
 # Notes
 
 ## Open questions
-None.
+- Should `who bumped you between rocks 7 and 8?` tell only a bump that falls between them? Here it answers as its listing would, with the bumps on either side of those rocks' spells, so some are from outside the range. The ticket made an exception only for `between spells`.
+- What is `between 3 and 8`? Here both ends count the same thing, so it's rocks 3 to 8, though a bare 3 would be o'clock. It's o'clock only if the other end is a time, or is from 1 to 6.
+- Should `did you see a dog on the lawn?` or `… at 3:10?` get the blink? Here he recognizes the place or the time, and tells those rocks.
 
 ## Rules that must always hold
 1. The tortoise never lies. Every glimpse follows from which way he lay and how far he tipped, and what he says of a bump, or a scuff shows, is what happened.
@@ -10,6 +12,9 @@ None.
 4. Nothing spoils the answer. The notebook holds only what I've found out, and the map follows my bearings, right or wrong.
 5. A question or a slip of the keyboard never counts as an accusation, and a question never changes my bearings or leaves the game.
 6. When I accuse someone, I'm told truly whether I was right, and I hear the whole story, down to the flop.
+7. An answer about a stretch of the afternoon leaves out nothing that I asked for, and adds nothing from outside it.
+8. The tortoise never denies a thing that he saw in the time that I asked about.
+9. The notebook gains just what I was told.
 
 ## Other rules
 - There's one accusation, and then the true story is told, whether it was right or wrong.

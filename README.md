@@ -11,6 +11,8 @@ Work out which way he faced between each bump and the next, and his nonsense tur
     what happened first?
     what do you mean?
     did you see green boots?
+    did you see green boots after 2:30?
+    rocks 1 to 6
     inspect the scuffs
     packets
     face 1 north
@@ -20,12 +22,22 @@ Work out which way he faced between each bump and the next, and his nonsense tur
 
 When you're sure, type `accuse` and a surname. You get one go. `help` lists everything, and `quit` leaves.
 
+## What he understands
+He goes by key words, and can't understand all English. He knows:
+- rocks, spells, scuffs and bumps, by number or by the clock, as in `rock 8` or `ten to three`
+- ranges of those, as in `scuffs 1-3` or `between 3:05 and 3:35`, and `before` or `after` just ahead of one
+- the things that he saw, in his words or yours, and the lawn and the stalls
+- the guests' names, which bring their packets, as in `compare tansy and borage`
+
+That's the limit: he skips other words, and answers what's left. So `not`, `except` and `since` do nothing, and `before the theft` doesn't narrow a question. `did you see a dog?` gets a blink, but `did you see the dog?` tells the next spell. A range tells every glimpse in it, whatever else you name, and `who did you see at the stalls?` tells everyone that he saw anywhere. Each glimpse is headed with its rock and time, so you can tell what he took you to mean.
+
 ## What's proved
-Apart from reading your line, the verdict and what's kept hidden, these are about the facts of a case, before they're put into words.
+Apart from reading your line, choosing the glimpses to tell, the verdict and what's kept hidden, these are about the facts of a case, before they're put into words.
 - **The tortoise never lies.** Each glimpse shows who or what was at the spot that he looked at, and each scuff and remembered bump agrees with the ways he faced. His rocks go to opposite sides by turns, six to each ring, and his left is a quarter turn clockwise from his head.
 - **The afternoon is as the story tells it.** No two guests share a name or a position, and every bump turns him. Only the thief moves, and is glimpsed away on the lawn, at the marrow table and at the hedge, in that order. At most two scuffs are trampled.
 - **Only an accusation counts as one.** A line counts just if it has no question mark and is, word for word, a set opening, one guest's name and perhaps a listed charge. It falls on that guest, and has no other villager's title or surname in it. The ending comes once, for that guest, and for no other line. The proof takes the lists, and the splitting of a line into words, as they are, so those are only tested.
 - **A question costs nothing.** A line with a question mark never ends the game or changes a bearing. For a question without its mark, that's only tested. Reading a line can't panic.
+- **He doesn't deny what he saw.** Once he has a thing and a stretch of time, he looks at just the rocks in that time, and finds nothing only if none of them showed it. The notebook gains those glimpses and no other evidence. Working out the thing and the time from your words, which sights count as the thing, and the words of his answer are only tested.
 - **The verdict is true.** It ends by saying whether you were right, and naming the real thief. That the ending prints it intact is only tested. The ending can't panic.
 - **The notebook and the map show nothing unasked.** Their text is the same whatever the glimpses, scuffs and bumps that haven't been noted, though the notebook always shows which rocks fall in which spell. The map puts each noted glimpse at the spot that your bearing gives, right or wrong. What gets noted, and how a spot is drawn or listed, are only tested.
 - **The constable's advice is right.** Until your six bearings are right, he has a true one that you lack, and he doubts just the earliest wrong one. A hint can't panic. Its wording is only tested.
@@ -34,7 +46,7 @@ Apart from reading your line, the verdict and what's kept hidden, these are abou
 A deal draws cases until one passes its checks. It's proved that a case which passes has each of these. That a deal soon finds one is only tested, on every case up to 9999 and some beyond.
 - **Exactly one guest fits.** The real thief fits the evidence, and no innocent guest does, whichever ways he's supposed to have faced. Only the true facings fit.
 - **You needn't guess.** Whichever true facings you've found so far, another follows directly from its spell's scuff and landmarks, and the bumps beside it. With all six, a single glimpse clears each innocent guest, and none clears the thief.
-- **You need the scuffs for that.** Without them, those steps come to a stop. Trying every story may still find the thief (see NOTES.md).
+- **You need the scuffs for that.** Without them, those steps come to a stop. Trying every story may still find the thief.
 - **Two shortcuts are closed.** Each ring shows someone who looks unlike the thief, and only at the marrow table does anyone come or go between two looks at one spot.
 
 ## What's only tested
@@ -42,8 +54,9 @@ Most of these use a test player who has only the printed text, on 50 to 200 numb
 - The wording, the packets and the map. That player tries every story, and finds just one that fits.
 - That the notebook, the map, the constable's translations and the answers about a thing all agree with the tortoise's words.
 - That the retelling has who stood where, and each deed's time and place, and that the reason given for a wrong accusation is true.
-- That counting the figures doesn't pick out the thief. Comparing opposite glimpses sometimes does (see NOTES.md).
+- That counting the figures doesn't pick out the thief. Comparing opposite glimpses sometimes does, and that's allowed.
 - That the notebook notes just what you've been told, and that no hint names a guest. The build also refuses code in play that deals a case, calls `solve` or tells the story.
+- That a range answers as its listing would, that before and after find the nearest rock or spell, and that every guest you name gets a packet.
 - Understanding your questions, and that no answer panics. That no slip of one key in `accuse NAME` accuses someone else, and that sample orders to pencil, erase or quit survive a slip or do nothing.
 
 ## Where things are
@@ -52,6 +65,6 @@ Most of these use a test player who has only the printed text, on 50 to 200 numb
 | compass, rocking, garden, villagers, guests | The world |
 | afternoon, evidence | What happened, and what can be found out about it |
 | staging, deduction, mystery | Making up a case, solving it, and dealing it if it's fair |
-| wording, request, accusation, orders, parts, topics | Reading the player's line |
+| wording, request, accusation, orders, clock, phrases, parts, stretches, topics | Reading the player's line |
 | inquiry, notebook, hints | Play, which is given the evidence and never the truth |
 | briefing, testimony, scuffs, packets, plan, story, page | What's printed |
