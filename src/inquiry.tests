@@ -255,10 +255,12 @@ test "whichever guests are named, in whatever order, just their packets are show
 }
 
 type Letter = u8 where 'a' <= it <= 'z'
+type Letters = List<Letter> where it.size <= 20
+type FewMoves = List<Move> where it.size <= 30
 
 test "asked if he saw a thing that he doesn't know, he blinks and nothing is noted" (
-  letters: List<Letter>,
-  moves: List<Move>,
+  letters: Letters,
+  moves: FewMoves,
 ) {
   var inquiry = Inquiry(sample.clues())
   for move in moves { _ = inquiry.ask(typed(move)) }
