@@ -1,20 +1,21 @@
 # Notes
 
 ## Open questions
-- Should `who bumped you between rocks 7 and 8?` tell only a bump that falls between them? Here it answers as its listing would, with the bumps on either side of those rocks' spells, so some are from outside the range. The ticket made an exception only for `between spells`.
-- What is `between 3 and 8`? Here both ends count the same thing, so it's rocks 3 to 8, though a bare 3 would be o'clock. It's o'clock only if the other end is a time, or is from 1 to 6.
-- Should `did you see a dog on the lawn?` or `… at 3:10?` get the blink? Here he recognizes the place or the time, and tells those rocks.
+None.
 
 ## Rules that must always hold
 1. The tortoise never lies. Every glimpse follows from which way he lay and how far he tipped, and what he says of a bump, or a scuff shows, is what happened.
 2. Exactly one guest fits the evidence, and that guest is the thief.
 3. I never have to guess. Each way he faced can be worked out in turn from what I'm shown, and the thief follows from that.
 4. Nothing spoils the answer. The notebook holds only what I've found out, and the map follows my bearings, right or wrong.
-5. A question or a slip of the keyboard never counts as an accusation, and a question never changes my bearings or leaves the game.
+5. A question or a slip of the keyboard never counts as an accusation, and a question never changes my bearings, crosses anyone off or leaves the game.
 6. When I accuse someone, I'm told truly whether I was right, and I hear the whole story, down to the flop.
 7. An answer about a stretch of the afternoon leaves out nothing that I asked for, and adds nothing from outside it.
 8. The tortoise never denies a thing that he saw in the time that I asked about.
 9. The notebook gains just what I was told.
+10. The guests' answers and the lineup follow from my notebook and the packets alone, so confronting never gives the thief away.
+11. With true bearings, every innocent guest can be crossed off, and the thief never can.
+12. I'm told PROVED only when my own evidence truly leaves nobody but the thief.
 
 ## Other rules
 - There's one accusation, and then the true story is told, whether it was right or wrong.
@@ -31,13 +32,20 @@
 - Before or after a rock or a time is the nearest rock on that side, and for a spell or a bump, the nearest spell. Where there's none, he gives the "ten minutes" answer. If the question names something seen, he tells every glimpse of it on that side, or says only "Not before that." or "Not after that."
 - `after A and before B`, or `in A after B`, is all of the time that they share, and his denial for it is "Not in that time." Asked about two things, of which he saw one, he names the one that he denies. Asked who bumped him before or after, he leaves out a bump on the wrong side.
 - `A to B`, `A-B` and `between A and B` answer as listing everything from the earlier end to the later would, and so do `through` and `until`. A time needn't fall on a rock, and a range with no rock in it gets the "ten minutes" answer. If the ends are of different kinds, it's the rocks from one to the other. The bumps between two spells are just those.
+- Asked who bumped him in a range of rocks or times, he tells only the bumps that could have fallen inside it, or says "Not in that time." A bump could have fallen at any minute between two spells, so the range needs no rock in it. That goes for `after A and before B` too, and for a range whose ends are of different kinds.
+- Both ends of a range count the same thing, so `between 3 and 8` is rocks 3 to 8, or bumps in a question about bumps, though a bare 3 would be o'clock. It's o'clock only if the other end is a time, or is from 1 to 6.
 - A number goes with its noun, and `at 3` is three o'clock. So is a bare number from 2 to 5 after `before`, `after` or `between`, unless the line says what it counts. Without `pm`, 10:00 and 11:00 are in the morning. Asked about a rock or a spell, the scuff is that spell's, and the bumps are those on either side of it.
 - The small man is the gnome. Asked what he saw on the lawn or at the stalls, with nothing more exact in the line, he answers as for rocks 1 to 6, or 7 to 12.
-- `did you see a …` or `an …`, with nothing that he recognizes, gets "Gladstone blinks", and adds nothing to the notebook. `what did you see?` tells the next spell.
+- `did you see a …` or `an …`, with nothing that he recognizes, gets "Gladstone blinks", and adds nothing to the notebook. If he recognizes a place or a time, as in `did you see a dog on the lawn?` or `… at 3:10?`, he tells those rocks. `what did you see?` tells the next spell.
 - With the packets, a guest or a landmark, `inspect` does as `examine` does. Otherwise it shows the scuffs.
 - The notebook accepts a wrong bearing without comment. Only a hint points it out.
 - An accusation is `accuse` or `I accuse`, perhaps `the`, then one guest's surname, title or both, and perhaps one of a few set charges, such as `of theft` or `of stealing the marrow`. Mr and Mrs need their surnames. With any other word, or any mark but `.` and `!`, it doesn't count, and the constable says how to accuse.
 - An order is a set phrase, such as `face 2 north-east`, `in spell 2 he faced south`, `erase 2` or `quit`. With any other word, or any mark but `. , : ! - "`, it changes nothing.
+- `confront` is an order too: then a guest, named as in an accusation, perhaps `with`, perhaps `rock`, and a number. Any other line that begins with those letters, even `confronting` or `confront hint`, changes nothing and is told the form. So is one that names someone who isn't at this fête, whatever its number.
+- A confrontation gets the first answer that applies: the rock isn't in the notebook; it showed nobody; its spell has no bearing; by that bearing, right or wrong, the figure is at some guest's position and has that guest's mark; the guest lacks the figure's mark, and is crossed off; or the guest repeats the packet's quotation. Only crossing off changes anything, and every rock that crosses a guest off is remembered.
+- `lineup` shows each guest as a suspect, or with the lowest rock that crosses them off. While anyone is crossed off, `notes` ends with it. Guests are always listed in the packets' order.
+- Changing or erasing a bearing cancels every crossing-off by that spell's rocks, and the answer names any guests whom that frees. Putting the bearing back doesn't restore them, and pencilling the one that's already there cancels nothing.
+- A guest is ruled out only by a crossing-off whose bearing is true. A right accusation is PROVED if the other five are ruled out, even if a wrong bearing has crossed off the thief too. Otherwise it's NOT PROVED, and all who are left are named. After a wrong one, I'm told the lowest rock that crossed off the thief, if any did. Every ending counts the hints given, repeats included.
 - `quit` or the end of the input leaves the case open, and doesn't give the answer. Nothing is saved.
 - Case numbers start at 1, and a random one is at most 9999. Every number keeps the case that it deals now, so how cases are drawn mustn't change.
 - The exit code is 0 however the game ends, 2 for a bad argument, 1 if the input can't be read, and 101 if the output can't be written.
