@@ -223,6 +223,61 @@ test "the bumps between two spells are just those" {
     == Told { bumps }
 }
 
+// Expects just the bumps that could have come from the first of these minutes to the last. Bump n
+// comes after rock 3n, and before rock 3n + 1.
+fn expect_bumps_inside(range: Str, first: Int, last: Int) {
+  bumps = up_to(5).filter(n => first < minutes_at(3 * n + 1) and last > minutes_at(3 * n))
+  line = "who bumped you {range}?"
+  wanted = if bumps.is_empty() {
+    ("\"Not in that time.\"", outcome_of("help").1)
+  } else {
+    outcome_of("bumps {bumps.map(n => "{n}").join(", ")}")
+  }
+
+  expect (line, outcome_of(line)) == (line, wanted)
+}
+
+test "a range of rocks has just the bumps that could have fallen inside it" {
+  (one, other) = (each(1..=18), each(1..=18))
+  for range in ranges_of("rock {one}", "rock {other}") + ["in rocks {one} to {other}"] {
+    expect_bumps_inside(range, minutes_at(min(one, other)), minutes_at(max(one, other)))
+  }
+}
+
+test "so has a range of times" (one: PastOne, other: PastOne) {
+  for range in ranges_of(on_the_clock(one), on_the_clock(other)) {
+    expect_bumps_inside(range, min(one, other), max(one, other))
+  }
+}
+
+test "so has a short range, with or without a rock in it" {
+  (first, length) = (each(55..=95), each(0, 1, 8, 10))
+  last = first + length
+  expect_bumps_inside("between {on_the_clock(first)} and {on_the_clock(last)}", first, last)
+  expect_bumps_inside(
+    "after {on_the_clock(first - 1)} and before {on_the_clock(last + 1)}",
+    first,
+    last,
+  )
+}
+
+test "a range of bumps to tell may have ends of different kinds, or be one of a list" {
+  (range, bumps) = each(
+    ("from spell 2 to rock 8", [2][..]),
+    ("between bump 1 and 3:10", [1, 2][..]),
+    ("between 3 and 4", [3, 4][..]),
+    ("in rocks 3 to 4 and 12 to 13", [1, 4][..]),
+    ("in rocks 4 to 6 and at rock 18", [5][..]),
+    ("between 2:21 and 2:29 or after rock 18", [1][..]),
+    ("in spells 2 to 3", [1, 2, 3][..]),  // A range of spells is still its listing.
+  )
+  expect told_for("who bumped you {range}?") == Told { bumps }
+}
+
+test "a single time with no rock at it still gets the ten minutes" {
+  expect outcome_of("who bumped you {each("", "in rocks 1 to 6 or ")}at 2:25?").0 == ten_minutes
+}
+
 // Every way to name a moment or a stretch, with its first and last minute, as `minutes_at` counts.
 fn moments() -> List<(Text, Int, Int)> {
   var found = List<(Text, Int, Int)>()

@@ -13,6 +13,7 @@ pub data Phrase {
   lead: List<Text>,  // the words since the last phrase
   from: Point,
   to: Point,
+  is_range: Bool,     // even if its ends are the same, as in "rocks 8 to 8"
   trail: List<Text>,  // the rest of the line, if this is its last phrase
   is_exact: Bool,     // as "rock 2", "2:10" and a range are, and "first" and "two" aren't
 }
@@ -28,7 +29,8 @@ pub fn phrases_in(wording: Wording, usual: Counted) -> List<Phrase> {
   var phrases = List<Phrase>(), at = 0
   while at < mentions.size {
     from = mentions[at]
-    if at + 1 < mentions.size and is_range(from, mentions[at + 1]) { at += 1 }
+    has_two_ends = at + 1 < mentions.size and is_range(from, mentions[at + 1])
+    if has_two_ends { at += 1 }
     to = mentions[at]
     at += 1
 
@@ -41,6 +43,7 @@ pub fn phrases_in(wording: Wording, usual: Counted) -> List<Phrase> {
       lead: from.lead,
       from: from.read(is_oclock),
       to: to.read(is_oclock),
+      is_range: has_two_ends,
       trail: if at == mentions.size { copy rest } else { [] },
       is_exact: is_oclock or from.follows_noun or from.point != to.point,
     })

@@ -468,3 +468,54 @@ test "a dog, a small man, the stalls and the lawn each get their own answer" {
         with legs dropping out."
     """
 }
+
+test "in a range, he tells only the bumps that could have fallen inside it" {
+  var inquiry = Inquiry(deal(7).evidence)
+  expect ask(edit inquiry, "who bumped you between rocks 7 and 8?") == """
+    Bump 2, between spells 2 and 3
+        "I was struck by the goat from Pets' Corner. My head swung three eighths
+        of a turn, one way or the other. I was too giddy to say which."
+    """
+
+  expect ask(edit inquiry, "who bumped you between rocks 8 and 10?") == `"Not in that time."`
+  expect ask(edit inquiry, "who bumped you between 3:05 and 3:35?") == """
+    Bump 2, between spells 2 and 3
+        "I was struck by the goat from Pets' Corner. My head swung three eighths
+        of a turn, one way or the other. I was too giddy to say which."
+    Bump 3, between spells 3 and 4
+        "I was struck by a child with a large balloon. My head swung three eighths
+        of a turn to the right."
+    """
+
+  expect ask(edit inquiry, "notes") == """
+    SPELL 1   scuff: not inspected   facing: ?
+       1  (not asked)
+       2  (not asked)
+       3  (not asked)
+       4  (not asked)
+          ~ bump 1: (not asked)
+    SPELL 2   scuff: not inspected   facing: ?
+       5  (not asked)
+       6  (not asked)
+       7  (not asked)
+          ~ bump 2: three eighths of a turn, one way or the other
+    SPELL 3   scuff: not inspected   facing: ?
+       8  (not asked)
+       9  (not asked)
+      10  (not asked)
+          ~ bump 3: three eighths of a turn to the right
+    SPELL 4   scuff: not inspected   facing: ?
+      11  (not asked)
+      12  (not asked)
+      13  (not asked)
+          ~ bump 4: (not asked)
+    SPELL 5   scuff: not inspected   facing: ?
+      14  (not asked)
+      15  (not asked)
+          ~ bump 5: (not asked)
+    SPELL 6   scuff: not inspected   facing: ?
+      16  (not asked)
+      17  (not asked)
+      18  (not asked)
+    """
+}

@@ -101,11 +101,12 @@ fn scuff_question(wording: Wording, fete: Fete) -> Request {
 fn bump_question(wording: Wording, fete: Fete) -> Request {
   stretches = stretches_in(wording, :bump, fete)
   if stretches.is_empty() { return :bumps(List.filled_by(bump_count, bump => bump)) }
-  named = parts_of(stretches, fete)
 
-  // In "after bump 2" or "between bump 1 and 3:10", the bump only says when.
-  if stretches.all(stretch => stretch.has_bump_end and stretch.unit != :bump) {
-    return glimpses_of(named, fete)
+  // In "after bump 2" or "between bump 1 and 3:10", the bump only says when, and he tells what he
+  // saw unless he's asked who bumped him in that range.
+  if stretches.all(stretch => stretch.has_bump_end and stretch.unit != :bump)
+      and not (wording.has_phrase("who bumped") and stretches.any(stretch => stretch.is_range)) {
+    return glimpses_of(parts_of(stretches, fete), fete)
   }
 
   bumps = bumps_of(stretches, fete)

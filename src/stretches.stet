@@ -1,5 +1,5 @@
 // The stretches of the afternoon that a question asks about, and what falls in each.
-import ./evidence { Bump, Fete }
+import ./evidence { Bump, Fete, bump_count }
 import ./parts { Counted, Part, Span, numbered }
 import ./phrases { Phrase, Point, phrases_in }
 import ./rocking { Minute, Rock, minute_of, minutes_per_day, rock_count }
@@ -17,7 +17,13 @@ pub table Relation | denial: Str {
 }
 
 // It's told in rocks, spells or bumps, whichever is its unit.
-pub data Stretch { relation: Relation, span: Span, unit: Counted, has_bump_end: Bool }
+pub data Stretch {
+  relation: Relation,
+  span: Span,
+  unit: Counted,
+  has_bump_end: Bool,
+  is_range: Bool,  // as "A to B" and "after A and before B" are, and "A" and "after A" aren't
+}
 
 // Whether "before" or "after" went into it.
 pub fn Stretch.is_relative(self) -> Bool { @relation is :before | :after | :within }
@@ -59,6 +65,7 @@ fn Stretch.of(phrase: Phrase, fete: Fete) -> Stretch {
     span: Span { start: min(from.start, to.start), end: max(from.end, to.end) },
     unit: if from_unit == to_unit { from_unit } else { :rock },
     has_bump_end: from_unit == :bump or to_unit == :bump,
+    is_range: phrase.is_range,
   }
 }
 
@@ -111,7 +118,8 @@ fn Stretch.beyond(self, side: Relation) -> Stretch {
     Span { start: @span.end, end: minutes_per_day }
   }
 
-  Stretch { ..self, relation: side, span, unit: if @unit == :bump { :spell } else { @unit } }
+  unit = if @unit == :bump { :spell } else { @unit }
+  Stretch { ..self, relation: side, span, unit, is_range: false }
 }
 
 // Returns what two stretches in a row come to, if one narrows the other and they aren't a list.
@@ -135,6 +143,7 @@ fn combined(previous: Stretch, was_exact: Bool, next: Stretch, phrase: Phrase) -
     span: Span { start: max(one.start, other.start), end: min(one.end, other.end) },
     unit: if units.has(:bump) { :bump } else if units.has(:rock) { :rock } else { :spell },
     has_bump_end: previous.has_bump_end or next.has_bump_end,
+    is_range: previous.is_range or next.is_range or (previous.is_relative() and next.is_relative()),
   }
 }
 
@@ -179,20 +188,35 @@ pub fn rocks_during(stretches: [Stretch]) -> List<Rock> {
   rocks
 }
 
-// Returns the bumps beside each part. Before, after or between spells, those on the wrong side
-// don't count.
+fn Stretch.could_hold(self, bump: Bump, fete: Fete) -> Bool {
+  Part.bump(bump).span(fete).overlaps(@span)
+}
+
+// Returns the bumps that could have fallen inside each range of rocks or times, and those beside
+// each other part. Before, after or between spells, those on the wrong side don't count. Fails as
+// `parts_of` does, except that a range needs no rock in it.
 pub fn bumps_of(stretches: [Stretch], fete: Fete) -> List<Bump> {
-  var bumps = Set<Bump>()
+  var bumps = Set<Bump>(), has_found_a_time = false
   for stretch in stretches {
+    if stretch.is_range and stretch.unit == :rock {
+      for bump in 0..bump_count {
+        if stretch.could_hold(bump, fete) { bumps.add(bump) }
+      }
+
+      has_found_a_time = true
+      continue
+    }
+
     named = stretch.parts(fete)
+    if named.is_empty() and not stretch.is_relative() { fail NoSuchTime {} }
+    if not named.is_empty() { has_found_a_time = true }
     beside = named.flat_map(part => part.bumps(fete))
     is_inside_only = stretch.is_relative()
       or (stretch.relation == :between and stretch.unit == :spell and named.size > 1)
-    bumps.extend(
-      beside.filter(bump => not is_inside_only or Part.bump(bump).span(fete).overlaps(stretch.span))
-    )
+    bumps.extend(beside.filter(bump => not is_inside_only or stretch.could_hold(bump, fete)))
   }
 
+  if not has_found_a_time { fail NoSuchTime {} }
   bumps.keys()
 }
 
