@@ -61,7 +61,7 @@ spec fn mentions(line: Str, villager: Villager) -> Bool {
   words_of(line).has(surnames[Int(villager)]) or words_of(line).has(titles[Int(villager)])
 }
 
-fn villager_named(words: [Text]) -> Villager? {
+pub fn villager_named(words: [Text]) -> Villager? {
   claim every villager: Villager { (result == villager) == is_name_of(words, villager) }
 
   Villager.all.first_where(villager => {

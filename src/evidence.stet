@@ -4,6 +4,7 @@ import ./compass { Axis, Direction, Eighths }
 import ./garden { Garden, Landmark }
 import ./guests { Guest, GuestIndex, Mark, guest_count }
 import ./rocking { Rock, Side, Spot, reach_of, rock_count, scuff_left_by, spot_seen }
+import ./villagers { Villager }
 
 // A spell is the time between two bumps, when he faces one way. Bump n ends spell n.
 pub const spell_count = 6
@@ -26,6 +27,11 @@ pub fn Fete.rocks_in(self, spell: Spell) -> List<Rock> {
 // Whether this rock showed the same spot as the last one to that side, whichever way he faced.
 pub fn Fete.is_second_look(self, rock: Rock) -> Bool {
   rock >= 2 and @spell_of[rock - 2] == @spell_of[rock] and reach_of(rock - 2) == reach_of(rock)
+}
+
+// Returns none for a villager who isn't at this fête.
+pub fn Fete.find_guest(self, villager: Villager) -> GuestIndex? {
+  @guests.find_where(guest => guest.villager == villager)
 }
 
 // Returns the guest whose packet gives this spot.

@@ -2,6 +2,7 @@
 import ./accusation { accuses }
 import ./briefing
 import ./compass { Direction }
+import ./confrontation
 import ./deduction { is_solvable }
 import ./evidence { Bump, Evidence, Spell, bump_count, spell_count }
 import ./guests { GuestIndex }
@@ -79,6 +80,8 @@ pub fn Inquiry.answer(edit self, line: Str) -> Reply {
     :notes => @notebook.show(@evidence)
     :pencil(spell, facing) => @pencil(spell, facing)
     :pencil_what => "Give one spell and where his head pointed, as in: face 2 north-east"
+    :confront(guest, rock) => @confront(guest, rock)
+    :confront_whom => "Give one guest and one rock, as in: confront NAME with rock 5"
     :no_such(kind) => "The {kind.name}s are numbered from 1 to {kind.count}."
     :no_such_time => "\"I rocked once every ten minutes, from 2:00 to 4:50. The rest was sky.\""
   })
@@ -190,6 +193,11 @@ fn Inquiry.pencil(edit self, spell: Spell, facing: Direction?) -> Text {
   @notebook.pencil(spell, facing)
   done = if facing is none { "You rub it out." } else { "You pencil it in." }
   "{done}\n\n{@notebook.spell_page(@evidence, spell)}"
+}
+
+fn Inquiry.confront(self, guest: GuestIndex, rock: Rock) -> Text {
+  response = confrontation.response(@evidence, @notebook, guest, rock)
+  response.words(@evidence.fete.guests[guest], rock)
 }
 
 fn Inquiry.how_to_accuse(self) -> Text {

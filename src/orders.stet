@@ -1,10 +1,15 @@
-// Reads an order to write in the notebook, or to leave. Either can lose the player's work, so
-// unlike a question it has to be a set phrase, with every word accounted for.
+// Reads an order to write in the notebook, to confront a guest or to leave. Each can change or lose
+// the player's work, so unlike a question it has to be a set phrase, with every word accounted for.
+import ./accusation { villager_named }
 import ./compass { Direction }
+import ./rocking { Rock, rock_count }
+import ./villagers { Villager }
 import ./wording { Wording, cardinal_in, ordinal_in }
 
-// The spell's number is as it was typed, and may be out of range. None rubs the bearing out.
-pub type Order = quit | pencil(Int, Direction?)
+pub type Order =
+  | quit
+  | pencil(Int, Direction?)    // The spell's number may be out of range. None rubs the bearing out.
+  | confront(Villager, Rock?)  // None is a rock that's out of range.
 
 // In a phrase, N stands for a number and D for a direction.
 const quitting: List<Text> = ["quit", "exit", "bye", "goodbye"]
@@ -43,8 +48,11 @@ pub fn order_in(line: Str) -> Order? {
 
   if line.has('?') or not line.bytes.all(is_plain) { return none }
 
+  words = Wording.of(line).words
+  if words.first() == "confront" { return confrontation_in(words[1..]) }
+
   var parts = List<Text>(), number = 0, direction = ""
-  for word in Wording.of(line).words {
+  for word in words {
     if (cardinal_in(word) else ordinal_in(word)) is some(found) {
       number = found
       parts.push("N")
@@ -61,6 +69,24 @@ pub fn order_in(line: Str) -> Order? {
   if erasing.has(phrase) { return :pencil(number, none) }
   if facing.has(phrase) { return :pencil(number, try direction_named(direction)) }
   none
+}
+
+// Reads "the major with rock 5", where only the name and the number are needed.
+fn confrontation_in(words: [Text]) -> Order? {
+  last = try words.last()
+  var name = words[..words.size - 1]
+  if name.last() == "rock" { name = name[..name.size - 1] }
+  if name.last() == "with" { name = name[..name.size - 1] }
+  if name.first() == "the" { name = name[1..] }
+  villager = try villager_named(name)
+
+  // Figures are a number even if there are too many of them for an Int.
+  number = cardinal_in(last) else ordinal_in(last)
+  if number is none and not last.bytes.all(byte => byte.is_digit()) { return none }
+  :confront(
+    villager,
+    if number is some(found) and 1 <= found <= rock_count { found - 1 } else { none },
+  )
 }
 
 fn is_plain(byte: u8) -> Bool {

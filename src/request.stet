@@ -3,7 +3,7 @@ import ./accusation { accused_in, accuses }
 import ./compass { Direction }
 import ./evidence { Bump, Fete, Spell, bump_count, spell_count }
 import ./guests { GuestIndex, guest_count }
-import ./orders { order_in }
+import ./orders { Order, order_in }
 import ./parts { Counted, Part }
 import ./phrases { names_a_stretch }
 import ./rocking { Rock, reach_of, rock_count }
@@ -39,6 +39,8 @@ pub type Request =
   | notes
   | pencil(Spell, Direction?)  // none rubs the bearing out
   | pencil_what
+  | confront(GuestIndex, Rock)
+  | confront_whom
   | no_such(Counted)
   | no_such_time
 
@@ -203,6 +205,18 @@ fn open_question(wording: Wording, fete: Fete) -> Request? {
   none
 }
 
+fn ordered(order: Order, fete: Fete) -> Request {
+  match order {
+    :quit => :quit
+    :pencil(number, facing) if 1 <= number <= spell_count => :pencil(number - 1, facing)
+    :pencil(_, _) => :no_such(:spell)
+    :confront(villager, rock) => {
+      guest = fete.find_guest(villager) else return :confront_whom
+      :confront(guest, rock else return :no_such(:rock))
+    }
+  }
+}
+
 // The first reading that fits is taken, so the more exact ones come first.
 pub fn Request.of(line: Str, fete: Fete) -> Request {
   claim if result is :accuse(guest) { accuses(line, fete.guests[guest].villager) }
@@ -212,18 +226,18 @@ pub fn Request.of(line: Str, fete: Fete) -> Request {
 
   claim never panics
 
-  if accused_in(line) is some(villager)
-      and fete.guests.find_where(guest => guest.villager == villager) is some(guest) {
+  if accused_in(line) is some(villager) and fete.find_guest(villager) is some(guest) {
     return :accuse(guest)
   }
 
-  if order_in(line) is some(order) {
-    :pencil(number, facing) = order else return :quit
-    return if 1 <= number <= spell_count { :pencil(number - 1, facing) } else { :no_such(:spell) }
-  }
+  if order_in(line) is some(order) { return ordered(order, fete) }
 
   wording = Wording.of(line)
   if line.is_blank() { return :nothing }
+  if wording.words.first() is some(opening) and opening.starts_with("confront") {
+    return :confront_whom
+  }
+
   if wording.mentions("accuse arrest") { return :accuse_whom }
   if wording.mentions("help command") or line.trim() == "?" { return :help }
   question(wording, fete) catch e {
@@ -244,7 +258,9 @@ fn asks_for_hint(wording: Wording) -> Bool {
 }
 
 fn question(wording: Wording, fete: Fete) -> Request {
-  claim if succeeds { result is not (:accuse(_) | :quit | :pencil(_, _)) }
+  claim if succeeds {
+    result is not (:accuse(_) | :quit | :pencil(_, _) | :confront(_, _))
+  }
 
   if asks_for_hint(wording) { return :hint }
   if wording.mentions("rule instruction") { return :rules }

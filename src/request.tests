@@ -1,4 +1,5 @@
 import ./sample
+import ./typing { slips_of }
 
 fn request(line: Str) -> Request { Request.of(line, sample.afternoon().fete) }
 
@@ -69,6 +70,57 @@ test "nothing doubtful counts as an accusation" {
   )
   expect request(line) == :accuse_whom
   expect request("it was plumb") == :packets_of([0])
+}
+
+test "a confrontation names a guest as an accusation does, and then a rock" {
+  name = each("burdock", "major", "Major Burdock", "the major", "THE MAJOR BURDOCK")
+  rock = each("with rock 5", "with 5", "rock 5", "5", "with rock five.", "- rock 5!")
+  expect request("confront {name} {rock}") == :confront(2, 4)
+}
+
+test "its rock has to be in range" {
+  expect request("confront Mr. Sorrel 1") == :confront(5, 0)
+  expect request("confront sorrel 18") == :confront(5, 17)
+  expect request("confront sorrel {each("0", "19", "99999999999999999999")}") == :no_such(:rock)
+}
+
+test "any other line that begins with confront is told the form" {
+  line = each(
+    "confront",
+    "confront 5",
+    "confront the with rock 5",
+    "confront burdock with rock",
+    "confront burdock rock with 5",
+    "confront burdock with rock 5?",
+    "confront burdock's 5",
+    "confront burdock with rocks 5 and 6",
+    "confront burdock 5-6",
+    "confront burdock with spell 2",
+    "confront burdock with 2:40",
+    "confront burdock and tansy 5",
+    "confront major plumb 5",
+    "confront mr 5",
+    "confront medlar 5",  // who isn't at this fête
+    "confront medlar 19",
+    "confront burdock of theft 5",
+    "confront and accuse burdock",
+    "confront help",
+    "  Confront hint",
+    "confronting burdock with rock 5",
+  )
+  expect request(line) == :confront_whom
+}
+
+test "no slip of one key confronts another guest, or gives another order" {
+  meant = each(0..guest_count)
+  villager = sample.afternoon().fete.guests[meant].villager
+  for name in [villager.surname, villager.title, villager.full_name()[..]] {
+    for slip in slips_of("confront {name} with rock 5") {
+      asked = request(slip)
+      expect asked is not (:accuse(_) | :quit | :pencil(_, _))
+      if asked is :confront(guest, rock) { expect (guest, rock) == (meant, 4) }
+    }
+  }
 }
 
 test "questions about things and people" {
