@@ -78,6 +78,7 @@ pub fn Inquiry.answer(edit self, line: Str) -> Reply {
     :scuffs(spells) => @inspect(spells)
     :map => plan.show(@evidence, @notebook)
     :notes => @notebook.show(@evidence)
+    :lineup => @notebook.lineup(fete)
     :pencil(spell, facing) => @pencil(spell, facing)
     :pencil_what => "Give one spell and where his head pointed, as in: face 2 north-east"
     :confront(guest, rock) => @confront(guest, rock)
@@ -195,8 +196,9 @@ fn Inquiry.pencil(edit self, spell: Spell, facing: Direction?) -> Text {
   "{done}\n\n{@notebook.spell_page(@evidence, spell)}"
 }
 
-fn Inquiry.confront(self, guest: GuestIndex, rock: Rock) -> Text {
+fn Inquiry.confront(edit self, guest: GuestIndex, rock: Rock) -> Text {
   response = confrontation.response(@evidence, @notebook, guest, rock)
+  if response is :crossed_off(_) { @notebook.cross_off(guest, rock) }
   response.words(@evidence.fete.guests[guest], rock)
 }
 

@@ -1,7 +1,9 @@
-// What the player has found out so far, and which ways the player thinks that he faced.
+// What the player has found out so far, which ways the player thinks that he faced, and who has
+// been crossed off.
 import ./compass { Direction }
 import ./deduction { Bearings, no_bearings }
 import ./evidence { Bump, Evidence, Fete, Spell, bump_count, spell_count }
+import ./guests { GuestIndex, guest_count }
 import ./rocking { Rock, Spot, reach_of, rock_count, side_of, spot_seen }
 import ./testimony
 
@@ -10,6 +12,9 @@ pub type Notebook {
   pub readonly has_bump: [Bool; bump_count] = [false; bump_count],
   pub readonly has_scuff: [Bool; spell_count] = [false; spell_count],
   pub readonly bearings: Bearings = no_bearings,
+
+  // For each rock, which guests it has crossed off.
+  pub readonly crossings: [[Bool; guest_count]; rock_count] = [[false; guest_count]; rock_count],
 }
 
 pub fn Notebook.new() -> Notebook { Notebook {} }
@@ -22,6 +27,15 @@ pub fn Notebook.note_scuff(edit self, spell: Spell) { @has_scuff[spell] = true }
 
 // Takes any bearing, right or wrong. None rubs it out.
 pub fn Notebook.pencil(edit self, spell: Spell, facing: Direction?) { @bearings[spell] = facing }
+
+pub fn Notebook.cross_off(edit self, guest: GuestIndex, rock: Rock) {
+  @crossings[rock][guest] = true
+}
+
+// Returns the lowest rock that crosses this guest off, or none for a suspect.
+pub fn Notebook.first_crossing(self, guest: GuestIndex) -> Rock? {
+  @crossings.find_where(by_rock => by_rock[guest])
+}
 
 // Whether he has told all of a spell's glimpses, and the bump that ended it.
 pub fn Notebook.has_spell(self, fete: Fete, spell: Spell) -> Bool {
@@ -59,6 +73,27 @@ pub fn Notebook.spell_page(self, evidence: Evidence, spell: Spell) -> Text {
   "SPELL {spell + 1}   scuff: {scuff}   facing: {facing}\n{rocks.join("\n")}"
 }
 
+pub fn Notebook.lineup(self, fete: Fete) -> Text {
+  var lines = List<Text>()
+  for at, guest in fete.guests {
+    standing = if @first_crossing(at) is some(rock) {
+      "crossed off by rock {rock + 1}"
+    } else {
+      "suspect"
+    }
+
+    lines.push(
+      guest.villager.full_name().pad_end(18)
+        + guest.height.name.pad_end(7)
+        + "{guest.boots.name} boots".pad_end(14)
+        + guest.habit.name.pad_end(10)
+        + standing
+    )
+  }
+
+  lines.join("\n")
+}
+
 pub fn Notebook.show(self, evidence: Evidence) -> Text {
   var lines = List<Text>()
   for spell in 0..spell_count {
@@ -73,6 +108,7 @@ pub fn Notebook.show(self, evidence: Evidence) -> Text {
     lines.push("      ~ bump {spell + 1}: {turn}")
   }
 
+  if @crossings.any(by_rock => by_rock.has(true)) { lines.push("\n{@lineup(evidence.fete)}") }
   lines.join("\n")
 }
 

@@ -37,6 +37,7 @@ pub type Request =
   | scuffs(List<Spell>)
   | map
   | notes
+  | lineup
   | pencil(Spell, Direction?)  // none rubs the bearing out
   | pencil_what
   | confront(GuestIndex, Rock)
@@ -266,6 +267,7 @@ fn question(wording: Wording, fete: Fete) -> Request {
   if wording.mentions("rule instruction") { return :rules }
   if wording.mentions("map plan compass") or wording.is_only("look") { return :map }
   if wording.mentions("note notebook") { return :notes }
+  if wording.mentions("lineup") or wording.words == ["line", "up"] { return :lineup }
   if is_meant_for_pencil(wording) { return :pencil_what }
   if numbered_question(wording, fete) is some(request) { return request }
   if guests_named(wording, fete) is [_, ..] { return :packets_of(guests_named(wording, fete)) }

@@ -7,6 +7,8 @@ test "looking around" {
   expect request(each("packets", "Compare the alibis.", "who are the suspects?")) == :packets
   expect request(each("burdock", "What is the Major's alibi?")) == :packets_of([2])
   expect request(each("map", "look", "show me the garden")) == :map
+  expect request(each("lineup", "Show me the lineup.", "line-up")) == :lineup
+  expect request("do the scuffs line up?") is :scuffs(_)
   expect request("explain the rules") == :rules
   expect request(each("help", "?")) == :help
   expect request(each("", " \t")) == :nothing
