@@ -171,3 +171,101 @@ test "the lineup's columns are the same in another case" {
     Mr Sorrel         tall   yellow boots  twining   crossed off by rock 2
     """
 }
+
+test "changing or erasing a bearing cancels its crossings-off for good" {
+  var inquiry = Inquiry(deal(7).evidence)
+  _ = ask(edit inquiry, "rock 5")
+  _ = ask(edit inquiry, "rock 17")
+  _ = ask(edit inquiry, "face 2 south-west")
+  _ = ask(edit inquiry, "face 6 north-east")
+  expect ask(edit inquiry, "confront thrift 5") == """
+    "Someone in green boots? Read my packet," says Miss Thrift, and is crossed
+    off.
+    """
+
+  expect ask(edit inquiry, "confront yarrow 5") == """
+    "Someone in green boots? Read my packet," says Professor Yarrow, and is
+    crossed off.
+    """
+
+  expect ask(edit inquiry, "confront burdock 5") == """
+    "Someone in green boots? Read my packet," says Major Burdock, and is crossed
+    off.
+    """
+
+  expect ask(edit inquiry, "confront burdock 17")
+    == `"Someone tall? Read my packet," says Major Burdock, and is crossed off.`
+  expect not ask(edit inquiry, "face 2 south-west").contains("Back under")
+  expect ask(edit inquiry, "lineup") == """
+    Professor Yarrow  tall   red boots     trailing  crossed off by rock 5
+    Mr Sorrel         short  green boots   twining   suspect
+    Major Burdock     short  red boots     trailing  crossed off by rock 5
+    Miss Thrift       short  red boots     twining   crossed off by rock 5
+    Lady Tansy        tall   green boots   trailing  suspect
+    Farmer Borage     tall   green boots   twining   suspect
+    """
+
+  expect ask(edit inquiry, "face 2 north-east") == """
+    You pencil it in.
+
+    SPELL 2   scuff: not inspected   facing: north-east
+       5  left  lawn    green boots          -> SE gnome [Yarrow]
+       6  (not asked)
+       7  (not asked)
+
+    Back under suspicion: Professor Yarrow and Miss Thrift.
+    """
+
+  _ = ask(edit inquiry, "face 2 south-west")
+  expect ask(edit inquiry, "lineup") == """
+    Professor Yarrow  tall   red boots     trailing  suspect
+    Mr Sorrel         short  green boots   twining   suspect
+    Major Burdock     short  red boots     trailing  crossed off by rock 17
+    Miss Thrift       short  red boots     twining   suspect
+    Lady Tansy        tall   green boots   trailing  suspect
+    Farmer Borage     tall   green boots   twining   suspect
+    """
+
+  expect ask(edit inquiry, "erase 6") == """
+    You rub it out.
+
+    SPELL 6   scuff: not inspected   facing: ?
+      16  (not asked)
+      17  left  hedge   someone tall
+      18  (not asked)
+
+    Back under suspicion: Major Burdock.
+    """
+
+  expect ask(edit inquiry, "notes") == """
+    SPELL 1   scuff: not inspected   facing: ?
+       1  (not asked)
+       2  (not asked)
+       3  (not asked)
+       4  (not asked)
+          ~ bump 1: (not asked)
+    SPELL 2   scuff: not inspected   facing: south-west
+       5  left  lawn    green boots          -> NW bucket
+       6  (not asked)
+       7  (not asked)
+          ~ bump 2: (not asked)
+    SPELL 3   scuff: not inspected   facing: ?
+       8  (not asked)
+       9  (not asked)
+      10  (not asked)
+          ~ bump 3: (not asked)
+    SPELL 4   scuff: not inspected   facing: ?
+      11  (not asked)
+      12  (not asked)
+      13  (not asked)
+          ~ bump 4: (not asked)
+    SPELL 5   scuff: not inspected   facing: ?
+      14  (not asked)
+      15  (not asked)
+          ~ bump 5: (not asked)
+    SPELL 6   scuff: not inspected   facing: ?
+      16  (not asked)
+      17  left  hedge   someone tall
+      18  (not asked)
+    """
+}

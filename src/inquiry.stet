@@ -191,9 +191,22 @@ fn Inquiry.inspect(edit self, spells: [Spell]) -> Text {
 }
 
 fn Inquiry.pencil(edit self, spell: Spell, facing: Direction?) -> Text {
-  @notebook.pencil(spell, facing)
+  before = @notebook
+  @notebook.pencil(@evidence.fete, spell, facing)
+  var freed = List<Text>()
+  for at, guest in @evidence.fete.guests {
+    if before.first_crossing(at) is not none and @notebook.first_crossing(at) is none {
+      freed.push(guest.villager.full_name())
+    }
+  }
+
   done = if facing is none { "You rub it out." } else { "You pencil it in." }
-  "{done}\n\n{@notebook.spell_page(@evidence, spell)}"
+  var paragraphs: List<Text> = [done, @notebook.spell_page(@evidence, spell)]
+  if not freed.is_empty() {
+    paragraphs.push(page.prose("Back under suspicion: {page.listed(freed, "and")}."))
+  }
+
+  paragraphs.join("\n\n")
 }
 
 fn Inquiry.confront(edit self, guest: GuestIndex, rock: Rock) -> Text {

@@ -25,8 +25,15 @@ pub fn Notebook.note_bump(edit self, bump: Bump) { @has_bump[bump] = true }
 
 pub fn Notebook.note_scuff(edit self, spell: Spell) { @has_scuff[spell] = true }
 
-// Takes any bearing, right or wrong. None rubs it out.
-pub fn Notebook.pencil(edit self, spell: Spell, facing: Direction?) { @bearings[spell] = facing }
+// Takes any bearing, right or wrong. None rubs it out. A crossing-off goes with the bearing that it
+// rested on.
+pub fn Notebook.pencil(edit self, fete: Fete, spell: Spell, facing: Direction?) {
+  if @bearings[spell] == facing { return }
+  @bearings[spell] = facing
+  for rock in 0..rock_count {
+    if fete.spell_of[rock] == spell { @crossings[rock] = [false; guest_count] }
+  }
+}
 
 pub fn Notebook.cross_off(edit self, guest: GuestIndex, rock: Rock) {
   @crossings[rock][guest] = true

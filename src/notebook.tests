@@ -5,7 +5,7 @@ test "a bearing places the glimpses that have been heard, even if it's wrong" {
   var notebook = Notebook()
   for rock in 0..2 { notebook.note_rock(rock) }
   notebook.note_scuff(0)
-  notebook.pencil(0, :north)
+  notebook.pencil(sample.clues().fete, 0, :north)
   expect notebook.spell_page(sample.clues(), 0) == """
     SPELL 1   scuff: E-W   facing: north
        1  left  lawn    water falling upward -> E  bucket
@@ -13,7 +13,7 @@ test "a bearing places the glimpses that have been heard, even if it's wrong" {
        3  (not asked)
     """
 
-  notebook.pencil(0, :south)
+  notebook.pencil(sample.clues().fete, 0, :south)
   expect notebook.spell_page(sample.clues(), 0).contains("upward -> W  croquet hoop [Thrift]")
 }
 

@@ -4,7 +4,10 @@ import ./sample
 test "the map shows the landmarks, the alibis and the glimpses that have been placed" {
   var notebook = Notebook()
   for rock in 0..rock_count { notebook.note_rock(rock) }
-  for spell in [0, 2, 5] { notebook.pencil(spell, sample.afternoon().facings[spell]) }
+  for spell in [0, 2, 5] {
+    notebook.pencil(sample.clues().fete, spell, sample.afternoon().facings[spell])
+  }
+
   expect show(sample.clues(), notebook).lines() == [
     `%%%%%%%%%%%%%%%%%%%%%%%%%%%%%%%%%%%%%%%%%%%%%%%%%%%%%%%%%%%%%%%%%%%%%%%%%%%%%`,
     `% NW HEDGE                         N HEDGE                        NE HEDGE  %`,
