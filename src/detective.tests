@@ -235,7 +235,7 @@ fn solves_from_the_page(number: CaseNumber) {
   answer = investigate(edit inquiry).answer()
   :accuse(guest) =
     inquiry.answer("accuse {answer.thief.surname}") else panic("that's an accusation")
-  ending = on_one_line(story.ending(mystery, guest))
+  ending = on_one_line(story.ending(mystery, guest, inquiry.notebook, inquiry.hints_taken))
   expect ending.contains("YOU ARE RIGHT")
 
   retold = ending.replace("his head to the ", "to face ").split_text("to face ").list()[1..]

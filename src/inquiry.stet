@@ -20,7 +20,8 @@ import ./topics { Topic, reply_to }
 
 pub type Inquiry {
   evidence: Evidence,
-  notebook: Notebook = Notebook(),
+  pub readonly notebook: Notebook = Notebook(),
+  pub readonly hints_taken: Int = 0,
   latest_rocks: List<Rock> = [],  // what "what do you mean?" refers to
   latest_hint: Hint? = none,
 }
@@ -232,5 +233,6 @@ fn Inquiry.hint(edit self) -> Text {
   }
 
   @latest_hint = hint
+  @hints_taken += 1
   page.prose(words)
 }

@@ -26,10 +26,10 @@ fn play(number: CaseNumber) {
     last deal(number) returned dealt and dealt.evidence == evidence
   }
 
-  claim before story.ending(told, _) { last deal(number) returned dealt and dealt == told }
+  claim before story.ending(told, _, _, _) { last deal(number) returned dealt and dealt == told }
 
   // The answer is given only for an accusation, and it's about that guest.
-  claim before story.ending(_, accused) {
+  claim before story.ending(_, accused, _, _) {
     last Inquiry.answer returned :accuse(guest) and guest == accused
   }
 
@@ -46,7 +46,7 @@ fn play(number: CaseNumber) {
       :say(text) => Console.print("\n{text}\n")
       :quit => break
       :accuse(guest) => {
-        Console.print("\n{story.ending(mystery, guest)}")
+        Console.print("\n{story.ending(mystery, guest, inquiry.notebook, inquiry.hints_taken)}")
         return
       }
     }

@@ -1,11 +1,13 @@
-// The ending: the verdict on an accusation, and the afternoon retold right way up.
+// The ending: the verdict on an accusation, whether the player had proved it, and the afternoon
+// retold right way up.
 import ./afternoon { Afternoon }
 import ./deduction { rock_that_clears }
 import ./evidence { Spell, spell_count }
-import ./guests { GuestIndex }
+import ./guests { GuestIndex, guest_count }
 import ./mystery { Mystery }
+import ./notebook { Notebook }
 import ./page
-import ./rocking { Rock, reach_of, side_of, time_of }
+import ./rocking { Rock, reach_of, rock_count, side_of, time_of }
 import ./testimony
 
 fn name_of(truth: Afternoon, guest: GuestIndex) -> Text {
@@ -36,6 +38,51 @@ fn verdict(mystery: Mystery, accused: GuestIndex) -> Text {
   "You point at {name}. Constable Dock coughs. \"At {time_of(rock)} the witness saw {seen} by "
     + "{place}, where nobody claims to have been. And you've picked {actual}.\"\n\n"
     + "YOU ARE WRONG. The thief is {name_of(truth, truth.thief)}."
+}
+
+// What the player's crossings-off come to.
+type Standing =
+  | proved
+  | not_proved(List<GuestIndex>)  // the innocent guests who were never ruled out
+  | misled(Rock)                  // the lowest that crossed off the thief
+  | mistaken
+
+// A crossing-off counts only if its bearing is true.
+fn is_ruled_out(truth: Afternoon, notebook: Notebook, guest: GuestIndex) -> Bool {
+  for rock in 0..rock_count {
+    spell = truth.fete.spell_of[rock]
+    if notebook.crossings[rock][guest] and notebook.bearings[spell] == truth.facings[spell] {
+      return true
+    }
+  }
+
+  false
+}
+
+fn standing(mystery: Mystery, accused: GuestIndex, notebook: Notebook) -> Standing {
+  truth = mystery.truth
+  if accused != truth.thief {
+    return :misled(notebook.first_crossing(truth.thief) else return :mistaken)
+  }
+
+  var left = List<GuestIndex>()
+  for guest in 0..guest_count {
+    if guest != truth.thief and not is_ruled_out(truth, notebook, guest) { left.push(guest) }
+  }
+
+  if left.is_empty() { :proved } else { :not_proved(left) }
+}
+
+fn Standing.words(self, truth: Afternoon, hints_taken: Int) -> Text {
+  hints = "Hints taken: {hints_taken}."
+  match self {
+    :proved => "PROVED. You ruled out everyone else. {hints}"
+    :not_proved(left) => "NOT PROVED. You never ruled out "
+      + "{page.listed(left.map(guest => name_of(truth, guest)), "or")}. {hints}"
+    :misled(rock) => "You crossed off {name_of(truth, truth.thief)} by rock {rock + 1}, but had "
+      + "spell {truth.fete.spell_of[rock] + 1} wrong. {hints}"
+    :mistaken => hints
+  }
 }
 
 // Returns what the thief was up to, if this rock caught one of the three trips.
@@ -109,9 +156,10 @@ fn retelling(mystery: Mystery) -> Text {
 
 const flop = "FLOP."
 
-pub fn ending(mystery: Mystery, accused: GuestIndex) -> Text {
+pub fn ending(mystery: Mystery, accused: GuestIndex, notebook: Notebook, hints_taken: Int) -> Text {
   claim never panics
   claim before verdict(judged, guest) { judged == mystery and guest == accused }
 
-  page.prose("{verdict(mystery, accused)}\n\n{retelling(mystery)}\n\n{flop}")
+  reckoning = standing(mystery, accused, notebook).words(mystery.truth, hints_taken)
+  page.prose("{verdict(mystery, accused)}\n\n{reckoning}\n\n{retelling(mystery)}\n\n{flop}")
 }

@@ -14,7 +14,7 @@ test "every accusation gets a true verdict and the whole story" (
 ) {
   mystery = deal(number)
   truth = mystery.truth
-  text = ending(mystery, accused).replace("\n", " ")
+  text = ending(mystery, accused, Notebook(), 0).replace("\n", " ")
   expect text.contains("YOU ARE RIGHT") == (accused == truth.thief)
   expect text.contains("YOU ARE WRONG") == (accused != truth.thief)
   expect text.contains("The thief is {name_of(truth, truth.thief)}.")
@@ -99,10 +99,11 @@ fn retells_what_was_seen(number: CaseNumber) {
   var inquiry = Inquiry(mystery.evidence)
   findings = investigate(edit inquiry)
   answer = findings.answer()
-  told = ending(mystery, 0).split_text("\n\n").map(paragraph => on_one_line(paragraph))
-  expect told.size == 12  // three to judge and begin, one for each spell, and three to close
+  told =
+    ending(mystery, 0, Notebook(), 0).split_text("\n\n").map(paragraph => on_one_line(paragraph))
+  expect told.size == 13  // four to judge and begin, one for each spell, and three to close
 
-  for spell, paragraph in told[3..9] {
+  for spell, paragraph in told[4..10] {
     var scenes = List<Scene>()
     for glimpse in findings.glimpses.filter(glimpse => glimpse.spell == spell) {
       scenes.push_unique(findings.scene_of(answer, glimpse))
@@ -121,7 +122,7 @@ fn retells_what_was_seen(number: CaseNumber) {
     expect between(told.join(" "), "At {deed.time}, on", ".").contains(deed.word.lower_ascii())
   }
 
-  (getaway, hiding) = (findings.deed_in(answer, 2), told[9])
+  (getaway, hiding) = (findings.deed_in(answer, 2), told[10])
   expect findings.places_in(between(hiding, "out of ", ","))
     == [getaway.place(answer.heads[getaway.spell])]
 
@@ -141,13 +142,13 @@ test "each guest gets the verdict that the printed words lead to, and the same s
   var inquiry = Inquiry(mystery.evidence)
   findings = investigate(edit inquiry)
   answer = findings.answer()
-  story = ending(mystery, 0).cut_text("THE AFTERNOON").1
+  story = ending(mystery, 0, Notebook(), 0).cut_text("THE AFTERNOON").1
   for suspect in findings.suspects {
     :accuse(guest) = inquiry.answer("accuse {suspect.surname}") else panic("that's an accusation")
-    text = ending(mystery, guest)
+    text = ending(mystery, guest, Notebook(), 0)
     expect text.cut_text("THE AFTERNOON").1 == story
 
-    judged = on_one_line(text.cut_text("THE AFTERNOON").0)
+    judged = on_one_line(text.split_text("\n\n").list()[..2].join(" "))
     expect judged.words().get(4)?.trim_chars(ascii_set(".,")) == suspect.surname
     expect judged.ends_with(" {answer.thief.surname}.")
     expect judged.contains("YOU ARE RIGHT") == (suspect == answer.thief)
