@@ -68,7 +68,8 @@ const vocabulary =
   "face erase rock spell bump scuffs explain before after last next map notes hint "
     + "packets rules help 0 1 2 5 6 7 18 19 -1 99999999999999999999 3:10 2:65 oclock n se west who "
     + "green boots marrow sack hedge plumb mrs the of i ? why thief everything happened first "
-    + "to - and or between at 3 4:05 ten past one second inspect thrift lawn stalls see small man"
+    + "to - and or between at 3 4:05 ten past one second inspect thrift lawn stalls see small man "
+    + "confront with lineup"
 
 test "any mix of words gets a reply that fits the screen, and never ends the game" (
   number: CaseNumber,
@@ -174,6 +175,25 @@ test "a question, a denial or a misspelling leaves a bearing as it was" {
     )
   )
   expect inquiry.notebook.bearings[0] == :south
+}
+
+test "a confrontation that crosses nobody off changes nothing" {
+  var inquiry = Inquiry(sample.clues())
+  for line in ["rocks 4 to 9", "face 2 east", "rock 1", "hint"] { _ = inquiry.ask(line) }
+  before = inquiry
+  _ = inquiry.ask(
+    each(
+      "confront thrift 2",   // unheard
+      "confront thrift 1",   // nobody
+      "confront thrift 9",   // no bearing
+      "confront thrift 4",   // accounted for
+      "confront burdock 5",  // droops
+      "confront thrift 19",
+      "confront thrift 5?",
+      "confront hint",
+    )
+  )
+  expect inquiry == before
 }
 
 test "asking about the exits, or about quitting, doesn't leave the game" {
