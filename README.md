@@ -22,6 +22,20 @@ Work out which way he faced between each bump and the next, and his nonsense tur
 
 When you're sure, type `accuse` and a surname. You get one go. `help` lists everything, and `quit` leaves.
 
+## Building a case
+Once you've heard of a figure and pencilled in its spell, confront a guest with it. In case 7:
+
+    rock 5
+    face 2 south-west
+    confront burdock with rock 5
+    lineup
+
+If by your bearing no packet accounts for the figure, a guest who doesn't look like it is crossed off. `with` and `rock` are optional. `lineup` shows who is left, and so does `notes` while anyone is crossed off.
+
+The guests take your bearing on trust, so a wrong one can cross off anybody, even the thief. Changing or erasing a bearing cancels what that spell's rocks crossed off.
+
+You can accuse anyone at any time, but the ending says PROVED only if you name the thief and have crossed off the other five by true bearings. It also counts your hints.
+
 ## What he understands
 He goes by key words, and can't understand all English. He knows:
 - rocks, spells, scuffs and bumps, by number or by the clock, as in `rock 8` or `ten to three`

@@ -33,6 +33,14 @@ pub fn rules() -> Text {
     Work out which way he faced in each spell, from the scuffs, the landmarks and the bumps, and pencil it in (face 1 north). His glimpses then appear on the map.
 
     Five guests stayed all afternoon just where their packets say. The thief slipped away now and then. So a figure that no packet accounts for is the thief. Collect those, and find the one guest who matches them all.
+
+    HOW A CASE IS PROVED
+
+    Once you've heard of a figure and pencilled in its spell, you can confront a guest with it (confront NAME with rock 5). If by your bearing no packet accounts for the figure, a guest who doesn't look like it is crossed off. Type lineup to see who is left.
+
+    The guests take your bearing on trust, so a wrong one can cross off anybody, even the thief. Changing or erasing a bearing cancels what that spell's rocks crossed off.
+
+    You may accuse at any time. But the case is PROVED only if you name the thief, and have crossed off the other five by true bearings.
     """)
 }
 
@@ -50,6 +58,8 @@ pub const help = """
   Work it out
     face 2 north-east               pencil in where his head was in spell 2
     erase 2                         rub that out again
+    confront NAME with rock 5       cross off a guest who can't be that figure
+    lineup                          who is crossed off, and who is left
     notes                           all that you've found out so far
     hint                            a nudge, and more if you ask twice
     accuse NAME                     you get one go, and it ends the case

@@ -196,6 +196,13 @@ test "a confrontation that crosses nobody off changes nothing" {
   expect inquiry == before
 }
 
+test "the help and the rules explain confronting and the lineup" {
+  var inquiry = Inquiry(sample.clues())
+  text = inquiry.ask(each("help", "rules"))
+  expect text.lines().all(line => line.char_count() <= 78)
+  expect text.replace("\n", " ").contains("confront NAME with rock 5") and text.contains("lineup")
+}
+
 test "asking about the exits, or about quitting, doesn't leave the game" {
   var inquiry = Inquiry(sample.clues())
   expect inquiry.answer(each("exits", "quit?", "bye?")) is :say(_)

@@ -13,10 +13,12 @@ for spell in 1 2 3 4 5 6; do
   "$PROGRAM" 7 < moves | tr '\n' ' ' | grep -o 'face [1-6] [a-z-]*' | tail -n 1 > advice
   cat advice >> moves
 done
+printf 'confront %s\n' 'yarrow 5' 'sorrel 17' 'burdock 5' 'thrift 12' 'borage 12' >> moves
 printf 'hint\nmap\nnotes\naccuse Tansy\n' >> moves
 "$PROGRAM" 7 < moves > out
 expect_text 'All six bearings look right'
 expect_text 'YOU ARE RIGHT'
+expect_text 'PROVED. You ruled out everyone else. Hints taken: 13.'
 [ "$(tail -n 1 out)" = 'FLOP.' ]
 
 # The largest case number, and a line of a megabyte.
@@ -30,6 +32,12 @@ yes 'rocks 4 to 6' | head -n 80000 | tr '\n' ' ' | "$PROGRAM" 7 > out
 yes 'green boots after 2:30 or' | head -n 40000 | tr '\n' ' ' | "$PROGRAM" 7 > out
 expect_text 'Rock 5 at 2:40'
 [ "$(grep -c '^Rock ' out)" = 1 ]
+
+# A megabyte of ranges of bumps, and a confrontation of a megabyte.
+yes 'who bumped you in rocks 7 to 8 or' | head -n 30000 | tr '\n' ' ' | "$PROGRAM" 7 > out
+[ "$(grep '^Bump ' out)" = 'Bump 2, between spells 2 and 3' ]
+yes 'confront tansy with rock 5' | head -n 40000 | tr '\n' ' ' | "$PROGRAM" 7 > out
+expect_text 'Give one guest and one rock'
 
 # Input that can't be read.
 status=0
