@@ -19,13 +19,14 @@ import ./testimony
 import ./topics { Topic, reply_to }
 
 pub type Inquiry {
-  evidence: Evidence,
+  pub readonly evidence: Evidence,
   pub readonly notebook: Notebook = Notebook(),
   pub readonly hints_taken: Int = 0,
   latest_rocks: List<Rock> = [],  // what "what do you mean?" refers to
   latest_hint: Hint? = none,
 }
   claim is_solvable(@evidence)
+  claim @notebook.is_well_founded(@evidence)
 
 pub type Reply = silence | say(Text) | quit | accuse(GuestIndex)
 
@@ -50,9 +51,10 @@ pub fn Inquiry.answer(edit self, line: Str) -> Reply {
   // No question changes the case.
   claim @evidence == old @evidence
 
-  // A line with a question mark never ends the game, or changes a bearing.
+  // A line with a question mark never ends the game, or changes a bearing or who is crossed off.
   claim if line.has('?') { result is :say(_) | :silence }
   claim if line.has('?') { @notebook.bearings == old @notebook.bearings }
+  claim if line.has('?') { @notebook.crossings == old @notebook.crossings }
 
   fete = @evidence.fete
   :say(match Request.of(line, fete) {
@@ -211,6 +213,13 @@ fn Inquiry.pencil(edit self, spell: Spell, facing: Direction?) -> Text {
 }
 
 fn Inquiry.confront(edit self, guest: GuestIndex, rock: Rock) -> Text {
+  // This guest is crossed off by this rock if there are grounds, and nobody else is affected.
+  claim every by: Rock, other: GuestIndex {
+    @notebook.crossings[by][other]
+      == ((old @notebook).crossings[by][other]
+        or (by == rock and other == guest and (old @notebook).has_grounds(@evidence, guest, rock)))
+  }
+
   response = confrontation.response(@evidence, @notebook, guest, rock)
   if response is :crossed_off(_) { @notebook.cross_off(guest, rock) }
   response.words(@evidence.fete.guests[guest], rock)

@@ -1,7 +1,7 @@
 // What the player has found out so far, which ways the player thinks that he faced, and who has
 // been crossed off.
 import ./compass { Direction }
-import ./deduction { Bearings, no_bearings }
+import ./deduction { Bearings, clears, no_bearings }
 import ./evidence { Bump, Evidence, Fete, Spell, bump_count, spell_count }
 import ./guests { GuestIndex, guest_count }
 import ./rocking { Rock, Spot, reach_of, rock_count, side_of, spot_seen }
@@ -28,6 +28,17 @@ pub fn Notebook.note_scuff(edit self, spell: Spell) { @has_scuff[spell] = true }
 // Takes any bearing, right or wrong. None rubs it out. A crossing-off goes with the bearing that it
 // rested on.
 pub fn Notebook.pencil(edit self, fete: Fete, spell: Spell, facing: Direction?) {
+  claim every other: Spell {
+    @bearings[other] == if other == spell { facing } else { (old @bearings)[other] }
+  }
+
+  // A change cancels all that this spell's rocks crossed off, and nothing else.
+  claim every rock: Rock, guest: GuestIndex {
+    @crossings[rock][guest]
+      == ((old @crossings)[rock][guest]
+        and (fete.spell_of[rock] != spell or (old @bearings)[spell] == facing))
+  }
+
   if @bearings[spell] == facing { return }
   @bearings[spell] = facing
   for rock in 0..rock_count {
@@ -41,6 +52,9 @@ pub fn Notebook.cross_off(edit self, guest: GuestIndex, rock: Rock) {
 
 // Returns the lowest rock that crosses this guest off, or none for a suspect.
 pub fn Notebook.first_crossing(self, guest: GuestIndex) -> Rock? {
+  claim if result is some(rock) { @crossings[rock][guest] }
+  claim every rock in 0..(result else rock_count) { not @crossings[rock][guest] }
+
   @crossings.find_where(by_rock => by_rock[guest])
 }
 
@@ -119,6 +133,21 @@ pub fn Notebook.show(self, evidence: Evidence) -> Text {
   lines.join("\n")
 }
 
+// Whether the player has heard this rock, and by the player's bearing it shows a figure that no
+// packet accounts for, with a mark that this guest lacks.
+pub spec fn Notebook.has_grounds(self, evidence: Evidence, guest: GuestIndex, rock: Rock) -> Bool {
+  @has_rock[rock]
+    and @bearings[evidence.fete.spell_of[rock]] is some(facing)
+    and clears(evidence, [facing; spell_count], rock, guest)
+}
+
+// Whether every crossing-off still has its grounds, by the bearings as they are now.
+pub spec fn Notebook.is_well_founded(self, evidence: Evidence) -> Bool {
+  every rock in 0..rock_count, guest in 0..guest_count {
+    if @crossings[rock][guest] { @has_grounds(evidence, guest, rock) }
+  }
+}
+
 // Whether two cases are alike in all that the player has asked about. They may differ in any other
 // glimpse, scuff or bump.
 pub spec fn Notebook.cannot_tell_apart(self, one: Evidence, other: Evidence) -> Bool {
@@ -140,5 +169,6 @@ pub proof fn shows_nothing_unasked(notebook: Notebook, one: Evidence, other: Evi
     notebook.spell_page(one, spell) == notebook.spell_page(other, spell)
   }
 
+  claim notebook.lineup(one.fete) == notebook.lineup(other.fete)
   claim notebook.show(one) == notebook.show(other)
 }

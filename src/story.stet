@@ -1,8 +1,9 @@
 // The ending: the verdict on an accusation, whether the player had proved it, and the afternoon
 // retold right way up.
 import ./afternoon { Afternoon }
+import ./compass { Direction }
 import ./deduction { rock_that_clears }
-import ./evidence { Spell, spell_count }
+import ./evidence { Evidence, Spell, fits, spell_count }
 import ./guests { GuestIndex, guest_count }
 import ./mystery { Mystery }
 import ./notebook { Notebook }
@@ -47,8 +48,16 @@ type Standing =
   | misled(Rock)                  // the lowest that crossed off the thief
   | mistaken
 
+spec fn has_true_bearing(truth: Afternoon, notebook: Notebook, rock: Rock) -> Bool {
+  notebook.bearings[truth.fete.spell_of[rock]] == truth.facings[truth.fete.spell_of[rock]]
+}
+
 // A crossing-off counts only if its bearing is true.
 fn is_ruled_out(truth: Afternoon, notebook: Notebook, guest: GuestIndex) -> Bool {
+  claim result == any rock in 0..rock_count {
+    notebook.crossings[rock][guest] and has_true_bearing(truth, notebook, rock)
+  }
+
   for rock in 0..rock_count {
     spell = truth.fete.spell_of[rock]
     if notebook.crossings[rock][guest] and notebook.bearings[spell] == truth.facings[spell] {
@@ -60,6 +69,41 @@ fn is_ruled_out(truth: Afternoon, notebook: Notebook, guest: GuestIndex) -> Bool
 }
 
 fn standing(mystery: Mystery, accused: GuestIndex, notebook: Notebook) -> Standing {
+  proved require notebook.is_well_founded(mystery.evidence)
+  claim (result is :proved)
+    == (accused == mystery.truth.thief and every guest: GuestIndex {
+      guest == accused or is_ruled_out(mystery.truth, notebook, guest)
+    })
+
+  claim if result is :not_proved(left) {
+    accused == mystery.truth.thief and every guest: GuestIndex {
+      left.has(guest) == (guest != accused and not is_ruled_out(mystery.truth, notebook, guest))
+    }
+  }
+
+  // The player's own evidence leaves nobody else. No other guest fits, whatever is in the glimpses
+  // that the player hasn't heard, and however he faced in the spells that the player hasn't got
+  // right.
+  claim if result is :proved {
+    every other: Evidence, facings: [Direction; spell_count], suspect: GuestIndex {
+      if notebook.cannot_tell_apart(mystery.evidence, other)
+          and (every rock in 0..rock_count {
+            if has_true_bearing(mystery.truth, notebook, rock) {
+              notebook.bearings[other.fete.spell_of[rock]] == facings[other.fete.spell_of[rock]]
+            }
+          })
+          and fits(other, suspect, facings) {
+        suspect == mystery.truth.thief
+      }
+    }
+  }
+
+  // The bearing that gets the blame really is wrong.
+  claim if result is :misled(rock) {
+    notebook.crossings[rock][mystery.truth.thief]
+      and not has_true_bearing(mystery.truth, notebook, rock)
+  }
+
   truth = mystery.truth
   if accused != truth.thief {
     return :misled(notebook.first_crossing(truth.thief) else return :mistaken)
@@ -74,6 +118,8 @@ fn standing(mystery: Mystery, accused: GuestIndex, notebook: Notebook) -> Standi
 }
 
 fn Standing.words(self, truth: Afternoon, hints_taken: Int) -> Text {
+  claim result.starts_with("PROVED") == (self is :proved)
+
   hints = "Hints taken: {hints_taken}."
   match self {
     :proved => "PROVED. You ruled out everyone else. {hints}"
@@ -157,8 +203,12 @@ fn retelling(mystery: Mystery) -> Text {
 const flop = "FLOP."
 
 pub fn ending(mystery: Mystery, accused: GuestIndex, notebook: Notebook, hints_taken: Int) -> Text {
+  proved require notebook.is_well_founded(mystery.evidence)
   claim never panics
   claim before verdict(judged, guest) { judged == mystery and guest == accused }
+  claim before standing(judged, guest, noted) {
+    judged == mystery and guest == accused and noted == notebook
+  }
 
   reckoning = standing(mystery, accused, notebook).words(mystery.truth, hints_taken)
   page.prose("{verdict(mystery, accused)}\n\n{reckoning}\n\n{retelling(mystery)}\n\n{flop}")
