@@ -66,6 +66,8 @@ pub fn invite(edit rng: random.Rng, positions: [Spot]) -> [Guest; guest_count] {
   var guests = [invited[0], invited[1], invited[2], invited[3], invited[4], invited[5]]
   spec unshuffled = guests
   prove every i in 0..guest_count, j in 0..i { villagers[i] != villagers[j] }
+
+  // The guests are distinct before they're shuffled.
   prove are_distinct(unshuffled)
   rng.shuffle(edit guests)
 
