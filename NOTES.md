@@ -31,7 +31,7 @@ None.
 - A question is read by its key words, and each answer says what it's about. A line that names guests shows the packet of each, in the order that `packets` has them.
 - Before or after a rock or a time is the nearest rock on that side, and for a spell or a bump, the nearest spell. Where there's none, he gives the "ten minutes" answer. If the question names something seen, he tells every glimpse of it on that side, or says only "Not before that." or "Not after that."
 - `after A and before B`, or `in A after B`, is all of the time that they share, and his denial for it is "Not in that time." Asked about two things, of which he saw one, he names the one that he denies. Asked who bumped him before or after, he leaves out a bump on the wrong side.
-- `A to B`, `A-B` and `between A and B` answer as listing everything from the earlier end to the later would, and so do `through` and `until`. A time needn't fall on a rock, and a range with no rock in it gets the "ten minutes" answer. If the ends are of different kinds, it's the rocks from one to the other. The bumps between two spells are just those.
+- `A to B`, `A-B` and `between A and B` answer as listing everything from the earlier end to the later would, and so do `through` and `until`, except about who bumped him. A time needn't fall on a rock, and a range with no rock in it gets the "ten minutes" answer. If the ends are of different kinds, it's the rocks from one to the other. The bumps between two spells are just those.
 - Asked who bumped him in a range of rocks or times, he tells only the bumps that could have fallen inside it, or says "Not in that time." A bump could have fallen at any minute between two spells, so the range needs no rock in it. That goes for `after A and before B` too, and for a range whose ends are of different kinds.
 - Both ends of a range count the same thing, so `between 3 and 8` is rocks 3 to 8, or bumps in a question about bumps, though a bare 3 would be o'clock. It's o'clock only if the other end is a time, or is from 1 to 6.
 - A number goes with its noun, and `at 3` is three o'clock. So is a bare number from 2 to 5 after `before`, `after` or `between`, unless the line says what it counts. Without `pm`, 10:00 and 11:00 are in the morning. Asked about a rock or a spell, the scuff is that spell's, and the bumps are those on either side of it.

@@ -43,17 +43,21 @@ He goes by key words, and can't understand all English. He knows:
 - the things that he saw, in his words or yours, and the lawn and the stalls
 - the guests' names, which bring their packets, as in `compare tansy and borage`
 
-That's the limit: he skips other words, and answers what's left. So `not`, `except` and `since` do nothing, and `before the theft` doesn't narrow a question. `did you see a dog?` gets a blink, but `did you see the dog?` tells the next spell. A range tells every glimpse in it, whatever else you name, and `who did you see at the stalls?` tells everyone that he saw anywhere. Each glimpse is headed with its rock and time, so you can tell what he took you to mean.
+That's the limit: he skips other words, and answers what's left. So `not`, `except` and `since` do nothing, and `before the theft` doesn't narrow a question. `did you see a dog?` gets a blink, but `did you see the dog?` tells the next spell. A range tells every glimpse in it, whatever else you name, or if you ask who bumped him, the bumps that could have fallen inside it. And `who did you see at the stalls?` tells everyone that he saw anywhere. Each glimpse is headed with its rock and time, so you can tell what he took you to mean.
 
 ## What's proved
-Apart from reading your line, choosing the glimpses to tell, the verdict and what's kept hidden, these are about the facts of a case, before they're put into words.
+Apart from reading your line, choosing the glimpses to tell, the verdict, PROVED and what's kept hidden, these are about the facts of a case, before they're put into words.
 - **The tortoise never lies.** Each glimpse shows who or what was at the spot that he looked at, and each scuff and remembered bump agrees with the ways he faced. His rocks go to opposite sides by turns, six to each ring, and his left is a quarter turn clockwise from his head.
 - **The afternoon is as the story tells it.** No two guests share a name or a position, and every bump turns him. Only the thief moves, and is glimpsed away on the lawn, at the marrow table and at the hedge, in that order. At most two scuffs are trampled.
 - **Only an accusation counts as one.** A line counts just if it has no question mark and is, word for word, a set opening, one guest's name and perhaps a listed charge. It falls on that guest, and has no other villager's title or surname in it. The ending comes once, for that guest, and for no other line. The proof takes the lists, and the splitting of a line into words, as they are, so those are only tested.
-- **A question costs nothing.** A line with a question mark never ends the game or changes a bearing. For a question without its mark, that's only tested. Reading a line can't panic.
+- **A question costs nothing.** A line with a question mark never ends the game, or changes a bearing or who is crossed off. For a question without its mark, that's only tested. Reading a line can't panic.
 - **He doesn't deny what he saw.** Once he has a thing and a stretch of time, he looks at just the rocks in that time, and finds nothing only if none of them showed it. The notebook gains those glimpses and no other evidence. Working out the thing and the time from your words, which sights count as the thing, and the words of his answer are only tested.
 - **The verdict is true.** It ends by saying whether you were right, and naming the real thief. That the ending prints it intact is only tested. The ending can't panic.
 - **The notebook and the map show nothing unasked.** Their text is the same whatever the glimpses, scuffs and bumps that haven't been noted, though the notebook always shows which rocks fall in which spell. The map puts each noted glimpse at the spot that your bearing gives, right or wrong. What gets noted, and how a spot is drawn or listed, are only tested.
+- **Confronting gives nothing away.** A guest's answer and the lineup are the same whatever the glimpses, scuffs and bumps that haven't been noted.
+- **A crossing-off has its grounds.** Confronting crosses a guest off just when you've heard the rock, and by your bearing it shows a figure that no packet accounts for, with a mark that the guest lacks. Changing or erasing a bearing cancels just the crossings-off by that spell's rocks, and none ever outlasts its grounds. Reading the guest and the rock from your line, which of the other answers you get, and all the wording are only tested.
+- **True bearings are fair.** With all six, and every rock heard, each innocent guest can be crossed off. No rock whose bearing is true can cross off the thief.
+- **PROVED is earned.** The paragraph after the verdict begins with PROVED just when you named the thief, and each other guest is crossed off by a true bearing. Then no other guest fits, whatever is in the glimpses that you haven't heard, and however he faced in the spells that you haven't got right. NOT PROVED picks out just the innocent guests who are left, and a bearing that's blamed for crossing off the thief really is wrong. The rest of the wording, the count of hints, and that the ending prints the paragraph intact are only tested.
 - **The constable's advice is right.** Until your six bearings are right, he has a true one that you lack, and he doubts just the earliest wrong one. A hint can't panic. Its wording is only tested.
 
 ## What's checked on every deal
@@ -70,7 +74,8 @@ Most of these use a test player who has only the printed text, on 50 to 200 numb
 - That the retelling has who stood where, and each deed's time and place, and that the reason given for a wrong accusation is true.
 - That counting the figures doesn't pick out the thief. Comparing opposite glimpses sometimes does, and that's allowed.
 - That the notebook notes just what you've been told, and that no hint names a guest. The build also refuses code in play that deals a case, calls `solve` or tells the story.
-- That a range answers as its listing would, that before and after find the nearest rock or spell, and that every guest you name gets a packet.
+- That the guests' answers, the lineup, who is back under suspicion and the paragraph after the verdict are what that player works out by hand, after any moves.
+- That a range answers as its listing would, or with just the bumps that could have fallen inside it, that before and after find the nearest rock or spell, and that every guest you name gets a packet.
 - Understanding your questions, and that no answer panics. That no slip of one key in `accuse NAME` accuses someone else, and that sample orders to pencil, erase or quit survive a slip or do nothing.
 
 ## Where things are
@@ -80,5 +85,5 @@ Most of these use a test player who has only the printed text, on 50 to 200 numb
 | afternoon, evidence | What happened, and what can be found out about it |
 | staging, deduction, mystery | Making up a case, solving it, and dealing it if it's fair |
 | wording, request, accusation, orders, clock, phrases, parts, stretches, topics | Reading the player's line |
-| inquiry, notebook, hints | Play, which is given the evidence and never the truth |
+| inquiry, notebook, confrontation, hints | Play, which is given the evidence and never the truth |
 | briefing, testimony, scuffs, packets, plan, story, page | What's printed |
