@@ -1,7 +1,7 @@
 # Notes
 
 ## Open questions
-None.
+- Should `carry` work over a bump that I haven't heard? The ticket lists no such refusal, but the sum would put his unheard swing in the notebook, against rules 4 and 9, and `Bump 2 doesn't settle it.` would tell me something of it too. So for now it changes nothing and says `You haven't heard bump 2.` The other way to keep those rules is for him to tell the bump first, but then the answer isn't just that of `face`.
 
 ## Rules that must always hold
 1. The tortoise never lies. Every glimpse follows from which way he lay and how far he tipped, and what he says of a bump, or a scuff shows, is what happened.
@@ -16,6 +16,9 @@ None.
 10. The guests' answers and the lineup follow from my notebook and the packets alone, so confronting never gives the thief away.
 11. With true bearings, every innocent guest can be crossed off, and the thief never can.
 12. I'm told PROVED only when my own evidence truly leaves nobody but the thief.
+13. Carrying a true bearing gives a true bearing, and carrying a wrong one gives a wrong one.
+14. Carrying a bearing over a bump and straight back leaves it as it was.
+15. A carry changes no bearing but the second spell's.
 
 ## Other rules
 - There's one accusation, and then the true story is told, whether it was right or wrong.
@@ -41,6 +44,8 @@ None.
 - The notebook accepts a wrong bearing without comment. Only a hint points it out.
 - An accusation is `accuse` or `I accuse`, perhaps `the`, then one guest's surname, title or both, and perhaps one of a few set charges, such as `of theft` or `of stealing the marrow`. Mr and Mrs need their surnames. With any other word, or any mark but `.` and `!`, it doesn't count, and the constable says how to accuse.
 - An order is a set phrase, such as `face 2 north-east`, `in spell 2 he faced south`, `erase 2` or `quit`. With any other word, or any mark but `. , : ! - "`, it changes nothing.
+- `carry` is an order too: then a number, `to` and a number, each perhaps after `spell`. Any other line whose first word is `carry` changes nothing and is told the form, unless its second word is `on`, which makes it an ordinary question.
+- A carry gets the first answer that applies: a spell is out of range; the spells aren't neighbours; the first has no bearing; the bump between them isn't in the notebook, even if a hint has cited it; he doesn't recall its swing exactly, whatever else would settle it; or the first spell's bearing, right or wrong, is turned by the swing, or back by it, and pencilled in just as by `face`. Only the last changes anything. Half a turn is exact.
 - `confront` is an order too: then a guest, named as in an accusation, perhaps `with`, perhaps `rock`, and a number. Any other line that begins with those letters, even `confronting` or `confront hint`, changes nothing and is told the form. So is one that names someone who isn't at this fête, whatever its number.
 - A confrontation gets the first answer that applies: the rock isn't in the notebook; it showed nobody; its spell has no bearing; by that bearing, right or wrong, the figure is at some guest's position and has that guest's mark; the guest lacks the figure's mark, and is crossed off; or the guest repeats the packet's quotation. Only crossing off changes anything, and every rock that crosses a guest off is remembered.
 - `lineup` shows each guest as a suspect, or with the lowest rock that crosses them off. While anyone is crossed off, `notes` ends with it. Guests are always listed in the packets' order.
