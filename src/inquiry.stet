@@ -1,6 +1,7 @@
 // The game up to the accusation. It's given only the evidence, so no reply can let the answer slip.
 import ./accusation { accuses }
 import ./briefing
+import ./carrying
 import ./compass { Direction }
 import ./confrontation
 import ./deduction { is_solvable }
@@ -38,6 +39,8 @@ pub fn Inquiry.new(evidence: Evidence) -> Inquiry {
 
 const puzzled = "Gladstone blinks, which takes some time. \"Ask me what happened next, or what I "
   + "saw, or who bumped me.\" (Or type help.)"
+
+const how_to_carry = "Give two neighbouring spells, as in: carry 1 to 2"
 
 pub fn Inquiry.answer(edit self, line: Str) -> Reply {
   // Only an accusation counts as one, and it falls on the guest whom it names.
@@ -84,6 +87,8 @@ pub fn Inquiry.answer(edit self, line: Str) -> Reply {
     :lineup => @notebook.lineup(fete)
     :pencil(spell, facing) => @pencil(spell, facing)
     :pencil_what => "Give one spell and where his head pointed, as in: face 2 north-east"
+    :carry(from, to) => @carry(from, to)
+    :carry_what => how_to_carry
     :confront(guest, rock) => @confront(guest, rock)
     :confront_whom => "Give one guest and one rock, as in: confront NAME with rock 5"
     :no_such(kind) => "The {kind.name}s are numbered from 1 to {kind.count}."
@@ -210,6 +215,16 @@ fn Inquiry.pencil(edit self, spell: Spell, facing: Direction?) -> Text {
   }
 
   paragraphs.join("\n\n")
+}
+
+fn Inquiry.carry(edit self, from: Spell, to: Spell) -> Text {
+  match carrying.outcome(@evidence, @notebook, from, to) {
+    :not_neighbours => how_to_carry
+    :no_bearing => "Pencil in spell {from + 1} first."
+    :unheard(bump) => "You haven't heard bump {bump + 1}."
+    :unsettled(bump) => "Bump {bump + 1} doesn't settle it."
+    :carried(facing) => @pencil(to, facing)
+  }
 }
 
 fn Inquiry.confront(edit self, guest: GuestIndex, rock: Rock) -> Text {

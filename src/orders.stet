@@ -2,6 +2,7 @@
 // the player's work, so unlike a question it has to be a set phrase, with every word accounted for.
 import ./accusation { villager_named }
 import ./compass { Direction }
+import ./evidence { Spell, spell_count }
 import ./rocking { Rock, rock_count }
 import ./villagers { Villager }
 import ./wording { Wording, cardinal_in, ordinal_in }
@@ -9,6 +10,7 @@ import ./wording { Wording, cardinal_in, ordinal_in }
 pub type Order =
   | quit
   | pencil(Int, Direction?)    // The spell's number may be out of range. None rubs the bearing out.
+  | carry(Spell?, Spell?)      // None is a spell that's out of range.
   | confront(Villager, Rock?)  // None is a rock that's out of range.
 
 // In a phrase, N stands for a number and D for a direction.
@@ -50,6 +52,7 @@ pub fn order_in(line: Str) -> Order? {
 
   words = Wording.of(line).words
   if words.first() == "confront" { return confrontation_in(words[1..]) }
+  if words.first() == "carry" { return carry_in(words[1..]) }
 
   var parts = List<Text>(), number = 0, direction = ""
   for word in words {
@@ -79,14 +82,36 @@ fn confrontation_in(words: [Text]) -> Order? {
   if name.last() == "with" { name = name[..name.size - 1] }
   if name.first() == "the" { name = name[1..] }
   villager = try villager_named(name)
+  if not is_number(last) { return none }
+  :confront(villager, index_in(last, rock_count))
+}
 
-  // Figures are a number even if there are too many of them for an Int.
-  number = cardinal_in(last) else ordinal_in(last)
-  if number is none and not last.bytes.all(byte => byte.is_digit()) { return none }
-  :confront(
-    villager,
-    if number is some(found) and 1 <= found <= rock_count { found - 1 } else { none },
-  )
+// Reads "spell 1 to spell 2", where neither "spell" is needed.
+fn carry_in(words: [Text]) -> Order? {
+  at = try words.find("to")
+  from = try spell_number_in(words[..at])
+  to = try spell_number_in(words[at + 1..])
+  :carry(index_in(from, spell_count), index_in(to, spell_count))
+}
+
+fn spell_number_in(words: [Text]) -> Text? {
+  match words {
+    [number] | ["spell", number] if is_number(number) => copy number
+    else => none
+  }
+}
+
+// Figures are a number even if there are too many of them for an Int.
+fn is_number(word: Str) -> Bool {
+  (cardinal_in(word) else ordinal_in(word)) is not none or word.bytes.all(byte => byte.is_digit())
+}
+
+// Turns a number from 1 to count into one that starts at 0. Any other is none.
+fn index_in(word: Str, count: Int) -> Int? {
+  claim if result is some(index) { 0 <= index < count }
+
+  number = try (cardinal_in(word) else ordinal_in(word))
+  if 1 <= number <= count { number - 1 } else { none }
 }
 
 fn is_plain(byte: u8) -> Bool {

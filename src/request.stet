@@ -40,6 +40,8 @@ pub type Request =
   | lineup
   | pencil(Spell, Direction?)  // none rubs the bearing out
   | pencil_what
+  | carry(Spell, Spell)  // from the first to the second
+  | carry_what
   | confront(GuestIndex, Rock)
   | confront_whom
   | no_such(Counted)
@@ -211,6 +213,8 @@ fn ordered(order: Order, fete: Fete) -> Request {
     :quit => :quit
     :pencil(number, facing) if 1 <= number <= spell_count => :pencil(number - 1, facing)
     :pencil(_, _) => :no_such(:spell)
+    :carry(some(from), some(to)) => :carry(from, to)
+    :carry(_, _) => :no_such(:spell)
     :confront(villager, rock) => {
       guest = fete.find_guest(villager) else return :confront_whom
       :confront(guest, rock else return :no_such(:rock))
@@ -239,6 +243,7 @@ pub fn Request.of(line: Str, fete: Fete) -> Request {
     return :confront_whom
   }
 
+  if wording.words is ["carry", ..] and wording.words is not [_, "on", ..] { return :carry_what }
   if wording.mentions("accuse arrest") { return :accuse_whom }
   if wording.mentions("help command") or line.trim() == "?" { return :help }
   question(wording, fete) catch e {
@@ -260,7 +265,7 @@ fn asks_for_hint(wording: Wording) -> Bool {
 
 fn question(wording: Wording, fete: Fete) -> Request {
   claim if succeeds {
-    result is not (:accuse(_) | :quit | :pencil(_, _) | :confront(_, _))
+    result is not (:accuse(_) | :quit | :pencil(_, _) | :carry(_, _) | :confront(_, _))
   }
 
   if asks_for_hint(wording) { return :hint }

@@ -119,9 +119,64 @@ test "no slip of one key confronts another guest, or gives another order" {
   for name in [villager.surname, villager.title, villager.full_name()[..]] {
     for slip in slips_of("confront {name} with rock 5") {
       asked = request(slip)
-      expect asked is not (:accuse(_) | :quit | :pencil(_, _))
+      expect asked is not (:accuse(_) | :quit | :pencil(_, _) | :carry(_, _))
       if asked is :confront(guest, rock) { expect (guest, rock) == (meant, 4) }
     }
+  }
+}
+
+test "a carry names two spells" {
+  (from, to) = (each("1", "spell 1", "one", "Spell One,"), each("2", "spell 2", "two.", "2nd!"))
+  expect request("{each("carry", " CARRY:")} {from} to {to}") == :carry(0, 1)
+  expect request("carry 6 to 5") == :carry(5, 4)
+}
+
+test "both of its spells have to be in range" {
+  (good, bad) = (each("1", "6"), each("0", "7", "spell twenty", "99999999999999999999"))
+  expect request("carry {each("{good} to {bad}", "{bad} to {good}", "{bad} to {bad}")}")
+    == :no_such(:spell)
+}
+
+test "any other line whose first word is carry is told the form" {
+  line = each(
+    "carry to",
+    "carry 1 to",
+    "carry to 2",
+    "carry 1 2",
+    "carry 1-2",
+    "carry 7",
+    "carry 1 to 2?",
+    "carry 1 to 7?",
+    "carry 1 to (2)",
+    "carry 1 to 2 please",
+    "carry from 1 to 2",
+    "carry spells 1 to 2",
+    "carry spell spell 1 to 2",
+    "carry spell to spell",
+    "carry rock 1 to 2",
+    "carry 1 to 2:10",
+    "carry 1 on to 2",
+    "carry onward",
+    "carry and accuse burdock",
+    "carry help",
+    "  Carry hint",
+  )
+  expect request(line) == :carry_what
+}
+
+test "carry on is a question, and so is a line that has carry later" {
+  expect request(each("carry on", "Carry on!", "carry on?")) == :unclear
+  expect request("carry on with rock 3") == :rocks([2])
+  expect request("Carry on, what happened next?") == :next
+  expect request("carry on 1 to 2") == :rocks([0, 1])
+  expect request(each("did anyone carry a sack?", "carrying a sack")) == request("a sack")
+}
+
+test "no slip of one key carries between other spells, or gives another order" {
+  for slip in slips_of(each("carry 2 to 3", "carry spell two to spell three")) {
+    asked = request(slip)
+    expect asked is not (:accuse(_) | :quit | :pencil(_, _) | :confront(_, _))
+    if asked is :carry(from, to) { expect (from, to) == (1, 2) }
   }
 }
 
