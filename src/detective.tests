@@ -179,7 +179,7 @@ fn Findings.spell_fits(self, thief: Suspect, spell: Int, head: Int) -> Bool {
 
 // "A swing of his head to the left is clockwise on the map, and each eighth of a turn is one
 // point."
-fn bump_fits(text: Str, from: Int, to: Int) -> Bool {
+pub fn bump_fits(text: Str, from: Int, to: Int) -> Bool {
   if text.contains("indoors") { return true }
   sizes = if text.contains("less than half") {
     copy [1, 2, 3][..]

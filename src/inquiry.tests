@@ -69,7 +69,7 @@ const vocabulary =
     + "packets rules help 0 1 2 5 6 7 18 19 -1 99999999999999999999 3:10 2:65 oclock n se west who "
     + "green boots marrow sack hedge plumb mrs the of i ? why thief everything happened first "
     + "to - and or between at 3 4:05 ten past one second inspect thrift lawn stalls see small man "
-    + "confront with lineup"
+    + "confront with lineup carry on"
 
 test "any mix of words gets a reply that fits the screen, and never ends the game" (
   number: CaseNumber,

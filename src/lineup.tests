@@ -1,20 +1,25 @@
 // A player who has only the printed words keeps a lineup by hand, and the game has to agree with
 // it. This shares no geometry or bookkeeping with the game.
-import ./detective { Answer, Findings, Suspect, ask, between, investigate, on_one_line, points }
+import ./detective {
+  Answer, Findings, Suspect, ask, between, bump_fits, investigate, on_one_line, points,
+}
 import ./inquiry { Inquiry }
 import ./mystery { CaseNumber, Mystery, deal }
 import ./story
 import ./villagers { Villager }
 
+type UpToFive = Int where 0 <= it < 5
 type UpToSix = Int where 0 <= it < 6
 type UpToEighteen = Int where 0 <= it < 18
 type Point = Int where 0 <= it < 8
 
 type Move =
   | hear(UpToEighteen)
+  | hear_bump(UpToFive)
   | face(UpToSix, Point)
   | face_truly(UpToSix)
   | erase(UpToSix)
+  | carry(UpToFive, is_backwards: Bool)  // over this bump
   | confront(UpToSix, UpToEighteen)
   | confront_everyone(UpToSix)  // with each rock of this spell
   | hint
@@ -27,6 +32,7 @@ type Player {
   findings: Findings,
   answer: Answer,
   heard: Set<Int> = Set(),
+  heard_bumps: Set<Int> = Set(),
   heads: [Int?; 6] = [none; 6],
   crossings: List<(Suspect, Int)> = [],
   hints: Int = 0,
@@ -82,6 +88,12 @@ fn Player.confront(edit self, suspect: Suspect, rock: Int) {
 }
 
 fn Player.pencil(edit self, spell: Int, head: Int?) {
+  order = if head is some(point) { "face {spell + 1} {points[point]}" } else { "erase {spell + 1}" }
+  @pencil_by(order, spell, head)
+}
+
+// Gives an order that should leave this bearing for the spell.
+fn Player.pencil_by(edit self, order: Str, spell: Int, head: Int?) {
   crossed = @findings.suspects.filter(suspect => not @rocks_against(suspect).is_empty())
   if @heads[spell] != head {
     @crossings = @crossings.filter(crossing => @findings.glimpses[crossing.1].spell != spell)
@@ -89,10 +101,35 @@ fn Player.pencil(edit self, spell: Int, head: Int?) {
 
   @heads[spell] = head
   freed = crossed.filter(suspect => @rocks_against(suspect).is_empty())
-  order = if head is some(point) { "face {spell + 1} {points[point]}" } else { "erase {spell + 1}" }
   more = ask(edit @inquiry, order).split_text("\n\n").list()[2..].map(text => on_one_line(text))
   expect more.join("\n")
     == if freed.is_empty() { "" } else { "Back under suspicion: {names_of(freed, "and")}." }
+}
+
+// Tries every point against his words about the bump, and expects a carry if just one fits.
+fn Player.carry(edit self, from: Int, to: Int) {
+  order = "carry {from + 1} to {to + 1}"
+  bump = min(from, to)
+  if (from - to).abs() != 1 {
+    expect ask(edit @inquiry, order) == "Give two neighbouring spells, as in: carry 1 to 2"
+  } else if @heads[from] is some(head) {
+    told = @findings.bumps[bump]
+    fitting = List.filled_by(8, point => point).filter(point => if from < to {
+      bump_fits(told, head, point)
+    } else {
+      bump_fits(told, point, head)
+    })
+
+    if not @heard_bumps.has(bump) {
+      expect ask(edit @inquiry, order) == "You haven't heard bump {bump + 1}."
+    } else if fitting is [point] {
+      @pencil_by(order, to, point)
+    } else {
+      expect ask(edit @inquiry, order) == "Bump {bump + 1} doesn't settle it."
+    }
+  } else {
+    expect ask(edit @inquiry, order) == "Pencil in spell {from + 1} first."
+  }
 }
 
 fn Player.play(edit self, move: Move) {
@@ -101,9 +138,15 @@ fn Player.play(edit self, move: Move) {
       _ = ask(edit @inquiry, "rock {rock + 1}")
       @heard.add(rock)
     }
+    :hear_bump(bump) => {
+      _ = ask(edit @inquiry, "bump {bump + 1}")
+      @heard_bumps.add(bump)
+    }
     :face(spell, head) => @pencil(spell, head)
     :face_truly(spell) => @pencil(spell, @answer.heads[spell])
     :erase(spell) => @pencil(spell, none)
+    :carry(bump, false) => @carry(bump, bump + 1)
+    :carry(bump, true) => @carry(bump + 1, bump)
     :confront(guest, rock) => @confront(@findings.suspects[guest], rock)
     :confront_everyone(spell) => for rock in 0..18 {
       if @findings.glimpses[rock].spell != spell { continue }
@@ -114,6 +157,11 @@ fn Player.play(edit self, move: Move) {
       @hints += 1
     }
   }
+}
+
+fn Player.check_bearings(edit self) {
+  pages = ask(edit @inquiry, "notes").split_text("facing: ").list()[1..].map(page => copy page)
+  expect pages.map(page => points.find(page.cut('\n').0)) == @heads.map(head => head)
 }
 
 fn Player.check_lineup(edit self) {
@@ -200,15 +248,33 @@ test "with every bearing wrong, nobody is ruled out" {
   expect player.reckoning(player.answer.thief).starts_with("NOT PROVED")
 }
 
+test "each bearing is carried between any two spells as the player works it out" {
+  var player = Player(each(1..=50))
+  for bump in 0..5 { player.play(:hear_bump(bump)) }
+  for from in 0..6 {
+    for head in 0..8 {
+      player.pencil(from, head)
+      for to in 0..6 { player.carry(from, to) }
+      player.check_bearings()
+    }
+  }
+}
+
 test "after any moves, the answers, the lineup and the endings are as the player works them out" (
   number: CaseNumber,
   starts_solved: Bool,
+  knows_bumps: Bool,
   moves: Moves,
 ) {
   var player = Player(number)
   if starts_solved { player.try_everything(player.answer.heads) }
+  if knows_bumps {
+    for bump in 0..5 { player.play(:hear_bump(bump)) }
+  }
+
   for move in moves {
     player.play(move)
+    player.check_bearings()
     player.check_lineup()
   }
 
