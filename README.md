@@ -22,6 +22,15 @@ Work out which way he faced between each bump and the next, and his nonsense tur
 
 When you're sure, type `accuse` and a surname. You get one go. `help` lists everything, and `quit` leaves.
 
+## Carrying a bearing
+The notebook can turn a bearing by a bump for you. In case 7, this pencils in spell 2 as south-west:
+
+    bump 1
+    face 1 north
+    carry 1 to 2
+
+`carry 2 to 1` goes backwards, and `spell` may come before either number. The spells have to be neighbours, you have to have heard the bump between them, and he has to recall its swing exactly. It takes your bearing, right or wrong, and replaces the second spell's just as `face` would.
+
 ## Building a case
 Once you've heard of a figure and pencilled in its spell, confront a guest with it. In case 7:
 
@@ -85,5 +94,5 @@ Most of these use a test player who has only the printed text, on 50 to 200 numb
 | afternoon, evidence | What happened, and what can be found out about it |
 | staging, deduction, mystery | Making up a case, solving it, and dealing it if it's fair |
 | wording, request, accusation, orders, clock, phrases, parts, stretches, topics | Reading the player's line |
-| inquiry, notebook, confrontation, hints | Play, which is given the evidence and never the truth |
+| inquiry, notebook, carrying, confrontation, hints | Play, which is given the evidence and never the truth |
 | briefing, testimony, scuffs, packets, plan, story, page | What's printed |

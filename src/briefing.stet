@@ -32,6 +32,8 @@ pub fn rules() -> Text {
 
     Work out which way he faced in each spell, from the scuffs, the landmarks and the bumps, and pencil it in (face 1 north). His glimpses then appear on the map.
 
+    Once you've heard a bump whose swing he recalls exactly, the notebook can carry your bearing over it, forwards (carry 1 to 2) or backwards (carry 2 to 1). A wrong bearing carries to a wrong one.
+
     Five guests stayed all afternoon just where their packets say. The thief slipped away now and then. So a figure that no packet accounts for is the thief. Collect those, and find the one guest who matches them all.
 
     HOW A CASE IS PROVED
@@ -58,6 +60,7 @@ pub const help = """
   Work it out
     face 2 north-east               pencil in where his head was in spell 2
     erase 2                         rub that out again
+    carry 1 to 2                    turn spell 1's bearing by the bump, for 2
     confront NAME with rock 5       cross off a guest who can't be that figure
     lineup                          who is crossed off, and who is left
     notes                           all that you've found out so far

@@ -203,6 +203,11 @@ test "the help and the rules explain confronting and the lineup" {
   expect text.replace("\n", " ").contains("confront NAME with rock 5") and text.contains("lineup")
 }
 
+test "the help and the rules explain carrying" {
+  var inquiry = Inquiry(sample.clues())
+  expect inquiry.ask(each("help", "rules")).replace("\n", " ").contains("carry 1 to 2")
+}
+
 test "asking about the exits, or about quitting, doesn't leave the game" {
   var inquiry = Inquiry(sample.clues())
   expect inquiry.answer(each("exits", "quit?", "bye?")) is :say(_)

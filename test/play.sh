@@ -39,6 +39,14 @@ yes 'who bumped you in rocks 7 to 8 or' | head -n 30000 | tr '\n' ' ' | "$PROGRA
 yes 'confront tansy with rock 5' | head -n 40000 | tr '\n' ' ' | "$PROGRAM" 7 > out
 expect_text 'Give one guest and one rock'
 
+# A carry whose number is a megabyte long, and a megabyte of carries, on one line and on many.
+{ printf 'carry 1 to '; yes 9999999999 | head -n 100000 | tr -d '\n'; } | "$PROGRAM" 7 > out
+expect_text 'The spells are numbered from 1 to 6.'
+yes 'carry 1 to 2' | head -n 80000 | tr '\n' ' ' | "$PROGRAM" 7 > out
+expect_text 'Give two neighbouring spells'
+{ printf 'bump 1\nface 1 north\n'; yes 'carry 1 to 2' | head -n 80000; } | "$PROGRAM" 7 > out
+[ "$(grep -c '^SPELL 2 .* facing: south-west$' out)" = 80000 ]
+
 # Input that can't be read.
 status=0
 "$PROGRAM" 7 < . > out 2> errors || status=$?
