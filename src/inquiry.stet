@@ -218,6 +218,32 @@ fn Inquiry.pencil(edit self, spell: Spell, facing: Direction?) -> Text {
 }
 
 fn Inquiry.carry(edit self, from: Spell, to: Spell) -> Text {
+  // The second spell gets the carried bearing. If there's none, nothing changes.
+  claim if carrying.outcome(@evidence, old @notebook, from, to) is :carried(facing) {
+    @notebook.bearings[to] == facing
+  } else {
+    identical(self, old self)
+  }
+
+  // No other bearing changes.
+  claim every other: Spell {
+    other == to or @notebook.bearings[other] == (old @notebook).bearings[other]
+  }
+
+  // If that bearing changes, what its spell's rocks crossed off is cancelled, and nothing else is.
+  claim every rock: Rock, guest: GuestIndex {
+    @notebook.crossings[rock][guest]
+      == ((old @notebook).crossings[rock][guest]
+        and (@evidence.fete.spell_of[rock] != to
+          or @notebook.bearings[to] == (old @notebook).bearings[to]))
+  }
+
+  // A bearing that was carried can be carried straight back, and comes back as it was.
+  claim if carrying.outcome(@evidence, old @notebook, from, to) is :carried(_) {
+    carrying.outcome(@evidence, @notebook, to, from) is :carried(back)
+      and back == (old @notebook).bearings[from]
+  }
+
   match carrying.outcome(@evidence, @notebook, from, to) {
     :not_neighbours => how_to_carry
     :no_bearing => "Pencil in spell {from + 1} first."
