@@ -63,6 +63,7 @@ Apart from reading your line, choosing the glimpses to tell, the verdict, PROVED
 - **He doesn't deny what he saw.** Once he has a thing and a stretch of time, he looks at just the rocks in that time, and finds nothing only if none of them showed it. The notebook gains those glimpses and no other evidence. Working out the thing and the time from your words, which sights count as the thing, and the words of his answer are only tested.
 - **The verdict is true.** It ends by saying whether you were right, and naming the real thief. That the ending prints it intact is only tested. The ending can't panic.
 - **The notebook and the map show nothing unasked.** Their text is the same whatever the glimpses, scuffs and bumps that haven't been noted, though the notebook always shows which rocks fall in which spell. The map puts each noted glimpse at the spot that your bearing gives, right or wrong. What gets noted, and how a spot is drawn or listed, are only tested.
+- **Carrying is sound.** A bearing is carried just when the spells are neighbours, the first has one, and you've heard the bump between them, which he recalls exactly. Otherwise nothing changes. A true bearing carries to a true one, and a wrong one to a wrong one. Carrying it straight back leaves it as it was. No bearing changes but the second spell's, and if that does, just its rocks' crossings-off are cancelled. Whether and where it's carried is the same whatever hasn't been noted. Reading the two spells from your line, which refusal you get, and the wording are only tested.
 - **Confronting gives nothing away.** A guest's answer and the lineup are the same whatever the glimpses, scuffs and bumps that haven't been noted.
 - **A crossing-off has its grounds.** Confronting crosses a guest off just when you've heard the rock, and by your bearing it shows a figure that no packet accounts for, with a mark that the guest lacks. Changing or erasing a bearing cancels just the crossings-off by that spell's rocks, and none ever outlasts its grounds. Reading the guest and the rock from your line, which of the other answers you get, and all the wording are only tested.
 - **True bearings are fair.** With all six, and every rock heard, each innocent guest can be crossed off. No rock whose bearing is true can cross off the thief.
@@ -84,8 +85,9 @@ Most of these use a test player who has only the printed text, on 50 to 200 numb
 - That counting the figures doesn't pick out the thief. Comparing opposite glimpses sometimes does, and that's allowed.
 - That the notebook notes just what you've been told, and that no hint names a guest. The build also refuses code in play that deals a case, calls `solve` or tells the story.
 - That the guests' answers, the lineup, who is back under suspicion and the paragraph after the verdict are what that player works out by hand, after any moves.
+- That a carry gives the bearing, or the refusal, which that player works out from his words about the bump.
 - That a range answers as its listing would, or with just the bumps that could have fallen inside it, that before and after find the nearest rock or spell, and that every guest you name gets a packet.
-- Understanding your questions, and that no answer panics. That no slip of one key in `accuse NAME` accuses someone else, and that sample orders to pencil, erase or quit survive a slip or do nothing.
+- Understanding your questions, and that no answer panics. That no slip of one key in `accuse NAME` accuses someone else, and that sample orders to pencil, erase or quit survive a slip or do nothing, and that no slip in a sample carry names other spells.
 
 ## Where things are
 | In src/ | Job |
