@@ -55,27 +55,27 @@ He goes by key words, and can't understand all English. He knows:
 That's the limit: he skips other words, and answers what's left. So `not`, `except` and `since` do nothing, and `before the theft` doesn't narrow a question. `did you see a dog?` gets a blink, but `did you see the dog?` tells the next spell. A range tells every glimpse in it, whatever else you name, or if you ask who bumped him, the bumps that could have fallen inside it. And `who did you see at the stalls?` tells everyone that he saw anywhere. Each glimpse is headed with its rock and time, so you can tell what he took you to mean.
 
 ## What's proved
-Apart from reading your line, choosing the glimpses to tell, the verdict, PROVED and what's kept hidden, these are about the facts of a case, before they're put into words.
-- **The tortoise never lies.** Each glimpse shows who or what was at the spot that he looked at, and each scuff and remembered bump agrees with the ways he faced. His rocks go to opposite sides by turns, six to each ring, and his left is a quarter turn clockwise from his head.
+The proofs cover what the game works out. Unless a rule says otherwise, three things around that are only tested: reading your line, passing each step's answer to the next, and the words that are printed.
+- **His evidence is true.** Each glimpse shows who or what was at the spot that he looked at, and each scuff and remembered bump agrees with the ways he faced. His rocks go to opposite sides by turns, six each to the lawn, the stalls and the hedge. His left is a quarter turn clockwise from his head.
 - **The afternoon is as the story tells it.** No two guests share a name or a position, and every bump turns him. Only the thief moves, and is glimpsed away on the lawn, at the marrow table and at the hedge, in that order. At most two scuffs are trampled.
-- **Only an accusation counts as one.** A line counts just if it has no question mark and is, word for word, a set opening, one guest's name and perhaps a listed charge. It falls on that guest, and has no other villager's title or surname in it. The ending comes once, for that guest, and for no other line. The proof takes the lists, and the splitting of a line into words, as they are, so those are only tested.
-- **A question costs nothing.** A line with a question mark never ends the game, or changes a bearing or who is crossed off. For a question without its mark, that's only tested. Reading a line can't panic.
-- **He doesn't deny what he saw.** Once he has a thing and a stretch of time, he looks at just the rocks in that time, and finds nothing only if none of them showed it. The notebook gains those glimpses and no other evidence. Working out the thing and the time from your words, which sights count as the thing, and the words of his answer are only tested.
-- **The verdict is true.** It ends by saying whether you were right, and naming the real thief. That the ending prints it intact is only tested. The ending can't panic.
-- **The notebook and the map show nothing unasked.** Their text is the same whatever the glimpses, scuffs and bumps that haven't been noted, though the notebook always shows which rocks fall in which spell. The map puts each noted glimpse at the spot that your bearing gives, right or wrong. What gets noted, and how a spot is drawn or listed, are only tested.
-- **Carrying is sound.** A bearing is carried just when the spells are neighbours, the first has one, and you've heard the bump between them, which he recalls exactly. Otherwise nothing changes. A true bearing carries to a true one, and a wrong one to a wrong one. Carrying it straight back leaves it as it was. No bearing changes but the second spell's, and if that does, just its rocks' crossings-off are cancelled. Whether and where it's carried is the same whatever hasn't been noted. Reading the two spells from your line, which refusal you get, and the wording are only tested.
-- **Confronting gives nothing away.** A guest's answer and the lineup are the same whatever the glimpses, scuffs and bumps that haven't been noted.
-- **A crossing-off has its grounds.** Confronting crosses a guest off just when you've heard the rock, and by your bearing it shows a figure that no packet accounts for, with a mark that the guest lacks. Changing or erasing a bearing cancels just the crossings-off by that spell's rocks, and none ever outlasts its grounds. Reading the guest and the rock from your line, which of the other answers you get, and all the wording are only tested.
+- **Only an accusation counts as one.** A line counts just if it has no question mark, and is a set opening such as `I accuse`, one guest's name and perhaps a set charge such as `of theft`. The ending comes once, for that guest, and for no other line. The lists of set phrases, and splitting a line into words, are only tested.
+- **A question costs nothing.** A line with a question mark never ends the game, or changes a bearing or who is crossed off. For a question without its mark, that's only tested. Reading a line can't crash the game.
+- **He doesn't deny what he saw, if he understood you.** Looking for a thing in a stretch of time, he finds every glimpse of it there, and the notebook gains just those. Which thing and time he takes you to mean, and which sights count as that thing, are only tested. They can go wrong, so "Not after that." can be false. REVIEWS.md has examples.
+- **The verdict is true.** Its last line says whether you were right, and names the real thief. The ending can't crash.
+- **The notebook and the map show nothing unasked.** Their text doesn't depend on any glimpse, scuff or bump that isn't noted, though the notebook always shows which rocks fall in which spell. The map puts each noted glimpse at the spot that your bearing gives, right or wrong. That just what you were told gets noted is only tested.
+- **Carrying is sound.** A bearing is carried just when the spells are neighbours, the first has one, and you've heard the bump between them, which he recalls exactly. Otherwise nothing changes, and which refusal you get is only tested. A true bearing carries to a true one, and a wrong one to a wrong one. Carrying it straight back leaves it as it was. Only the second spell's bearing can change, which cancels just that spell's crossings-off.
+- **Carrying and confronting give nothing away.** What comes of a carry, a guest's answer and the lineup don't depend on any glimpse, scuff or bump that isn't noted.
+- **A crossing-off has its grounds.** Confronting crosses a guest off just when you've heard the rock, and by your bearing it shows a figure that no packet accounts for, with a mark that the guest lacks. Which of the other answers you get is only tested. Changing or erasing a bearing cancels just that spell's crossings-off, and none ever outlasts its grounds.
 - **True bearings are fair.** With all six, and every rock heard, each innocent guest can be crossed off. No rock whose bearing is true can cross off the thief.
-- **PROVED is earned.** The paragraph after the verdict begins with PROVED just when you named the thief, and each other guest is crossed off by a true bearing. Then no other guest fits, whatever is in the glimpses that you haven't heard, and however he faced in the spells that you haven't got right. NOT PROVED picks out just the innocent guests who are left, and a bearing that's blamed for crossing off the thief really is wrong. The rest of the wording, the count of hints, and that the ending prints the paragraph intact are only tested.
-- **The constable's advice is right.** Until your six bearings are right, he has a true one that you lack, and he doubts just the earliest wrong one. A hint can't panic. Its wording is only tested.
+- **PROVED is earned.** You get it just when you name the thief, and have crossed off each other guest by a true bearing. The glimpses that you've heard and the bearings that you have right are then enough to rule out everyone else. NOT PROVED picks out just the innocent guests who are left, and a bearing that's blamed for crossing off the thief really is wrong. The count of hints is only tested.
+- **The constable's bearings are right.** Until your six bearings are right, he offers a true one that you lack, and doubts just your earliest wrong one. A hint can't crash the game. The reasons that he gives, and his last hint, about the figures that no packet accounts for, are only tested.
 
 ## What's checked on every deal
 A deal draws cases until one passes its checks. It's proved that a case which passes has each of these. That a deal soon finds one is only tested, on every case up to 9999 and some beyond.
 - **Exactly one guest fits.** The real thief fits the evidence, and no innocent guest does, whichever ways he's supposed to have faced. Only the true facings fit.
 - **You needn't guess.** Whichever true facings you've found so far, another follows directly from its spell's scuff and landmarks, and the bumps beside it. With all six, a single glimpse clears each innocent guest, and none clears the thief.
 - **You need the scuffs for that.** Without them, those steps come to a stop. Trying every story may still find the thief.
-- **Two shortcuts are closed.** Each ring shows someone who looks unlike the thief, and only at the marrow table does anyone come or go between two looks at one spot.
+- **Two shortcuts are closed.** On the lawn, at the stalls and at the hedge, he sees someone who looks unlike the thief. Within a spell, only at the marrow table does anyone come or go between two looks at one spot. Between looks in different spells, that can happen elsewhere too.
 
 ## What's only tested
 Most of these use a test player who has only the printed text, on 50 to 200 numbered cases, on drawn ones, or on both.
