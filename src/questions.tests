@@ -519,3 +519,30 @@ test "in a range, he tells only the bumps that could have fallen inside it" {
       18  (not asked)
     """
 }
+
+// Expects the notes of a player who has asked for just these rocks and bumps.
+fn expect_notes(take inquiry: Inquiry, rocks: [Int], bumps: [Int]) {
+  var listing = Inquiry(inquiry.evidence)
+  for rock in rocks { _ = ask(edit listing, "rock {rock}") }
+  for bump in bumps { _ = ask(edit listing, "bump {bump}") }
+  expect ask(edit inquiry, "notes") == ask(edit listing, "notes")
+}
+
+test "when he mistakes a question, his denial shows what he understood" {
+  var inquiry = Inquiry(deal(7).evidence)
+  expect ask(edit inquiry, "did you see green boots after 2:30 and a hammock before 3:00?")
+    .starts_with(`"What you call the deckchair? Not in rocks 5 to 6.`)
+}
+
+test "a denial names the thing and the rocks, if the time has any" {
+  var inquiry = Inquiry(deal(7).evidence)
+  expect ask(edit inquiry, "did you see green boots after rock 17?")
+    == `"Someone in green boots? Not in rock 18."`
+  expect ask(edit inquiry, "did you see red boots before 2:20?")
+    == `"Someone in red boots? Not in rocks 1 to 2."`
+  expect ask(edit inquiry, "did you see anyone tall before or after rock 17?")
+    == `"Someone tall? Not in rocks 1 to 16 or rock 18."`
+  expect ask(edit inquiry, "did you see green boots or a hammock after 4:50?")
+    == `"I rocked once every ten minutes, from 2:00 to 4:50. The rest was sky."`
+  expect_notes(inquiry, rocks: [], bumps: [])
+}
