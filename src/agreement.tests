@@ -97,7 +97,7 @@ test "the constable translates each glimpse truly" (number: CaseNumber) { transl
 test "that holds for a second look at the bare table" { translates_truly(147) }
 
 // Things to ask about, and the words of the glimpses that each answer has to tell.
-const questions: List<(Text, Text)> = [
+pub const questions: List<(Text, Text)> = [
   ("a bucket", "BUCKET"),
   ("a deckchair", "CHAIR"),
   ("a hoop", "HOOP"),
@@ -187,5 +187,5 @@ test "before or after any moment, he tells and notes every glimpse of a thing, a
   }
 }
 
-const people =
+pub const people =
   "Green Red Yellow Blue White Nodding Weeping Trailing Twining Seeding Bushy Tall Short"
