@@ -11,7 +11,7 @@
 5. A question or a slip of the keyboard never counts as an accusation, and a question never changes my bearings, crosses anyone off or leaves the game.
 6. When I accuse someone, I'm told truly whether I was right, and I hear the whole story, down to the flop.
 7. An answer about a stretch of the afternoon leaves out nothing that I asked for, and adds nothing from outside it.
-8. The tortoise never denies a thing that he saw in the time that I asked about.
+8. The tortoise never denies a thing that he saw in the time that I asked about, as he understood it. Whatever I type, a denial that names rocks is true: none of them shows the thing that it names.
 9. The notebook gains just what I was told.
 10. The guests' answers and the lineup follow from my notebook and the packets alone, so confronting never gives the thief away.
 11. With true bearings, every innocent guest can be crossed off, and the thief never can.
@@ -32,8 +32,9 @@
 - A player who finds the thief by comparing opposite glimpses has earned it, so cases that allow it, such as case 11, are still dealt.
 - Questions and hints are free and unlimited. A hint comes only for the word `hint`, or a bare plea such as `I'm stuck`. A second hint at the same point gives the reasoning, but no hint names the thief. A hint may cite something that hasn't been asked about, and doesn't put it in the notebook.
 - A question is read by its key words, and each answer says what it's about. A line that names guests shows the packet of each, in the order that `packets` has them.
-- Before or after a rock or a time is the nearest rock on that side, and for a spell or a bump, the nearest spell. Where there's none, he gives the "ten minutes" answer. If the question names something seen, he tells every glimpse of it on that side, or says only "Not before that." or "Not after that."
-- `after A and before B`, or `in A after B`, is all of the time that they share, and his denial for it is "Not in that time." Asked about two things, of which he saw one, he names the one that he denies. Asked who bumped him before or after, he leaves out a bump on the wrong side.
+- Before or after a rock or a time is the nearest rock on that side, and for a spell or a bump, the nearest spell. Where there's none, he gives the "ten minutes" answer. If the question names something seen, he tells every glimpse of it on that side, or denies it.
+- A denial of a sight for a time names the thing, as his heading does, and the rocks that he looked in: `rock 18`, `rocks 5 to 6`, or separate runs, earliest first, each joined by `or`. Each thing gets its own paragraph, even if he denies them all: landmarks, then boots, habits, heights and sacks. If the time has no rock in it, he gives just the "ten minutes" answer, once. A denial of bumps, or one with no time, names no rocks.
+- `after A and before B`, or `in A after B`, is all of the time that they share. Asked who bumped him before or after, he leaves out a bump on the wrong side, and with none left says "Not before that." or "Not after that."
 - `A to B`, `A-B` and `between A and B` answer as listing everything from the earlier end to the later would, and so do `through` and `until`, except about who bumped him. A time needn't fall on a rock, and a range with no rock in it gets the "ten minutes" answer. If the ends are of different kinds, it's the rocks from one to the other. The bumps between two spells are just those.
 - Asked who bumped him in a range of rocks or times, he tells only the bumps that could have fallen inside it, or says "Not in that time." A bump could have fallen at any minute between two spells, so the range needs no rock in it. That goes for `after A and before B` too, and for a range whose ends are of different kinds.
 - Both ends of a range count the same thing, so `between 3 and 8` is rocks 3 to 8, or bumps in a question about bumps, though a bare 3 would be o'clock. It's o'clock only if the other end is a time, or is from 1 to 6.

@@ -4,6 +4,7 @@ import ./detective { Findings, Glimpse, Place, ask, investigate, on_one_line, po
 import ./evidence { Bump, Spell }
 import ./inquiry { Inquiry }
 import ./mystery { CaseNumber, deal }
+import ./page
 import ./rocking { Rock }
 
 type Head = Int where 0 <= it < 8
@@ -161,6 +162,19 @@ fn placed(moment: When, at: Int, glimpse: Glimpse) -> (Text, Int) {
   }
 }
 
+pub const ten_minutes = `"I rocked once every ten minutes, from 2:00 to 4:50. The rest was sky."`
+
+// What he says of a thing that isn't in one unbroken run of rocks.
+fn denial(thing: Str, rocks: [Int]) -> Text {
+  run = match rocks {
+    [] => return ten_minutes
+    [only] => "rock {only}"
+    else => "rocks {rocks[0]} to {rocks[rocks.size - 1]}"
+  }
+
+  page.prose("\"{thing}? Not in {run}.\"")
+}
+
 test "before or after any moment, he tells and notes every glimpse of a thing, and no other" (
   number: CaseNumber,
   moment: When,
@@ -172,16 +186,16 @@ test "before or after any moment, he tells and notes every glimpse of a thing, a
   for (thing, words) in questions + [("anyone", people)] {
     heading = copy ask(edit witness, "did you see {thing}?").lines()[0]
     for (side, sign) in [("before", -1), ("after", 1)] {
-      var listing = copy fresh, told: List<Text> = [heading]
+      var listing = copy fresh, told: List<Text> = [heading], rocks = List<Int>()
       for at, glimpse in glimpses {
-        if words.words().has(glimpse.word) and placed(moment, at, glimpse).1 == sign {
-          told.push(ask(edit listing, "rock {at + 1}"))
-        }
+        if placed(moment, at, glimpse).1 != sign { continue }
+        rocks.push(at + 1)
+        if words.words().has(glimpse.word) { told.push(ask(edit listing, "rock {at + 1}")) }
       }
 
       var inquiry = copy fresh
       expect ask(edit inquiry, "did you see {thing} {side} {when}?")
-        == if told.size > 1 { told.join("\n") } else { "\"Not {side} that.\"" }
+        == if told.size > 1 { told.join("\n") } else { denial(heading.cut('?').0[1..], rocks) }
       expect ask(edit inquiry, "notes") == ask(edit listing, "notes")
     }
   }

@@ -1,11 +1,9 @@
 // A player builds on his denials, so each has to be true as it's printed, whatever was meant. These
 // tests count from 1, as the player does.
-import ./agreement { people, questions }
+import ./agreement { people, questions, ten_minutes }
 import ./detective { Glimpse, ask, between, investigate, on_one_line }
 import ./inquiry { Inquiry }
 import ./mystery { CaseNumber, deal }
-
-const ten_minutes = `"I rocked once every ten minutes, from 2:00 to 4:50. The rest was sky."`
 
 // `heading` is what he calls it when there's no time in the question, and `rocks` all show it.
 type Thing { name: Text, heading: Text, rocks: List<Int> }

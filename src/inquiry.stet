@@ -78,7 +78,7 @@ pub fn Inquiry.answer(edit self, line: Str) -> Reply {
     :bumps(bumps) => bumps.map(bump => @tell_bump(bump)).join("\n")
     :explain(rocks) => @explain(if rocks.is_empty() { copy @latest_rocks } else { rocks })
     :about(topics) => topics.map(topic => @tell_about(topic)).join("\n\n")
-    :about_then(topics, rocks, relation) => @tell_about_then(topics, rocks, relation)
+    :about_then(topics, rocks) => topics.map(topic => @tell_about_then(topic, rocks)).join("\n\n")
     :none_then(relation) => "\"{relation.denial}\""
     :remark(remark) => page.prose("\"{reply_to(remark)}\"")
     :scuffs(spells) => @inspect(spells)
@@ -143,17 +143,8 @@ fn Inquiry.tell_about(edit self, topic: Topic) -> Text {
     else page.prose("\"{topic.echo()}? {topic.denial()}\"")
 }
 
-fn Inquiry.tell_about_then(edit self, topics: [Topic], rocks: [Rock], relation: Relation) -> Text {
-  var answers = List<Text>(), has_told = false
-  for topic in topics {
-    told = @tell_sightings(topic, rocks)
-    if told is not none { has_told = true }
-
-    // Beside a glimpse of something else, a denial has to say what it's about.
-    answers.push(told else "\"{topic.echo()}? {relation.denial}\"")
-  }
-
-  if has_told { answers.join("\n\n") } else { "\"{relation.denial}\"" }
+fn Inquiry.tell_about_then(edit self, topic: Topic, rocks: [Rock]) -> Text {
+  @tell_sightings(topic, rocks) else page.prose("\"{topic.denial_in(rocks)}\"")
 }
 
 // Returns none if none of these rocks showed it.

@@ -377,7 +377,13 @@ test "asking who bumped him isn't asking about people that he saw" {
 test "of two things, he denies just the one that he didn't see" {
   reply = outcome_of("did you see green boots or yellow boots after 2:40?").0
   expect reply.starts_with("\"Someone in green boots? Let me see.\"\nRock 6 at")
-  expect reply.ends_with("\n\n\"Someone in yellow boots? Not after that.\"")
-  expect outcome_of("green or yellow boots after 3?").0 == "\"Not after that.\""
-  expect outcome_of("green boots after 2:00 and before 2:30?").0 == "\"Not in that time.\""
+  expect reply.ends_with("\n\n\"Someone in yellow boots? Not in rocks 6 to 18.\"")
+  expect outcome_of("green or yellow boots after 3?").0 == """
+    "Someone in green boots? Not in rocks 8 to 18."
+
+    "Someone in yellow boots? Not in rocks 8 to 18."
+    """
+
+  expect outcome_of("green boots after 2:00 and before 2:30?").0
+    == `"Someone in green boots? Not in rocks 2 to 3."`
 }

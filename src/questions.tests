@@ -144,8 +144,10 @@ test "he tells each glimpse of a thing before or after, or says that there's non
         with legs dropping out."
     """
 
-  expect ask(edit inquiry, "did you see green boots after 2:40?") == `"Not after that."`
-  expect ask(edit inquiry, "did you see red boots before bump 1?") == `"Not before that."`
+  expect ask(edit inquiry, "did you see green boots after 2:40?")
+    == `"Someone in green boots? Not in rocks 6 to 18."`
+  expect ask(edit inquiry, "did you see red boots before bump 1?")
+    == `"Someone in red boots? Not in rocks 1 to 4."`
   expect ask(edit inquiry, "notes") == """
     SPELL 1   scuff: not inspected   facing: ?
        1  (not asked)

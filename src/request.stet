@@ -31,7 +31,7 @@ pub type Request =
   | bumps(List<Bump>)
   | explain(List<Rock>)  // or the latest glimpses, if the list is empty
   | about(List<Topic>)
-  | about_then(List<Topic>, List<Rock>, Relation)  // looking only in these rocks
+  | about_then(List<Topic>, List<Rock>)  // looking only in these rocks
   | none_then(Relation)
   | remark(Remark)
   | scuffs(List<Spell>)
@@ -140,7 +140,8 @@ fn sighting_question(wording: Wording, fete: Fete) -> Request? {
     return none
   }
 
-  :about_then(topics, rocks_during(stretches), relation_of(stretches))
+  rocks = rocks_during(stretches)
+  if rocks.is_empty() { :no_such_time } else { :about_then(topics, rocks) }
 }
 
 // Reads a question about a numbered part of the afternoon.

@@ -7,7 +7,7 @@ import ./wording { Wording }
 
 pub type NoSuchTime {}
 
-// How a stretch was asked for, and what he says if what's wanted isn't in it.
+// How a stretch was asked for, and what he says if no bump fell in it.
 pub table Relation | denial: Str {
   during           | "Not in that time."  // a point, or "A to B"
   between          | "Not in that time."  // "between A and B"

@@ -3,6 +3,8 @@ import ./evidence { Sight }
 import ./garden { Landmark }
 import ./guests { Boots, Habit, Height, Mark }
 import ./page
+import ./rocking { Rock }
+import ./runs
 import ./testimony
 import ./wording { Wording }
 
@@ -97,6 +99,10 @@ pub fn Topic.denial(self) -> Str {
     else => "Not in any glimpse of mine."
   }
 }
+
+// What he says of a topic that none of these rocks shows. He names them, so that it's true even if
+// he mistook the time.
+pub fn Topic.denial_in(self, rocks: [Rock]) -> Text { "{@echo()}? Not in {runs.named(rocks)}." }
 
 // A question that no glimpse answers. The first whose words appear is the one that's meant.
 pub table Remark | words: Str {
