@@ -548,3 +548,53 @@ test "a denial names the thing and the rocks, if the time has any" {
     == `"I rocked once every ten minutes, from 2:00 to 4:50. The rest was sky."`
   expect_notes(inquiry, rocks: [], bumps: [])
 }
+
+test "denying a landmark for a time, he warns that someone may have hidden it" {
+  var inquiry = Inquiry(deal(7).evidence)
+  expect ask(edit inquiry, "did you see anyone at the marrow table after 3:00?") == """
+    "What you call the marrow table? Not in rocks 8 to 18. But people will stand
+    in front of things."
+    """
+
+  expect ask(edit inquiry, "did you see anyone by the bandstand before 4:00?") == """
+    "What you call the bandstand? Not in rocks 1 to 12. But people will stand in
+    front of things."
+    """
+
+  expect ask(edit inquiry, "did you see the maypole before spell 2?") == """
+    "What you call the maypole? Not in rocks 1 to 4. But people will stand in
+    front of things."
+    """
+
+  expect ask(edit inquiry, "did you see the maypole after 3:00?") == """
+    "What you call the maypole? Let me see."
+    Rock 11 at 3:40, in spell 4
+        "I swung well over to my left, and saw a tall jellyfish on a stick, its
+        ribbons all reaching up for the grass."
+    """
+
+  expect_notes(inquiry, rocks: [11], bumps: [])
+}
+
+test "each thing gets its own paragraph, and only a landmark the warning" {
+  var inquiry = Inquiry(deal(7).evidence)
+  expect ask(edit inquiry, "did you see green boots or a hammock after 3:00?") == """
+    "What you call the deckchair? Not in rocks 8 to 18. But people will stand in
+    front of things."
+
+    "Someone in green boots? Not in rocks 8 to 18."
+    """
+
+  expect ask(edit inquiry, "did you see green boots or a hammock after 2:30 and before 3:00?")
+    == """
+      "What you call the deckchair? Not in rocks 5 to 6. But people will stand in
+      front of things."
+
+      "Someone in green boots? Let me see."
+      Rock 5 at 2:40, in spell 2
+          "I tipped a little to my left, and saw green boots hanging from the lawn,
+          with legs dropping out."
+      """
+
+  expect_notes(inquiry, rocks: [5], bumps: [])
+}
