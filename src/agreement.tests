@@ -164,6 +164,15 @@ fn placed(moment: When, at: Int, glimpse: Glimpse) -> (Text, Int) {
 
 pub const ten_minutes = `"I rocked once every ten minutes, from 2:00 to 4:50. The rest was sky."`
 
+// What follows a denial for a time. It goes by the heading alone, so it can give nothing away.
+pub fn warning_for(heading: Str) -> Str {
+  if heading.starts_with("What you call") {
+    " But people will stand in front of things."
+  } else {
+    ""
+  }
+}
+
 // What he says of a thing that isn't in one unbroken run of rocks.
 fn denial(thing: Str, rocks: [Int]) -> Text {
   run = match rocks {
@@ -172,7 +181,7 @@ fn denial(thing: Str, rocks: [Int]) -> Text {
     else => "rocks {rocks[0]} to {rocks[rocks.size - 1]}"
   }
 
-  page.prose("\"{thing}? Not in {run}.\"")
+  page.prose("\"{thing}? Not in {run}.{warning_for(thing)}\"")
 }
 
 test "before or after any moment, he tells and notes every glimpse of a thing, and no other" (

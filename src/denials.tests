@@ -1,6 +1,6 @@
 // A player builds on his denials, so each has to be true as it's printed, whatever was meant. These
 // tests count from 1, as the player does.
-import ./agreement { people, questions, ten_minutes }
+import ./agreement { people, questions, ten_minutes, warning_for }
 import ./detective { Glimpse, ask, between, investigate, on_one_line }
 import ./inquiry { Inquiry }
 import ./mystery { CaseNumber, deal }
@@ -44,9 +44,16 @@ fn read_denial(paragraph: Str, thing: Thing) -> List<Int> {
   expect words.starts_with("\"{thing.heading}? Not in rock")
 
   runs = between(words, "? Not in ", ".")
-  expect words == "\"{thing.heading}? Not in {runs}.\""
+  expect words == "\"{thing.heading}? Not in {runs}.{warning_for(thing.heading)}\""
   expect paragraph.lines().all(line => line.char_count() <= 78)
   read_runs(runs)
+}
+
+// A time that has just this rock in it.
+table around(rock: Int) -> Text {
+  1    => "before rock 2"
+  18   => "after rock 17"
+  else => "after rock {rock - 1} and before rock {rock + 1}"
 }
 
 test "in any set of rocks, he tells each glimpse of a thing, or names just those rocks" (
@@ -58,13 +65,7 @@ test "in any set of rocks, he tells each glimpse of a thing, or names just those
 
   // They're asked for latest first, beginning with a time that has no rock in it.
   var when = "after rock 18"
-  for rock in reverse asked {
-    when.add(match rock {
-      1 => " or before rock 2"
-      18 => " or after rock 17"
-      else => " or after rock {rock - 1} and before rock {rock + 1}"
-    })
-  }
+  for rock in reverse asked { when.add(" or {around(rock)}") }
 
   for thing in things_in(fresh) {
     var inquiry = copy fresh
@@ -75,6 +76,21 @@ test "in any set of rocks, he tells each glimpse of a thing, or names just those
       expect reply == ten_minutes
     } else if seen.is_empty() {
       expect read_denial(reply, thing) == asked
+    }
+  }
+}
+
+test "a landmark gets the same warning at a rock, whether or not someone hid it" (
+  number: CaseNumber,
+) {
+  var inquiry = Inquiry(deal(number).evidence)
+  landmarks = things_in(inquiry).filter(thing => thing.heading.starts_with("What you call"))
+  expect landmarks.size == 15
+  for landmark in landmarks {
+    for rock in all_rocks {
+      if landmark.rocks.has(rock) { continue }
+      expect on_one_line(ask(edit inquiry, "did you see anyone by {landmark.name} {around(rock)}?"))
+        == "\"{landmark.heading}? Not in rock {rock}. But people will stand in front of things.\""
     }
   }
 }
