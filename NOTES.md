@@ -19,6 +19,7 @@
 13. Carrying a true bearing gives a true bearing, and carrying a wrong one gives a wrong one.
 14. Carrying a bearing over a bump and straight back leaves it as it was.
 15. A carry changes no bearing but the second spell's.
+16. A denial never gives away whether someone stood in front of a landmark.
 
 ## Other rules
 - There's one accusation, and then the true story is told, whether it was right or wrong.
@@ -34,6 +35,7 @@
 - A question is read by its key words, and each answer says what it's about. A line that names guests shows the packet of each, in the order that `packets` has them.
 - Before or after a rock or a time is the nearest rock on that side, and for a spell or a bump, the nearest spell. Where there's none, he gives the "ten minutes" answer. If the question names something seen, he tells every glimpse of it on that side, or denies it.
 - A denial of a sight for a time names the thing, as his heading does, and the rocks that he looked in: `rock 18`, `rocks 5 to 6`, or separate runs, earliest first, each joined by `or`. Each thing gets its own paragraph, even if he denies them all: landmarks, then boots, habits, heights and sacks. If the time has no rock in it, he gives just the "ten minutes" answer, once. A denial of bumps, or one with no time, names no rocks.
+- Whenever he denies a landmark for a time, the hedge included, he adds "But people will stand in front of things.", whether or not anyone hid it.
 - `after A and before B`, or `in A after B`, is all of the time that they share. Asked who bumped him before or after, he leaves out a bump on the wrong side, and with none left says "Not before that." or "Not after that."
 - `A to B`, `A-B` and `between A and B` answer as listing everything from the earlier end to the later would, and so do `through` and `until`, except about who bumped him. A time needn't fall on a rock, and a range with no rock in it gets the "ten minutes" answer. If the ends are of different kinds, it's the rocks from one to the other. The bumps between two spells are just those.
 - Asked who bumped him in a range of rocks or times, he tells only the bumps that could have fallen inside it, or says "Not in that time." A bump could have fallen at any minute between two spells, so the range needs no rock in it. That goes for `after A and before B` too, and for a range whose ends are of different kinds.
