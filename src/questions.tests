@@ -598,3 +598,50 @@ test "each thing gets its own paragraph, and only a landmark the warning" {
 
   expect_notes(inquiry, rocks: [5], bumps: [])
 }
+
+test "before or after the bump doesn't lose the spell or the time that's named" {
+  var inquiry = Inquiry(deal(7).evidence)
+  expect ask(edit inquiry, "did you see green boots at 2:40, after the bump?") == """
+    Rock 5 at 2:40, in spell 2
+        "I tipped a little to my left, and saw green boots hanging from the lawn,
+        with legs dropping out."
+    """
+
+  expect ask(edit inquiry, "what did you see at 3:10, after the bump?") == """
+    Rock 8 at 3:10, in spell 3
+        "I swung well over to my right, and saw someone tethered to the lawn by
+        the neck, with a long woolly rope."
+    """
+
+  expect ask(edit inquiry, "did you see green boots in spell 2 after the bump?") == """
+    Rock 5 at 2:40, in spell 2
+        "I tipped a little to my left, and saw green boots hanging from the lawn,
+        with legs dropping out."
+    Rock 6 at 2:50, in spell 2
+        "I tipped a little to my right, and saw red boots hanging from the lawn,
+        with legs dropping out."
+    Rock 7 at 3:00, in spell 2
+        "I swung well over to my left, and saw a row of hairy heads dangling from
+        poles. One was hit, and flew up to the lawn."
+    Bump 2, between spells 2 and 3
+        "I was struck by the goat from Pets' Corner. My head swung three eighths
+        of a turn, one way or the other. I was too giddy to say which."
+    """
+
+  expect ask(edit inquiry, "what did you see in spell 2 before the bump?") == """
+    Rock 5 at 2:40, in spell 2
+        "I tipped a little to my left, and saw green boots hanging from the lawn,
+        with legs dropping out."
+    Rock 6 at 2:50, in spell 2
+        "I tipped a little to my right, and saw red boots hanging from the lawn,
+        with legs dropping out."
+    Rock 7 at 3:00, in spell 2
+        "I swung well over to my left, and saw a row of hairy heads dangling from
+        poles. One was hit, and flew up to the lawn."
+    Bump 2, between spells 2 and 3
+        "I was struck by the goat from Pets' Corner. My head swung three eighths
+        of a turn, one way or the other. I was too giddy to say which."
+    """
+
+  expect_notes(inquiry, rocks: [5, 6, 7, 8], bumps: [2])
+}
