@@ -387,3 +387,31 @@ test "of two things, he denies just the one that he didn't see" {
   expect outcome_of("green boots after 2:00 and before 2:30?").0
     == `"Someone in green boots? Not in rocks 2 to 3."`
 }
+
+test "before or after the bump adds nothing to a question about what he saw at a time it names" {
+  spells = up_to(7).flat_map(spell => names_of("spell", spell, 6)).map(name => "in {name}")
+  others: List<Text> = ["between 3 and 4", "after 2:30", "in spell 2 after bump 1", "at rock 19"]
+  when = each(spells + moments().map(moment => "at {moment.0}") + others)
+  for asking in ["what did you see", "what happened", "who did you see", "any green boots", ""] {
+    wanted = outcome_of("{asking} {when}?")
+    for ending in [" before the bump?", ", after the bump", " - just After The Bump!"] {
+      line = "{asking} {when}{ending}"
+      expect (line, outcome_of(line)) == (line, wanted)
+    }
+  }
+}
+
+test "those words still count in a question about anything else, or with no time in it" {
+  (line, wanted) = each(
+    ("who bumped you in spell 2 before the bump?", Told { bumps: [1] }),
+    ("did anyone bump you at 2:25 after the bump?", Told { bumps: [1, 2] }),
+    ("which way did you face in spell 2 before the bump?", Told { bumps: [1] }),
+    ("explain spell 2 before the bump", Told { bumps: [1] }),
+    ("the scuff in spell 2 after the bump", Told { scuffs: [3] }),
+    ("did you see green boots after the bump?", Told { bumps: up_to(5) }),
+    ("what did you see in the spell after the bump?", Told { bumps: up_to(5) }),
+    ("what did you see first after the bump?", Told { rocks: [4, 5, 6], bumps: [2] }),
+    ("bump 2: what did you see after the bump?", Told { rocks: [7, 8, 9], bumps: [3] }),
+  )
+  expect told_for(line) == wanted
+}
