@@ -5,10 +5,10 @@ import ./evidence { Bump, Fete, Spell, bump_count, spell_count }
 import ./guests { GuestIndex, guest_count }
 import ./orders { Order, order_in }
 import ./parts { Counted, Part }
-import ./phrases { names_a_stretch }
+import ./phrases { has_number_after_at, names_a_stretch }
 import ./rocking { Rock, reach_of, rock_count }
 import ./stretches {
-  NoSuchTime, Relation, bumps_of, parts_of, relation_of, rocks_during, stretches_in,
+  NoSuchTime, Relation, Stretch, bumps_of, parts_of, relation_of, rocks_during, stretches_in,
 }
 import ./topics { Remark, Topic, remark_on, topics_in }
 import ./wording { Wording, is_among }
@@ -103,16 +103,17 @@ fn scuff_question(wording: Wording, fete: Fete) -> Request {
   :scuffs(Set.of(named.flat_map(part => part.spells(fete))).keys())
 }
 
+// In "after bump 2" or "between bump 1 and 3:10", the bump only says when, and he tells what he saw
+// unless he's asked who bumped him in that range.
+fn bumps_only_say_when(wording: Wording, stretches: [Stretch]) -> Bool {
+  stretches.all(stretch => stretch.has_bump_end and stretch.unit != :bump)
+    and not (wording.has_phrase("who bumped") and stretches.any(stretch => stretch.is_range))
+}
+
 fn bump_question(wording: Wording, fete: Fete) -> Request {
   stretches = stretches_in(wording, :bump, fete)
   if stretches.is_empty() { return :bumps(List.filled_by(bump_count, bump => bump)) }
-
-  // In "after bump 2" or "between bump 1 and 3:10", the bump only says when, and he tells what he
-  // saw unless he's asked who bumped him in that range.
-  if stretches.all(stretch => stretch.has_bump_end and stretch.unit != :bump)
-      and not (wording.has_phrase("who bumped") and stretches.any(stretch => stretch.is_range)) {
-    return glimpses_of(parts_of(stretches, fete), fete)
-  }
+  if bumps_only_say_when(wording, stretches) { return glimpses_of(parts_of(stretches, fete), fete) }
 
   bumps = bumps_of(stretches, fete)
   if bumps.is_empty() { :none_then(relation_of(stretches)) } else { :bumps(bumps) }
@@ -120,12 +121,16 @@ fn bump_question(wording: Wording, fete: Fete) -> Request {
 
 const bump_verbs = "bumped spin spun struck passer"
 
+fn mentions_a_bump(wording: Wording) -> Bool {
+  wording.mentions("bump") or wording.mentions(bump_verbs)
+}
+
 // Reads a question about something that he saw before or after some moment.
 fn sighting_question(wording: Wording, fete: Fete) -> Request? {
   if not wording.mentions("before after") { return none }
   topics = topics_in(wording)
   if topics.is_empty() { return none }
-  has_bump = wording.mentions("bump") or wording.mentions(bump_verbs)
+  has_bump = mentions_a_bump(wording)
   if not (has_bump or wording.mentions("spell rock glimpse") or names_a_stretch(wording)) {
     return none
   }
@@ -144,24 +149,44 @@ fn sighting_question(wording: Wording, fete: Fete) -> Request? {
   if rocks.is_empty() { :no_such_time } else { :about_then(topics, rocks) }
 }
 
+const explain_words = "explain mean meant translate"
+
+// A face that tears run up isn't a bearing.
+fn asks_for_bearing(wording: Wording) -> Bool {
+  wording.mentions("facing face faced") and topics_in(wording).is_empty()
+}
+
+// Drops "before the bump" or "after the bump" from the end of a question about what he saw, if the
+// rest of it says when.
+fn without_closing_bump(take wording: Wording, fete: Fete) -> Wording {
+  if wording.words is not [.., "before" | "after", "the", "bump"] { return wording }
+  rest = wording.without_last(3)
+  if asks_for_scuffs(rest, fete) or rest.mentions(explain_words) or asks_for_bearing(rest) {
+    return wording
+  }
+
+  has_bump = mentions_a_bump(rest)
+  stretches = stretches_in(rest, if has_bump { :bump } else { :rock }, fete)
+  says_when = if has_bump {
+    bumps_only_say_when(rest, stretches)
+  } else {
+    rest.mentions("spell rock glimpse") or names_a_stretch(rest) or has_number_after_at(rest)
+  }
+
+  if says_when and not stretches.is_empty() { rest } else { wording }
+}
+
 // Reads a question about a numbered part of the afternoon.
 fn numbered_question(wording: Wording, fete: Fete) -> Request? {
   if asks_for_scuffs(wording, fete) { return scuff_question(wording, fete) }
 
   if sighting_question(wording, fete) is some(request) { return request }
-  if wording.mentions("bump") or wording.mentions(bump_verbs) {
-    return bump_question(wording, fete)
-  }
-
-  if wording.mentions("explain mean meant translate") {
+  if mentions_a_bump(wording) { return bump_question(wording, fete) }
+  if wording.mentions(explain_words) {
     return :explain(rocks_of(parts_in(wording, :rock, fete), fete))
   }
 
-  // A face that tears run up isn't a bearing.
-  if wording.mentions("facing face faced") and topics_in(wording).is_empty() {
-    return :remark(:bearing)
-  }
-
+  if asks_for_bearing(wording) { return :remark(:bearing) }
   if wording.mentions("spell rock glimpse") or names_a_stretch(wording) {
     return glimpse_question(wording, fete)
   }
@@ -264,7 +289,7 @@ fn asks_for_hint(wording: Wording) -> Bool {
     or (wording.mentions("stuck clue") and wording.words.all(word => is_among(word, plea_words)))
 }
 
-fn question(wording: Wording, fete: Fete) -> Request {
+fn question(take wording: Wording, fete: Fete) -> Request {
   claim if succeeds {
     result is not (:accuse(_) | :quit | :pencil(_, _) | :carry(_, _) | :confront(_, _))
   }
@@ -275,6 +300,8 @@ fn question(wording: Wording, fete: Fete) -> Request {
   if wording.mentions("note notebook") { return :notes }
   if wording.mentions("lineup") or wording.words == ["line", "up"] { return :lineup }
   if is_meant_for_pencil(wording) { return :pencil_what }
+
+  wording = without_closing_bump(wording, fete)
   if numbered_question(wording, fete) is some(request) { return request }
   if guests_named(wording, fete) is [_, ..] { return :packets_of(guests_named(wording, fete)) }
   if wording.mentions(packet_words) { return :packets }

@@ -52,6 +52,12 @@ pub fn Wording.without(self, padding: Str) -> Wording {
   Wording { words, dashes, has_question_mark: @has_question_mark }
 }
 
+pub fn Wording.without_last(self, count: Size) -> Wording {
+  require count <= @words.size
+
+  Wording { ..self, words: copy @words[..@words.size - count] }
+}
+
 const time_separators = ascii_set(":.")
 const outer_marks = ascii_set(":.'")
 
