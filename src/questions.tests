@@ -645,3 +645,73 @@ test "before or after the bump doesn't lose the spell or the time that's named" 
 
   expect_notes(inquiry, rocks: [5, 6, 7, 8], bumps: [2])
 }
+
+test "after A until B finds a thing up to and including B" {
+  var inquiry = Inquiry(deal(7).evidence)
+  expect ask(edit inquiry, "did you see green boots after 2:10 until 2:50?") == """
+    "Someone in green boots? Let me see."
+    Rock 4 at 2:30, in spell 1
+        "I tipped a little to my right, and saw the same as at 2:10: green boots."
+    Rock 5 at 2:40, in spell 2
+        "I tipped a little to my left, and saw green boots hanging from the lawn,
+        with legs dropping out."
+    """
+
+  expect ask(edit inquiry, "did you see red boots after 2:10 until 2:50?") == """
+    "Someone in red boots? Let me see."
+    Rock 6 at 2:50, in spell 2
+        "I tipped a little to my right, and saw red boots hanging from the lawn,
+        with legs dropping out."
+    """
+
+  expect ask(edit inquiry, "did you see green boots after rock 5 until rock 9?")
+    == `"Someone in green boots? Not in rocks 6 to 9."`
+  expect_notes(inquiry, rocks: [4, 5, 6], bumps: [])
+}
+
+test "from just after A to B is all of that time, and after a range is the next rock" {
+  var inquiry = Inquiry(deal(7).evidence)
+  expect ask(edit inquiry, "what did you see from just after 2:30 to 3:00?") == """
+    Rock 5 at 2:40, in spell 2
+        "I tipped a little to my left, and saw green boots hanging from the lawn,
+        with legs dropping out."
+    Rock 6 at 2:50, in spell 2
+        "I tipped a little to my right, and saw red boots hanging from the lawn,
+        with legs dropping out."
+    Rock 7 at 3:00, in spell 2
+        "I swung well over to my left, and saw a row of hairy heads dangling from
+        poles. One was hit, and flew up to the lawn."
+    """
+
+  expect ask(edit inquiry, "what happened after spell 3 until spell 5?") == """
+    Rock 11 at 3:40, in spell 4
+        "I swung well over to my left, and saw a tall jellyfish on a stick, its
+        ribbons all reaching up for the grass."
+    Rock 12 at 3:50, in spell 4
+        "I swung well over to my right, and saw someone tethered to the lawn by
+        the neck, with a long woolly rope."
+    Rock 13 at 4:00, in spell 4
+        "I lurched wildly to my left, and saw someone who dangled only halfway
+        down the hedge, holding down a sack."
+    Bump 4, between spells 4 and 5
+        "I was struck by the egg-and-spoon race. My head swung half a turn."
+
+    Rock 14 at 4:10, in spell 5
+        "I lurched wildly to my right, and saw someone who dangled only halfway
+        down the hedge, holding down a sack."
+    Rock 15 at 4:20, in spell 5
+        "I lurched wildly to my left, and saw a long green curtain let down from
+        the lawn, and nobody in front of it."
+    Bump 5, between spells 5 and 6
+        "I was struck by a runaway pram. My head swung less than half a turn to
+        the right. I was too cross to measure it."
+    """
+
+  expect ask(edit inquiry, "what happened after rocks 1 to 6?") == """
+    Rock 7 at 3:00, in spell 2
+        "I swung well over to my left, and saw a row of hairy heads dangling from
+        poles. One was hit, and flew up to the lawn."
+    """
+
+  expect_notes(inquiry, rocks: [5, 6, 7, 11, 12, 13, 14, 15], bumps: [4, 5])
+}
