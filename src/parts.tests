@@ -415,3 +415,78 @@ test "those words still count in a question about anything else, or with no time
   )
   expect told_for(line) == wanted
 }
+
+fn limits_of(start: Str, end: Str) -> List<Text> {
+  [
+    "after {start} until {end}",
+    "after {start} up till {end}",
+    "from just after {start} to {end}",
+    "from after {start} through {end}",
+  ]
+}
+
+const askings: List<Text> = [
+  "what did you see",
+  "who did you see",
+  "did you see green boots or a bucket",
+  "explain",
+  "the scuffs",
+  "who bumped you",
+]
+
+fn expect_same_answers(asked: [Text], whens: [Text], plain: Str) {
+  for asking in asked {
+    wanted = outcome_of("{asking} {plain}?")
+    for when in whens {
+      line = "{asking} {when}?"
+      expect (line, outcome_of(line)) == (line, wanted)
+    }
+  }
+}
+
+type BeforeSix = Int where 0 <= it < 300
+
+test "after one time until another is after the first, and before a minute past the second" (
+  start: PastOne,
+  end: BeforeSix,
+) {
+  expect_same_answers(
+    askings,
+    limits_of(on_the_clock(start), on_the_clock(end)),
+    "after {on_the_clock(start)} and before {on_the_clock(end + 1)}",
+  )
+}
+
+test "after any rock, spell or bump until a later one, he tells just the rocks up to its end" {
+  // Each has its last rock, or for a bump, the one before it.
+  ends = up_to(18).map(n => ("rock {n}", n))
+    + up_to(6).map(n => ("spell {n}", 3 * n))
+    + up_to(5).map(n => ("bump {n}", 3 * n))
+    + [("the rock at 2:30", 4), ("the second spell", 6), ("ten to three", 6), ("3:15", 8)]
+  ((start, before), (end, last)) = (each(ends), each(ends))
+  if before >= last { return }
+  rocks = from_to(before + 1, last)
+  for when in limits_of(start, end) {
+    expect (when, told_for("what did you see {when}?").rocks) == (when, rocks)
+    expect told_for("any green boots {when}?") == Told { rocks: rocks.filter(n => n is 4..=6) }
+  }
+}
+
+test "after and until go with the right words" {
+  (line, first, last) = each(
+    ("after 2 until 3", 2, 7),
+    ("from just after 3 to 4", 8, 13),
+    ("after rock 2 until 5", 3, 5),
+    ("after rocks 1 to 3 until rocks 7 to 9", 4, 9),
+    ("after 2:10 but only until 2:50", 3, 6),
+    ("after 2:10 until just before 2:50", 3, 5),
+    ("in spell 2 after 2:30 until 4:00", 5, 6),
+    ("from 2:10 until 2:50", 2, 6),
+    ("just after rocks 1 to 6", 7, 7),
+    ("after rocks 1 through 6", 7, 7),
+    ("from the lawn after rocks 1 to 6", 7, 7),
+  )
+  expect told_for("what did you see {line}?") == Told { rocks: from_to(first, last) }
+}
+
+expect told_for("who bumped you after bump 1 until bump 3?") == Told { bumps: [2, 3] }
