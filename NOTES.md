@@ -37,6 +37,7 @@
 - A denial of a sight for a time names the thing, as his heading does, and the rocks that he looked in: `rock 18`, `rocks 5 to 6`, or separate runs, earliest first, each joined by `or`. Each thing gets its own paragraph, even if he denies them all: landmarks, then boots, habits, heights and sacks. If the time has no rock in it, he gives just the "ten minutes" answer, once. A denial of bumps, or one with no time, names no rocks.
 - Whenever he denies a landmark for a time, the hedge included, he adds "But people will stand in front of things.", whether or not anyone hid it.
 - `after A and before B`, or `in A after B`, is all of the time that they share. Asked who bumped him before or after, he leaves out a bump on the wrong side, and with none left says "Not before that." or "Not after that."
+- `after A until B` and `from just after A to B` are `after A and before B`, with B itself included. So if B is the earlier, they're two stretches: after A, and up to B. `till` and `through` do as `until` and `to`, and `just` may be `right`, `shortly` or left out. Without the `from`, as in `after rocks 1 to 6`, it's after the whole range.
 - When `before the bump` or `after the bump` ends a question about what he saw in a spell, at a rock or at a time, he answers as if those three words weren't there. They still count if the line names no time, or asks about bumps, scuffs or his bearing, or for `explain`.
 - `A to B`, `A-B` and `between A and B` answer as listing everything from the earlier end to the later would, and so do `through` and `until`, except about who bumped him. A time needn't fall on a rock, and a range with no rock in it gets the "ten minutes" answer. If the ends are of different kinds, it's the rocks from one to the other. The bumps between two spells are just those.
 - Asked who bumped him in a range of rocks or times, he tells only the bumps that could have fallen inside it, or says "Not in that time." A bump could have fallen at any minute between two spells, so the range needs no rock in it. That goes for `after A and before B` too, and for a range whose ends are of different kinds.

@@ -16,6 +16,7 @@ pub data Phrase {
   is_range: Bool,     // even if its ends are the same, as in "rocks 8 to 8"
   trail: List<Text>,  // the rest of the line, if this is its last phrase
   is_exact: Bool,     // as "rock 2", "2:10" and a range are, and "first" and "two" aren't
+  is_limit: Bool,     // as B is in "after A until B", where A is the phrase before
 }
 
 // `hour` is what a number with no noun of its own would be, if it turns out to be o'clock.
@@ -29,12 +30,16 @@ pub fn phrases_in(wording: Wording, usual: Counted) -> List<Phrase> {
   var phrases = List<Phrase>(), at = 0
   while at < mentions.size {
     from = mentions[at]
-    has_two_ends = at + 1 < mentions.size and is_range(from, mentions[at + 1])
+    has_two_ends = at + 1 < mentions.size
+      and is_range(from, mentions[at + 1])
+      and not is_limit(from.lead, mentions[at + 1].lead)
     if has_two_ends { at += 1 }
     to = mentions[at]
     at += 1
 
-    expects_hour = from.lead.last() is some("before" | "after" | "between") and not has_noun
+    sets_limit = phrases.last() is some(previous) and is_limit(previous.lead, from.lead)
+    expects_hour =
+      (sets_limit or from.lead.last() is some("before" | "after" | "between")) and not has_noun
     is_oclock = [from, to].any(end => end.point is :time(_))
       or (expects_hour
         and [from, to].all(end => end.hour is not none)
@@ -46,6 +51,7 @@ pub fn phrases_in(wording: Wording, usual: Counted) -> List<Phrase> {
       is_range: has_two_ends,
       trail: if at == mentions.size { copy rest } else { [] },
       is_exact: is_oclock or from.follows_noun or from.point != to.point,
+      is_limit: sets_limit,
     })
   }
 
@@ -84,6 +90,23 @@ fn Mention.read(self, is_oclock: Bool) -> Point {
 fn is_range(from: Mention, to: Mention) -> Bool {
   (from.lead.last() == "between" and to.lead == ["and"])
     or (not to.lead.is_empty() and to.lead.all(word => is_link(word)))
+}
+
+// Whether these are the words ahead of A and B in "after A until B" or "from just after A to B".
+// In "after rocks 1 to 6", the "after" goes for the whole range instead.
+fn is_limit(start_lead: [Text], end_lead: [Text]) -> Bool {
+  start = without_at(start_lead)
+  match without_at(end_lead) {
+    [.., "until" | "till"] => start is [.., "after"]
+    [.., "to" | "through"] =>
+      start is [.., "from", "after"] | [.., "from", "just" | "right" | "shortly", "after"]
+    else => false
+  }
+}
+
+// "Until the rock at 2:30" is "until 2:30".
+fn without_at(lead: [Text]) -> [Text] {
+  if lead is [.., "at"] { lead[..lead.size - 1] } else { lead }
 }
 
 fn is_link(word: Str) -> Bool { word is "-" | "to" | "through" | "until" | "till" }

@@ -37,7 +37,14 @@ pub fn stretches_in(wording: Wording, usual: Counted, fete: Fete) -> List<Stretc
     is_listed = phrase.lead is [] | ["and"] | ["or"] and not sides.is_empty()
     if not is_listed { sides = sides_of(phrase, named.unit) }
 
-    var found = if sides.is_empty() { [named] } else { sides.map(side => named.beyond(side)) }
+    var found: List<Stretch> = if phrase.is_limit {
+      [named.up_to_its_end()]
+    } else if sides.is_empty() {
+      [named]
+    } else {
+      sides.map(side => named.beyond(side))
+    }
+
     if not sides.is_empty() and includes_itself(phrase) and named.unit != :bump {
       found.push(Stretch { ..named, relation: :within })
     }
@@ -79,6 +86,8 @@ fn span_of(point: Point, fete: Fete) -> (Span, Counted) {
 // The word has to come just before the phrase, or end the line, since "before the end of spell 2"
 // isn't before spell 2. A bump has no length, so with one it may be anywhere.
 fn sides_of(phrase: Phrase, unit: Counted) -> List<Relation> {
+  if phrase.is_limit { return [:before] }
+
   (lead, trail) = (phrase.lead, phrase.trail)
   var words = last_sides(lead)
   if words.is_empty() {
@@ -120,6 +129,11 @@ fn Stretch.beyond(self, side: Relation) -> Stretch {
 
   unit = if @unit == :bump { :spell } else { @unit }
   Stretch { ..self, relation: side, span, unit, is_range: false }
+}
+
+// Returns all the time before this stretch, and the stretch too.
+fn Stretch.up_to_its_end(self) -> Stretch {
+  Stretch { ..@beyond(:before), span: Span { start: 0, end: @span.end } }
 }
 
 // Returns what two stretches in a row come to, if one narrows the other and they aren't a list.
