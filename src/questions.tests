@@ -715,3 +715,40 @@ test "from just after A to B is all of that time, and after a range is the next 
 
   expect_notes(inquiry, rocks: [5, 6, 7, 11, 12, 13, 14, 15], bumps: [4, 5])
 }
+
+test "between two bumps he tells what he saw, unless he's asked who bumped him" {
+  var inquiry = Inquiry(deal(7).evidence)
+  expect ask(edit inquiry, "did you see green boots between bump 1 and bump 2?") == """
+    "Someone in green boots? Let me see."
+    Rock 5 at 2:40, in spell 2
+        "I tipped a little to my left, and saw green boots hanging from the lawn,
+        with legs dropping out."
+    """
+
+  expect ask(edit inquiry, "did you see green boots between bumps 4 and 2?")
+    == `"Someone in green boots? Not in rocks 8 to 13."`
+  expect ask(edit inquiry, "what did you see between bump 1 and bump 2?") == """
+    Rock 5 at 2:40, in spell 2
+        "I tipped a little to my left, and saw green boots hanging from the lawn,
+        with legs dropping out."
+    Rock 6 at 2:50, in spell 2
+        "I tipped a little to my right, and saw red boots hanging from the lawn,
+        with legs dropping out."
+    Rock 7 at 3:00, in spell 2
+        "I swung well over to my left, and saw a row of hairy heads dangling from
+        poles. One was hit, and flew up to the lawn."
+    Bump 2, between spells 2 and 3
+        "I was struck by the goat from Pets' Corner. My head swung three eighths
+        of a turn, one way or the other. I was too giddy to say which."
+    """
+
+  expect ask(edit inquiry, "who bumped you between bumps 4 and 5?") == """
+    Bump 4, between spells 4 and 5
+        "I was struck by the egg-and-spoon race. My head swung half a turn."
+    Bump 5, between spells 5 and 6
+        "I was struck by a runaway pram. My head swung less than half a turn to
+        the right. I was too cross to measure it."
+    """
+
+  expect_notes(inquiry, rocks: [5, 6, 7], bumps: [2, 4, 5])
+}
