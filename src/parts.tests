@@ -490,3 +490,56 @@ test "after and until go with the right words" {
 }
 
 expect told_for("who bumped you after bump 1 until bump 3?") == Told { bumps: [2, 3] }
+
+const sight_askings: List<Text> = [
+  "what did you see",
+  "who did you see",
+  "whom did you see",
+  "what happened",
+  "did anything happen",
+  "tell me what you saw",
+  "what did you glimpse",
+  "did you see anyone",
+  "was anyone there",
+  "did you see green boots or a bucket",
+  "any sacks",
+  "did you see a dog",
+]
+
+test "what he saw between two bumps is what he saw after the earlier and before the later" {
+  (one, other) = (each(1..=5), each(1..=5))
+  if one == other { return }
+  (earlier, later) = (min(one, other), max(one, other))
+  whens: List<Text> = [
+    "between bump {one} and bump {other}",
+    "between bumps {one} and {other}",
+    "between the {in_order[one - 1]} and the {in_order[other - 1]} bumps",
+  ]
+  expect told_for("what did you see {whens[0]}?").rocks == from_to(3 * earlier + 1, 3 * later)
+  for rest in ["", " after 3:00", " or after bump 5"] {
+    expect_same_answers(
+      sight_askings,
+      whens.map(when => "{when}{rest}"),
+      "after bump {earlier} and before bump {later}{rest}",
+    )
+  }
+}
+
+test "any other range of bumps tells the bumps" {
+  (one, other) = (each(1..=5), each(1..=5))
+  for line in [
+    "who bumped you between bumps {one} and {other}?",
+    "who hit you between bumps {one} and {other}?",
+    "did you see who bumped you between bumps {one} and {other}?",
+    "did someone in green boots bump you between bumps {one} and {other}?",
+    "did you see the bumps between {one} and {other}?",
+    "between bumps {one} and {other}",
+    "what did you see from bump {one} to bump {other}?",
+  ] {
+    expect (line, told_for(line)) == (line, Told { bumps: from_to(one, other) })
+  }
+
+  expect told_for("what did you see between bumps {one} and {one}?") == Told { bumps: [one] }
+}
+
+expect told_for("what scuffs did you see between bumps 1 and 2?") == Told { scuffs: [1, 2, 3] }
