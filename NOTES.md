@@ -40,6 +40,7 @@
 - `after A until B` and `from just after A to B` are `after A and before B`, with B itself included. So if B is the earlier, they're two stretches: after A, and up to B. `till` and `through` do as `until` and `to`, and `just` may be `right`, `shortly` or left out. Without the `from`, as in `after rocks 1 to 6`, it's after the whole range.
 - When `before the bump` or `after the bump` ends a question about what he saw in a spell, at a rock or at a time, he answers as if those three words weren't there. They still count if the line names no time, or asks about bumps, scuffs or his bearing, or for `explain`.
 - `A to B`, `A-B` and `between A and B` answer as listing everything from the earlier end to the later would, and so do `through` and `until`, except about who bumped him. A time needn't fall on a rock, and a range with no rock in it gets the "ten minutes" answer. If the ends are of different kinds, it's the rocks from one to the other. The bumps between two spells are just those.
+- Asked what or whom he saw, what happened, or whether he saw something, `between` two different bumps in either order, he answers as for after the earlier and before the later. Any other range of bumps tells the bumps, and so does a line that also asks who bumped him.
 - Asked who bumped him in a range of rocks or times, he tells only the bumps that could have fallen inside it, or says "Not in that time." A bump could have fallen at any minute between two spells, so the range needs no rock in it. That goes for `after A and before B` too, and for a range whose ends are of different kinds.
 - Both ends of a range count the same thing, so `between 3 and 8` is rocks 3 to 8, or bumps in a question about bumps, though a bare 3 would be o'clock. It's o'clock only if the other end is a time, or is from 1 to 6.
 - A number goes with its noun, and `at 3` is three o'clock. So is a bare number from 2 to 5 after `before`, `after` or `between`, unless the line says what it counts. Without `pm`, 10:00 and 11:00 are in the morning. Asked about a rock or a spell, the scuff is that spell's, and the bumps are those on either side of it.

@@ -58,6 +58,20 @@ pub fn phrases_in(wording: Wording, usual: Counted) -> List<Phrase> {
   phrases
 }
 
+// Returns "after bump 1" and "and before bump 2" for "between bumps 2 and 1", or none if this
+// phrase isn't between two different bumps.
+pub fn Phrase.inside_bumps(self) -> List<Phrase>? {
+  (:number(:bump, one), :number(:bump, other)) = (@from, @to) else return none
+  if @lead is not [.., "between"] or one == other { return none }
+
+  (earlier, later) = (Point.number(:bump, min(one, other)), Point.number(:bump, max(one, other)))
+  after: List<Text> = @lead[..@lead.size - 1] + ["after"]
+  [
+    Phrase { ..self, lead: after, from: earlier, to: earlier, is_range: false, trail: [] },
+    Phrase { ..self, lead: ["and", "before"], from: later, to: later, is_range: false },
+  ]
+}
+
 // Whether the line plainly asks about a stretch of the afternoon. A lone number needn't.
 pub fn names_a_stretch(wording: Wording) -> Bool {
   phrases_in(wording, :rock)

@@ -5,10 +5,11 @@ import ./evidence { Bump, Fete, Spell, bump_count, spell_count }
 import ./guests { GuestIndex, guest_count }
 import ./orders { Order, order_in }
 import ./parts { Counted, Part }
-import ./phrases { has_number_after_at, names_a_stretch }
+import ./phrases { has_number_after_at, names_a_stretch, phrases_in }
 import ./rocking { Rock, reach_of, rock_count }
 import ./stretches {
   NoSuchTime, Relation, Stretch, bumps_of, parts_of, relation_of, rocks_during, stretches_in,
+  stretches_of,
 }
 import ./topics { Remark, Topic, remark_on, topics_in }
 import ./wording { Wording, is_among }
@@ -103,6 +104,30 @@ fn scuff_question(wording: Wording, fete: Fete) -> Request {
   :scuffs(Set.of(named.flat_map(part => part.spells(fete))).keys())
 }
 
+// Whether the line asks what he saw or what happened, and not about the bumps themselves.
+fn asks_for_sights(wording: Wording) -> Bool {
+  if wording.mentions(bump_verbs)
+      or ["bump you", "bump between", "bumps between"].any(phrase => wording.has_phrase(phrase)) {
+    return false
+  }
+
+  // "Was anyone there?" asks whom he saw, and "who hit you?" doesn't.
+  wording.mentions("see saw seen glimpse notice spot happen happened")
+    or topics_in(wording).any(topic => topic != :people or not wording.mentions("you"))
+}
+
+// "Between bumps 1 and 2" is the time inside them if he's asked what he saw, and otherwise it lists
+// the bumps.
+fn stretches_asked(wording: Wording, fete: Fete) -> List<Stretch> {
+  if not mentions_a_bump(wording) { return stretches_in(wording, :rock, fete) }
+  var phrases = phrases_in(wording, :bump)
+  if wording.mentions("between") and asks_for_sights(wording) {
+    phrases = phrases.flat_map(phrase => phrase.inside_bumps() else [phrase])
+  }
+
+  stretches_of(phrases, fete)
+}
+
 // In "after bump 2" or "between bump 1 and 3:10", the bump only says when, and he tells what he saw
 // unless he's asked who bumped him in that range.
 fn bumps_only_say_when(wording: Wording, stretches: [Stretch]) -> Bool {
@@ -111,7 +136,7 @@ fn bumps_only_say_when(wording: Wording, stretches: [Stretch]) -> Bool {
 }
 
 fn bump_question(wording: Wording, fete: Fete) -> Request {
-  stretches = stretches_in(wording, :bump, fete)
+  stretches = stretches_asked(wording, fete)
   if stretches.is_empty() { return :bumps(List.filled_by(bump_count, bump => bump)) }
   if bumps_only_say_when(wording, stretches) { return glimpses_of(parts_of(stretches, fete), fete) }
 
@@ -125,9 +150,9 @@ fn mentions_a_bump(wording: Wording) -> Bool {
   wording.mentions("bump") or wording.mentions(bump_verbs)
 }
 
-// Reads a question about something that he saw before or after some moment.
+// Reads a question about something that he saw before or after some moment, or between two bumps.
 fn sighting_question(wording: Wording, fete: Fete) -> Request? {
-  if not wording.mentions("before after") { return none }
+  if not wording.mentions("before after between") { return none }
   topics = topics_in(wording)
   if topics.is_empty() { return none }
   has_bump = mentions_a_bump(wording)
@@ -135,7 +160,7 @@ fn sighting_question(wording: Wording, fete: Fete) -> Request? {
     return none
   }
 
-  stretches = stretches_in(wording, if has_bump { :bump } else { :rock }, fete)
+  stretches = stretches_asked(wording, fete)
   if not stretches.any(stretch => stretch.is_relative()) { return none }
 
   // "Who bumped you after 3?" isn't about the people that he saw.
@@ -165,9 +190,8 @@ fn without_closing_bump(take wording: Wording, fete: Fete) -> Wording {
     return wording
   }
 
-  has_bump = mentions_a_bump(rest)
-  stretches = stretches_in(rest, if has_bump { :bump } else { :rock }, fete)
-  says_when = if has_bump {
+  stretches = stretches_asked(rest, fete)
+  says_when = if mentions_a_bump(rest) {
     bumps_only_say_when(rest, stretches)
   } else {
     rest.mentions("spell rock glimpse") or names_a_stretch(rest) or has_number_after_at(rest)

@@ -29,8 +29,12 @@ pub data Stretch {
 pub fn Stretch.is_relative(self) -> Bool { @relation is :before | :after | :within }
 
 pub fn stretches_in(wording: Wording, usual: Counted, fete: Fete) -> List<Stretch> {
+  stretches_of(phrases_in(wording, usual), fete)
+}
+
+pub fn stretches_of(phrases: [Phrase], fete: Fete) -> List<Stretch> {
   var stretches = List<Stretch>(), sides = List<Relation>(), was_exact = false
-  for phrase in phrases_in(wording, usual) {
+  for phrase in phrases {
     named = Stretch.of(phrase, fete)
 
     // In "after rocks 3 and 7", the one word goes for both.
