@@ -51,6 +51,11 @@ pub fn Inquiry.answer(edit self, line: Str) -> Reply {
     if accuses(line, guest.villager) { result is :accuse(_) }
   }
 
+  // Whatever the line, a denial that names rocks is true, and has a rock to name.
+  claim before Topic.denial_in(topic, rocks) {
+    not rocks.is_empty() and every rock in rocks { not topic.covers((old @evidence).sights[rock]) }
+  }
+
   // No question changes the case.
   claim @evidence == old @evidence
 
@@ -144,8 +149,15 @@ fn Inquiry.tell_about(edit self, topic: Topic) -> Text {
 }
 
 fn Inquiry.tell_about_then(edit self, topic: Topic, rocks: [Rock]) -> Text {
-  @tell_sightings(topic, rocks) else page.prose("\"{topic.denial_in(rocks)}\"")
+  // A denial is the same whatever those rocks did show, so it can't say who stood where.
+  claim if every rock in rocks { not topic.covers(@evidence.sights[rock]) } {
+    result == spoken_denial(topic, rocks) and identical(self, old self)
+  }
+
+  @tell_sightings(topic, rocks) else spoken_denial(topic, rocks)
 }
+
+fn spoken_denial(topic: Topic, rocks: [Rock]) -> Text { page.prose("\"{topic.denial_in(rocks)}\"") }
 
 // Returns none if none of these rocks showed it.
 fn Inquiry.tell_sightings(edit self, topic: Topic, among: [Rock]) -> Text? {

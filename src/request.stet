@@ -14,6 +14,8 @@ import ./stretches {
 import ./topics { Remark, Topic, remark_on, topics_in }
 import ./wording { Wording, is_among }
 
+type SomeRocks = List<Rock> where not it.is_empty()
+
 pub type Request =
   | nothing
   | unclear
@@ -32,7 +34,7 @@ pub type Request =
   | bumps(List<Bump>)
   | explain(List<Rock>)  // or the latest glimpses, if the list is empty
   | about(List<Topic>)
-  | about_then(List<Topic>, List<Rock>)  // looking only in these rocks
+  | about_then(List<Topic>, SomeRocks)  // looking only in these rocks
   | none_then(Relation)
   | remark(Remark)
   | scuffs(List<Spell>)

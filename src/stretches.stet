@@ -137,6 +137,10 @@ fn Stretch.beyond(self, side: Relation) -> Stretch {
 
 // Returns all the time before this stretch, and the stretch too.
 fn Stretch.up_to_its_end(self) -> Stretch {
+  claim every minute: Minute {
+    result.span.has(minute) == not @beyond(:after).span.has(minute)
+  }
+
   Stretch { ..@beyond(:before), span: Span { start: 0, end: @span.end } }
 }
 
