@@ -491,6 +491,14 @@ test "after and until go with the right words" {
 
 expect told_for("who bumped you after bump 1 until bump 3?") == Told { bumps: [2, 3] }
 
+test "after a spell until a bump, he tells that bump, even with no rock between them" {
+  spell = each(1..=5)
+  for bump in spell..=5 {
+    expect told_for("who bumped you after spell {spell} until bump {bump}?")
+      == Told { bumps: from_to(spell, bump) }
+  }
+}
+
 const sight_askings: List<Text> = [
   "what did you see",
   "who did you see",

@@ -220,7 +220,10 @@ fn Stretch.could_hold(self, bump: Bump, fete: Fete) -> Bool {
 pub fn bumps_of(stretches: [Stretch], fete: Fete) -> List<Bump> {
   var bumps = Set<Bump>(), has_found_a_time = false
   for stretch in stretches {
-    if stretch.is_range and stretch.unit == :rock {
+    // "After spell 2 until bump 2" has a bump in it, but no spell.
+    is_mixed =
+      stretch.unit == :spell and stretch.has_bump_end and stretch.span.start < stretch.span.end
+    if stretch.is_range and (stretch.unit == :rock or is_mixed) {
       for bump in 0..bump_count {
         if stretch.could_hold(bump, fete) { bumps.add(bump) }
       }
