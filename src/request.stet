@@ -106,8 +106,9 @@ fn scuff_question(wording: Wording, fete: Fete) -> Request {
   :scuffs(Set.of(named.flat_map(part => part.spells(fete))).keys())
 }
 
-// Whether the line asks what he saw or what happened, and not about the bumps themselves.
-fn asks_for_sights(wording: Wording) -> Bool {
+// Whether the line asks what he saw or what happened between bumps, and not about the bumps.
+fn asks_for_sights_between_bumps(wording: Wording) -> Bool {
+  if not (wording.mentions("between") and wording.mentions("bump")) { return false }
   if wording.mentions(bump_verbs)
       or ["bump you", "bump between", "bumps between"].any(phrase => wording.has_phrase(phrase)) {
     return false
@@ -123,7 +124,7 @@ fn asks_for_sights(wording: Wording) -> Bool {
 fn stretches_asked(wording: Wording, fete: Fete) -> List<Stretch> {
   if not mentions_a_bump(wording) { return stretches_in(wording, :rock, fete) }
   var phrases = phrases_in(wording, :bump)
-  if wording.mentions("between") and asks_for_sights(wording) {
+  if asks_for_sights_between_bumps(wording) {
     phrases = phrases.flat_map(phrase => phrase.inside_bumps() else [phrase])
   }
 
@@ -154,7 +155,10 @@ fn mentions_a_bump(wording: Wording) -> Bool {
 
 // Reads a question about something that he saw before or after some moment, or between two bumps.
 fn sighting_question(wording: Wording, fete: Fete) -> Request? {
-  if not wording.mentions("before after between") { return none }
+  if not (wording.mentions("before after") or asks_for_sights_between_bumps(wording)) {
+    return none
+  }
+
   topics = topics_in(wording)
   if topics.is_empty() { return none }
   has_bump = mentions_a_bump(wording)

@@ -39,6 +39,16 @@ yes 'who bumped you in rocks 7 to 8 or' | head -n 30000 | tr '\n' ' ' | "$PROGRA
 yes 'confront tansy with rock 5' | head -n 40000 | tr '\n' ' ' | "$PROGRAM" 7 > out
 expect_text 'Give one guest and one rock'
 
+# A megabyte each of after and until, of the time between bumps, and of a closing "after the bump".
+yes 'green boots after rock 5 until rock 9 or' | head -n 25000 | tr '\n' ' ' | "$PROGRAM" 7 > out
+expect_text '"Someone in green boots? Not in rocks 6 to 9."'
+yes 'the marrow between bumps 4 and 2 or' | head -n 28000 | tr '\n' ' ' | "$PROGRAM" 7 > out
+expect_text '"What you call the marrow table? Not in rocks 8 to 13. But people'
+yes 'what did you see at 2:40 after the bump' | head -n 25000 | tr '\n' ' ' | "$PROGRAM" 7 > out
+expect_text 'stays open'
+{ yes 'at 2:40' | head -n 125000 | tr '\n' ' '; echo 'after the bump'; } | "$PROGRAM" 7 > out
+[ "$(grep '^Rock ' out)" = 'Rock 5 at 2:40, in spell 2' ]
+
 # A carry whose number is a megabyte long, and a megabyte of carries, on one line and on many.
 { printf 'carry 1 to '; yes 9999999999 | head -n 100000 | tr -d '\n'; } | "$PROGRAM" 7 > out
 expect_text 'The spells are numbered from 1 to 6.'
