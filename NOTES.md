@@ -1,7 +1,7 @@
 # Notes
 
 ## Open questions
-- Should `carry` work over a bump that I haven't heard? The ticket lists no such refusal, but the sum would put his unheard swing in the notebook, against rules 4 and 9, and `Bump 2 doesn't settle it.` would tell me something of it too. So for now it changes nothing and says `You haven't heard bump 2.` The other way to keep those rules is for him to tell the bump first, but then the answer isn't just that of `face`.
+- What should `after A until B` mean when B isn't later than A, as in `after 2:50 until 2:10`? For now it follows `after 2:50 and before 2:10`, which is two stretches: after 2:50, and up to 2:10. It could instead get the "ten minutes" answer.
 
 ## Rules that must always hold
 1. The tortoise never lies. Every glimpse follows from which way he lay and how far he tipped, and what he says of a bump, or a scuff shows, is what happened.
@@ -29,7 +29,7 @@
 - A person hides the landmark behind them, and shows one mark: boots on the lawn, a habit at the stalls, or a height at the hedge.
 - The thief is glimpsed away from their position three times: on the lawn, at the marrow table and at the hedge. Two particular marks of those three settle it, and the other confirms it.
 - Up to two scuffs are trampled, and he may recall only part of a bump, or none of it. Every case needs its scuffs: without them, the facings can't be settled one at a time from the landmarks and the bumps. That's enough, though a player who tries every story against the alibis can usually do without them.
-- The simplest tricks don't pick out the thief. Each ring shows someone who looks unlike the thief, counting the figures that he saw just once never singles out the thief, and only at the marrow table does anyone come or go between two looks.
+- The simplest tricks don't pick out the thief. Each ring shows someone who looks unlike the thief, counting the figures that he saw just once never singles out the thief, and within a spell, only at the marrow table does anyone come or go between two looks.
 - A player who finds the thief by comparing opposite glimpses has earned it, so cases that allow it, such as case 11, are still dealt.
 - Questions and hints are free and unlimited. A hint comes only for the word `hint`, or a bare plea such as `I'm stuck`. A second hint at the same point gives the reasoning, but no hint names the thief. A hint may cite something that hasn't been asked about, and doesn't put it in the notebook.
 - A question is read by its key words, and each answer says what it's about. A line that names guests shows the packet of each, in the order that `packets` has them.
@@ -37,7 +37,7 @@
 - A denial of a sight for a time names the thing, as his heading does, and the rocks that he looked in: `rock 18`, `rocks 5 to 6`, or separate runs, earliest first, each joined by `or`. Each thing gets its own paragraph, even if he denies them all: landmarks, then boots, habits, heights and sacks. If the time has no rock in it, he gives just the "ten minutes" answer, once. A denial of bumps, or one with no time, names no rocks.
 - Whenever he denies a landmark for a time, the hedge included, he adds "But people will stand in front of things.", whether or not anyone hid it.
 - `after A and before B`, or `in A after B`, is all of the time that they share. Asked who bumped him before or after, he leaves out a bump on the wrong side, and with none left says "Not before that." or "Not after that."
-- `after A until B` and `from just after A to B` are `after A and before B`, with B itself included. So if B is the earlier, they're two stretches: after A, and up to B. `till` and `through` do as `until` and `to`, and `just` may be `right`, `shortly` or left out. Without the `from`, as in `after rocks 1 to 6`, it's after the whole range.
+- `after A until B` and `from just after A to B` are `after A and before B`, with B itself included. `till` and `through` do as `until` and `to`, and `just` may be `right`, `shortly` or left out. Without the `from`, as in `after rocks 1 to 6`, it's after the whole range.
 - When `before the bump` or `after the bump` ends a question about what he saw in a spell, at a rock or at a time, he answers as if those three words weren't there. They still count if the line names no time, or asks about bumps, scuffs or his bearing, or for `explain`.
 - `A to B`, `A-B` and `between A and B` answer as listing everything from the earlier end to the later would, and so do `through` and `until`, except about who bumped him. A time needn't fall on a rock, and a range with no rock in it gets the "ten minutes" answer. If the ends are of different kinds, it's the rocks from one to the other. The bumps between two spells are just those.
 - Asked what or whom he saw, what happened, or whether he saw something, `between` two different bumps in either order, he answers as for after the earlier and before the later. Any other range of bumps tells the bumps, and so does a line that also asks who bumped him.
@@ -51,7 +51,7 @@
 - An accusation is `accuse` or `I accuse`, perhaps `the`, then one guest's surname, title or both, and perhaps one of a few set charges, such as `of theft` or `of stealing the marrow`. Mr and Mrs need their surnames. With any other word, or any mark but `.` and `!`, it doesn't count, and the constable says how to accuse.
 - An order is a set phrase, such as `face 2 north-east`, `in spell 2 he faced south`, `erase 2` or `quit`. With any other word, or any mark but `. , : ! - "`, it changes nothing.
 - `carry` is an order too: then a number, `to` and a number, each perhaps after `spell`. Any other line whose first word is `carry` changes nothing and is told the form, unless its second word is `on`, which makes it an ordinary question.
-- A carry gets the first answer that applies: a spell is out of range; the spells aren't neighbours; the first has no bearing; the bump between them isn't in the notebook, even if a hint has cited it; he doesn't recall its swing exactly, whatever else would settle it; or the first spell's bearing, right or wrong, is turned by the swing, or back by it, and pencilled in just as by `face`. Only the last changes anything. Half a turn is exact.
+- A carry gets the first answer that applies: a spell is out of range; the spells aren't neighbours; the first has no bearing; the bump between them isn't in the notebook, even if a hint has cited it, which gets `You haven't heard bump N.`; he doesn't recall its swing exactly, whatever else would settle it; or the first spell's bearing, right or wrong, is turned by the swing, or back by it, and pencilled in just as by `face`. Only the last changes anything. Half a turn is exact.
 - `confront` is an order too: then a guest, named as in an accusation, perhaps `with`, perhaps `rock`, and a number. Any other line that begins with those letters, even `confronting` or `confront hint`, changes nothing and is told the form. So is one that names someone who isn't at this fête, whatever its number.
 - A confrontation gets the first answer that applies: the rock isn't in the notebook; it showed nobody; its spell has no bearing; by that bearing, right or wrong, the figure is at some guest's position and has that guest's mark; the guest lacks the figure's mark, and is crossed off; or the guest repeats the packet's quotation. Only crossing off changes anything, and every rock that crosses a guest off is remembered.
 - `lineup` shows each guest as a suspect, or with the lowest rock that crosses them off. While anyone is crossed off, `notes` ends with it. Guests are always listed in the packets' order.

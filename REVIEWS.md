@@ -1,4 +1,5 @@
 # Reviews
+Each review tells of the commit that it names. Since then, bugs 1, 2 and 4 of the first have been mended, and of the second, bug 1 and the `before the bump` and `after the bump` of bug 5. The owner has left the other misreadings, which README.md gives as limits.
 
 ## 2027-01-06, at 017ba6d
 I read the code and its claims, and played the built program.
