@@ -26,7 +26,7 @@ test "the end of the input leaves the case open" with scenarios {
 test "a case number has to be a whole number from 1 up" with scenarios {
   with_game(() => {
     result = run_command(each("0", "-1", "marrow", "1 2", "99999999999999999999"))
-    expect result.exit_code == 2 and result.stdout == ""
+    expect result.exit_code == 2 and result.stdout == "" and result.stderr.contains("CASE")
   })
 }
 

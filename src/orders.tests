@@ -1,6 +1,8 @@
 // A line that's nearly an order must not cost the player a bearing, or the game.
 import ./compass { Direction }
+import ./detective { ask }
 import ./inquiry { Inquiry }
+import ./mystery { deal }
 import ./sample
 import ./typing { slips_of }
 
@@ -62,4 +64,44 @@ test "a question is no order, with or without its question mark" {
   opening = each("in spell 2", "spell 2,", "he bumped you, and in spell 2")
   asking = each("did you face", "was he facing", "did he face", "were you facing", "what was")
   expect outcome_of("{opening} {asking} north{each("", "?")}") == unchanged
+}
+
+test "an order whose number is out of range is told the range, or the form" {
+  var inquiry = Inquiry(deal(7).evidence)
+  expect ask(edit inquiry, "face 7 north") == "The spells are numbered from 1 to 6."
+  expect ask(edit inquiry, "erase 0") == "The spells are numbered from 1 to 6."
+  expect ask(edit inquiry, "face 99999999999999999999 north")
+    == "Give one spell and where his head pointed, as in: face 2 north-east"
+  expect ask(edit inquiry, "carry 99999999999999999999 to 1")
+    == "The spells are numbered from 1 to 6."
+  expect ask(edit inquiry, "confront tansy 99999999999999999999")
+    == "The rocks are numbered from 1 to 18."
+}
+
+test "pencilling and rubbing out show the spell, and a doubtful accusation is told the form" {
+  var inquiry = Inquiry(deal(7).evidence)
+  expect ask(edit inquiry, "in spell 2 he faced south") == """
+    You pencil it in.
+
+    SPELL 2   scuff: not inspected   facing: south
+       5  (not asked)
+       6  (not asked)
+       7  (not asked)
+    """
+
+  expect ask(edit inquiry, "rub out 2") == """
+    You rub it out.
+
+    SPELL 2   scuff: not inspected   facing: ?
+       5  (not asked)
+       6  (not asked)
+       7  (not asked)
+    """
+
+  expect ask(edit inquiry, "accuse tansy?") == """
+    "You only get the one go," says the constable. When you're sure, type accuse
+    and one name: Yarrow, Sorrel, Burdock, Thrift, Tansy or Borage.
+    """
+
+  expect inquiry.answer("quit") == :quit
 }

@@ -522,11 +522,12 @@ test "in a range, he tells only the bumps that could have fallen inside it" {
     """
 }
 
-// Expects the notes of a player who has asked for just these rocks and bumps.
-fn expect_notes(take inquiry: Inquiry, rocks: [Int], bumps: [Int]) {
+// Expects the notes of a player who has asked for just these rocks, bumps and scuffs.
+fn expect_notes(take inquiry: Inquiry, rocks: [Int], bumps: [Int], scuffs: [Int] = []) {
   var listing = Inquiry(inquiry.evidence)
   for rock in rocks { _ = ask(edit listing, "rock {rock}") }
   for bump in bumps { _ = ask(edit listing, "bump {bump}") }
+  for scuff in scuffs { _ = ask(edit listing, "scuff {scuff}") }
   expect ask(edit inquiry, "notes") == ask(edit listing, "notes")
 }
 
@@ -751,4 +752,145 @@ test "between two bumps he tells what he saw, unless he's asked who bumped him" 
     """
 
   expect_notes(inquiry, rocks: [5, 6, 7], bumps: [2, 4, 5])
+}
+
+test "a bare number, an ordinal and a list are each read with their before or after" {
+  var inquiry = Inquiry(deal(7).evidence)
+  expect ask(edit inquiry, "what did you see at 8 after the bump?") == """
+    Rock 8 at 3:10, in spell 3
+        "I swung well over to my right, and saw someone tethered to the lawn by
+        the neck, with a long woolly rope."
+    """
+
+  expect ask(edit inquiry, "what was the first thing you saw after 4?") == """
+    Rock 14 at 4:10, in spell 5
+        "I lurched wildly to my right, and saw someone who dangled only halfway
+        down the hedge, holding down a sack."
+    """
+
+  expect ask(edit inquiry, "what happened after rocks 5 and 10?") == """
+    Rock 6 at 2:50, in spell 2
+        "I tipped a little to my right, and saw red boots hanging from the lawn,
+        with legs dropping out."
+    Rock 11 at 3:40, in spell 4
+        "I swung well over to my left, and saw a tall jellyfish on a stick, its
+        ribbons all reaching up for the grass."
+    """
+
+  expect ask(edit inquiry, "the second to last rock") == """
+    Rock 17 at 4:40, in spell 6
+        "I lurched wildly to my left, and saw someone so long that their hat
+        dipped below the hedge and into the sky, holding down a sack."
+    """
+
+  expect ask(edit inquiry, "did you see green boots at or before 2:30?") == """
+    "Someone in green boots? Let me see."
+    Rock 2 at 2:10, in spell 1
+        "I tipped a little to my right, and saw green boots hanging from the lawn,
+        with legs dropping out."
+    Rock 4 at 2:30, in spell 1
+        "I tipped a little to my right, and saw the same as at 2:10: green boots."
+    """
+
+  expect ask(edit inquiry, "did you see red boots after 2:50 until 2:10?")
+    == `"Someone in red boots? Not in rocks 1 to 2 or rocks 7 to 18."`
+  expect ask(edit inquiry, "the scuff in spell 2 after the bump") == """
+    You kneel on the lawn. Each spell of rocking left one scuff, which runs from
+    his left to his right, and doesn't say which was which.
+
+      Spell 3  (|)  a long groove, running north and south
+    """
+
+  expect_notes(inquiry, rocks: [2, 4, 6, 8, 11, 14, 17], bumps: [], scuffs: [3])
+}
+
+test "a line that asks who bumped him gets bumps or a denial, and what happened gets rocks" {
+  var inquiry = Inquiry(deal(7).evidence)
+  expect ask(edit inquiry, "who bumped you after 4:40?") == `"Not after that."`
+  expect ask(edit inquiry, "who bumped you before 2:20?") == `"Not before that."`
+  expect ask(edit inquiry, "who bumped you after spell 2 until bump 2?") == """
+    Bump 2, between spells 2 and 3
+        "I was struck by the goat from Pets' Corner. My head swung three eighths
+        of a turn, one way or the other. I was too giddy to say which."
+    """
+
+  expect ask(edit inquiry, "who bumped you in spell 2 before the bump?") == """
+    Bump 1, between spells 1 and 2
+        "I was struck by a Morris dancer. My head swung three eighths of a turn to
+        the right."
+    """
+
+  expect ask(edit inquiry, "did you see who bumped you between bumps 4 and 5?") == """
+    Bump 4, between spells 4 and 5
+        "I was struck by the egg-and-spoon race. My head swung half a turn."
+    Bump 5, between spells 5 and 6
+        "I was struck by a runaway pram. My head swung less than half a turn to
+        the right. I was too cross to measure it."
+    """
+
+  expect ask(edit inquiry, "who bumped you between bump 1 and 3:10?") == """
+    Bump 1, between spells 1 and 2
+        "I was struck by a Morris dancer. My head swung three eighths of a turn to
+        the right."
+    Bump 2, between spells 2 and 3
+        "I was struck by the goat from Pets' Corner. My head swung three eighths
+        of a turn, one way or the other. I was too giddy to say which."
+    """
+
+  expect ask(edit inquiry, "what happened between bump 1 and 3:10?") == """
+    Rock 5 at 2:40, in spell 2
+        "I tipped a little to my left, and saw green boots hanging from the lawn,
+        with legs dropping out."
+    Rock 6 at 2:50, in spell 2
+        "I tipped a little to my right, and saw red boots hanging from the lawn,
+        with legs dropping out."
+    Rock 7 at 3:00, in spell 2
+        "I swung well over to my left, and saw a row of hairy heads dangling from
+        poles. One was hit, and flew up to the lawn."
+    Rock 8 at 3:10, in spell 3
+        "I swung well over to my right, and saw someone tethered to the lawn by
+        the neck, with a long woolly rope."
+    """
+
+  expect_notes(inquiry, rocks: [5, 6, 7, 8], bumps: [1, 2, 4, 5])
+}
+
+test "a denial for the whole afternoon names the thing, and no rocks" {
+  var inquiry = Inquiry(deal(7).evidence)
+  expect ask(edit inquiry, "did you see the marrow?") == """
+    "What you call the marrow table? Someone may have been in front of it. I did
+    see sacks, later on."
+    """
+
+  expect ask(edit inquiry, "did you see the tea urn?") == """
+    "What you call the tea urn? I never saw it. But people will stand in front of
+    things."
+    """
+
+  expect ask(edit inquiry, "did you see yellow boots?")
+    == `"Someone in yellow boots? Not in any glimpse of mine."`
+}
+
+test "he can't say who the thief is, or which way he faced" {
+  var inquiry = Inquiry(deal(7).evidence)
+  expect ask(edit inquiry, "who stole the marrow?")
+    == `"I saw several people, a piece at a time. None of the pieces was labelled."`
+  expect ask(edit inquiry, "which way were you facing?")
+    == `"Which way? Up, mostly. I had a left and a right. The compass is your affair."`
+}
+
+test "the constable has nothing to translate until a glimpse has been told" {
+  var inquiry = Inquiry(deal(7).evidence)
+  expect ask(edit inquiry, "what do you mean?")
+    == `"I have not told you a glimpse yet. Ask me what happened."`
+  expect ask(edit inquiry, "rock 7") == """
+    Rock 7 at 3:00, in spell 2
+        "I swung well over to my left, and saw a row of hairy heads dangling from
+        poles. One was hit, and flew up to the lawn."
+    """
+
+  expect ask(edit inquiry, "what do you mean?") == """
+    Constable Dock bends over, and considers it from between his knees.
+        "Rock 7, that'd be the coconut shy."
+    """
 }
