@@ -1,3 +1,4 @@
+import ./guests { guest_count }
 import ./sample
 import ./typing { slips_of }
 
