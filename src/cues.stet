@@ -2,8 +2,9 @@
 // decides which wins.
 import ./evidence { Fete }
 import ./guests { GuestIndex, guest_count }
+import ./phrases { names_a_stretch }
 import ./topics { topics_in }
-import ./wording { Wording, is_among }
+import ./wording { Wording, cardinal_in, is_among }
 
 const plea_words = "stuck clue i im am so very really completely a an another any some no give me "
   + "us can could may have get need want please"
@@ -56,4 +57,19 @@ pub fn asks_for_bearing(wording: Wording) -> Bool {
 pub fn asks_if_he_saw(wording: Wording) -> Bool {
   (wording.has_phrase("did you see a") or wording.has_phrase("did you see an"))
     and not wording.has_phrase("what did you see")
+}
+
+// How plainly a line says when.
+pub type TimeCue =
+  | absent
+  | weak   // "at 8", which is rock 8 only if he understands nothing else in the line
+  | plain  // "rock 8", "in which spell", "2:10", "1 to 6" or "after 8"
+
+pub fn TimeCue.of(wording: Wording) -> TimeCue {
+  if wording.mentions("spell rock glimpse") or names_a_stretch(wording) { return :plain }
+  for at, word in wording.words {
+    if wording.words.get(at - 1) == "at" and cardinal_in(word) is not none { return :weak }
+  }
+
+  :absent
 }

@@ -78,15 +78,6 @@ pub fn names_a_stretch(wording: Wording) -> Bool {
     .any(phrase => phrase.is_exact or phrase.lead.last() is some("before" | "after" | "between"))
 }
 
-// As in "what did you see at 8?", which is rock 8 though the line has no noun.
-pub fn has_number_after_at(wording: Wording) -> Bool {
-  for at, word in wording.words {
-    if cardinal_in(word) is not none and wording.words.get(at - 1) == "at" { return true }
-  }
-
-  false
-}
-
 // Beside "you", a noun is a verb, as in "did anyone bump you?"
 fn says_what_it_counts(words: [Text]) -> Bool {
   for at, word in words {

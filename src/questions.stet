@@ -1,11 +1,12 @@
 // Reads a line that's neither an accusation nor an order. It goes by key words, and skips the rest.
+import ./bump_cues { BumpCue }
 import ./cues {
-  asks_for_bearing, asks_for_hint, asks_for_meaning, asks_for_packets, asks_for_scuffs,
+  TimeCue, asks_for_bearing, asks_for_hint, asks_for_meaning, asks_for_packets, asks_for_scuffs,
   asks_if_he_saw, guests_named, is_meant_for_pencil,
 }
 import ./evidence { Fete, bump_count, spell_count }
 import ./parts { Counted, Part }
-import ./phrases { has_number_after_at, names_a_stretch, phrases_in }
+import ./phrases { phrases_in }
 import ./request { Request }
 import ./rocking { Rock, reach_of, rock_count }
 import ./stretches {
@@ -32,15 +33,15 @@ pub fn question(take wording: Wording, fete: Fete) -> Request {
   // The parts of the afternoon.
   wording = without_closing_bump(wording, fete)
   if asks_for_scuffs(wording, fete) { return scuff_question(wording, fete) }
-  if sighting_question(wording, fete) is some(request) { return request }
-  if mentions_a_bump(wording) { return bump_question(wording, fete) }
+  bump_cue = BumpCue.of(wording)
+  if sighting_question(wording, bump_cue, fete) is some(request) { return request }
+  if bump_cue != :absent { return bump_question(wording, bump_cue, fete) }
   if asks_for_meaning(wording) {
     return :explain(rocks_of(parts_in(wording, :rock, fete), fete))
   }
 
   if asks_for_bearing(wording) { return :remark(:bearing) }
-  if (wording.mentions("spell rock glimpse") or names_a_stretch(wording))
-      and glimpse_question(wording, fete) is some(request) {
+  if TimeCue.of(wording) == :plain and glimpse_question(wording, fete) is some(request) {
     return request
   }
 
@@ -65,11 +66,12 @@ fn without_closing_bump(take wording: Wording, fete: Fete) -> Wording {
     return wording
   }
 
-  stretches = stretches_asked(rest, fete)
-  says_when = if mentions_a_bump(rest) {
-    bumps_only_say_when(rest, stretches)
+  bump_cue = BumpCue.of(rest)
+  stretches = stretches_asked(rest, bump_cue, fete)
+  says_when = if bump_cue == :absent {
+    TimeCue.of(rest) != :absent
   } else {
-    rest.mentions("spell rock glimpse") or names_a_stretch(rest) or has_number_after_at(rest)
+    bump_cue.only_says_when(stretches)
   }
 
   if says_when and not stretches.is_empty() { rest } else { wording }
@@ -82,65 +84,31 @@ fn scuff_question(wording: Wording, fete: Fete) -> Request {
 }
 
 // Reads a question about something that he saw before or after some moment, or between two bumps.
-fn sighting_question(wording: Wording, fete: Fete) -> Request? {
-  if not (wording.mentions("before after") or asks_for_sights_between_bumps(wording)) {
+fn sighting_question(wording: Wording, bump_cue: BumpCue, fete: Fete) -> Request? {
+  if not (wording.mentions("before after") or bump_cue.asks_for_sights_between(wording)) {
     return none
   }
 
   topics = topics_in(wording)
   if topics.is_empty() { return none }
-  has_bump = mentions_a_bump(wording)
-  if not (has_bump or wording.mentions("spell rock glimpse") or names_a_stretch(wording)) {
-    return none
-  }
+  if bump_cue == :absent and TimeCue.of(wording) != :plain { return none }
 
-  stretches = stretches_asked(wording, fete)
+  stretches = stretches_asked(wording, bump_cue, fete)
   if not stretches.any(stretch => stretch.is_relative()) { return none }
-
-  // "Who bumped you after 3?" isn't about the people that he saw.
-  asks_who_bumped = wording.mentions(bump_verbs)
-    or (has_bump and not stretches.any(stretch => stretch.has_bump_end))
-  if topics == [:people] and asks_who_bumped and not wording.mentions("see saw seen") {
-    return none
-  }
+  if bump_cue.means_a_passer_by(wording, topics, stretches) { return none }
 
   rocks = rocks_during(stretches)
   if rocks.is_empty() { :no_such_time } else { :about_then(topics, rocks) }
 }
 
-fn bump_question(wording: Wording, fete: Fete) -> Request {
-  stretches = stretches_asked(wording, fete)
+// Reads any other line that speaks of a bump.
+fn bump_question(wording: Wording, bump_cue: BumpCue, fete: Fete) -> Request {
+  stretches = stretches_asked(wording, bump_cue, fete)
   if stretches.is_empty() { return :bumps(List.filled_by(bump_count, bump => bump)) }
-  if bumps_only_say_when(wording, stretches) { return glimpses_of(parts_of(stretches, fete), fete) }
+  if bump_cue.only_says_when(stretches) { return glimpses_of(parts_of(stretches, fete), fete) }
 
   bumps = bumps_of(stretches, fete)
   if bumps.is_empty() { :none_then(relation_of(stretches)) } else { :bumps(bumps) }
-}
-
-const bump_verbs = "bumped spin spun struck passer"
-
-fn mentions_a_bump(wording: Wording) -> Bool {
-  wording.mentions("bump") or wording.mentions(bump_verbs)
-}
-
-// Whether the line asks what he saw or what happened between bumps, and not about the bumps.
-fn asks_for_sights_between_bumps(wording: Wording) -> Bool {
-  if not (wording.mentions("between") and wording.mentions("bump")) { return false }
-  if wording.mentions(bump_verbs)
-      or ["bump you", "bump between", "bumps between"].any(phrase => wording.has_phrase(phrase)) {
-    return false
-  }
-
-  // "Was anyone there?" asks whom he saw, and "who hit you?" doesn't.
-  wording.mentions("see saw seen glimpse notice spot happen happened")
-    or topics_in(wording).any(topic => topic != :people or not wording.mentions("you"))
-}
-
-// In "after bump 2" or "between bump 1 and 3:10", the bump only says when, and he tells what he saw
-// unless he's asked who bumped him in that range.
-fn bumps_only_say_when(wording: Wording, stretches: [Stretch]) -> Bool {
-  stretches.all(stretch => stretch.has_bump_end and stretch.unit != :bump)
-    and not (wording.has_phrase("who bumped") and stretches.any(stretch => stretch.is_range))
 }
 
 // Reads a question about what he saw in the rocks or spells that it names.
@@ -186,10 +154,10 @@ fn ring_question(wording: Wording) -> Request? {
 
 // "Between bumps 1 and 2" is the time inside them if he's asked what he saw, and otherwise it lists
 // the bumps.
-fn stretches_asked(wording: Wording, fete: Fete) -> List<Stretch> {
-  if not mentions_a_bump(wording) { return stretches_in(wording, :rock, fete) }
+fn stretches_asked(wording: Wording, bump_cue: BumpCue, fete: Fete) -> List<Stretch> {
+  if bump_cue == :absent { return stretches_in(wording, :rock, fete) }
   var phrases = phrases_in(wording, :bump)
-  if asks_for_sights_between_bumps(wording) {
+  if bump_cue.asks_for_sights_between(wording) {
     phrases = phrases.flat_map(phrase => phrase.inside_bumps() else [phrase])
   }
 
