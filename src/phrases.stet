@@ -1,81 +1,113 @@
-// Finds the numbers and times in a question, says what each counts, and pairs up the ends of
-// ranges.
-import ./clock { Time, on_the_hour, time_at }
+// Reads the phrases of a question that say when, such as "or after rocks 3 to 5". It deals with the
+// words, and leaves it to stretches.stet to work out what time they come to.
+import ./mentions { Mention, Point, is_link, mentions_in }
 import ./parts { Counted, counted_by }
-import ./wording { Wording, cardinal_in, is_among, ordinal_in }
+import ./wording { Wording }
 
-// The number is as it was typed, and may be out of range.
-pub type Point = time(Time) | number(Counted, Int)
+// It has several prepositions in "before and after 3:10" or "at or after 3:10".
+pub data Phrase { conjunction: Conjunction?, prepositions: List<Preposition>, extent: Extent }
 
-// A range, or a single point, which is both of its ends. Its lists of words leave out nouns and
-// padding.
-pub data Phrase {
-  lead: List<Text>,  // the words since the last phrase
-  from: Point,
-  to: Point,
-  is_range: Bool,     // even if its ends are the same, as in "rocks 8 to 8"
-  trail: List<Text>,  // the rest of the line, if this is its last phrase
-  is_exact: Bool,     // as "rock 2", "2:10" and a range are, and "first" and "two" aren't
-  is_limit: Bool,     // as B is in "after A until B", where A is the phrase before
+pub type Conjunction =
+  | alternative  // "or"
+  | addition     // "and"
+
+pub type Preposition =
+  | during  // "at", "in" or nothing
+  | between
+  | before
+  | after
+  | until        // B's, in "after A until B"
+  | also_during  // the "at" of "at or after"
+
+// A range's ends may come in either order, or be the same, as in "rocks 8 to 8".
+pub type Extent = point(Point) | range(Point, Point)
+
+pub fn Extent.ends(self) -> (Point, Point) {
+  match self {
+    :point(point) => (point, point)
+    :range(from, to) => (from, to)
+  }
 }
 
-// `hour` is what a number with no noun of its own would be, if it turns out to be o'clock.
-type Mention { lead: List<Text>, point: Point, hour: Int? = none, follows_noun: Bool = false }
+// Whether it has just one number, which may not be meant to say when, like "first" or "two".
+pub fn Extent.is_loose_number(self) -> Bool {
+  (from, to) = @ends()
+  from is :loose_number(_, _) and from.counted() == to.counted()
+}
 
-const padding = "the your up about around oclock pm"
+// Returns the numbers of its ends, if both are bumps.
+fn Extent.bump_numbers(self) -> (Int, Int)? {
+  (from, to) = @ends()
+  some((:bump, one)) = from.counted() else return none
+  some((:bump, other)) = to.counted() else return none
+  (one, other)
+}
 
-pub fn phrases_in(wording: Wording, usual: Counted) -> List<Phrase> {
-  (mentions, rest) = mentions_in(wording.without("number minute"), usual)
-  has_noun = says_what_it_counts(wording.words)
-  var phrases = List<Phrase>(), at = 0
-  while at < mentions.size {
-    from = mentions[at]
-    has_two_ends = at + 1 < mentions.size
-      and is_range(from, mentions[at + 1])
-      and not is_limit(from.lead, mentions[at + 1].lead)
-    if has_two_ends { at += 1 }
-    to = mentions[at]
-    at += 1
+// What "between bumps 1 and 2" stands for.
+pub type BetweenBumps = the_bumps | the_time_inside
 
-    sets_limit = phrases.last() is some(previous) and is_limit(previous.lead, from.lead)
-    expects_hour =
-      (sets_limit or from.lead.last() is some("before" | "after" | "between")) and not has_noun
-    is_oclock = [from, to].any(end => end.point is :time(_))
-      or (expects_hour
-        and [from, to].all(end => end.hour is not none)
-        and [from, to].any(end => end.hour is some(2..=5)))
-    phrases.push(Phrase {
-      lead: from.lead,
-      from: from.read(is_oclock),
-      to: to.read(is_oclock),
-      is_range: has_two_ends,
-      trail: if at == mentions.size { copy rest } else { [] },
-      is_exact: is_oclock or from.follows_noun or from.point != to.point,
-      is_limit: sets_limit,
-    })
+// A number counts the usual kind unless the line says otherwise.
+pub fn phrases_in(wording: Wording, usual: Counted, between_bumps: BetweenBumps) -> List<Phrase> {
+  clauses = clauses_in(wording, usual)
+  var phrases = List<Phrase>()
+  for at, clause in clauses {
+    if between_bumps == :the_time_inside and clause.time_inside_bumps() is some(pair) {
+      phrases.append(pair)
+    } else if at > 0 and is_after_until(clauses[at - 1].lead, clause.lead) {
+      phrases.push(clause.phrase([:until]))
+    } else {
+      phrases.push(clause.phrase(clause.shared_sides(phrases) else clause.own_sides()))
+    }
   }
 
   phrases
 }
 
-// Returns "after bump 1" and "and before bump 2" for "between bumps 2 and 1", or none if this
-// phrase isn't between two different bumps.
-pub fn Phrase.inside_bumps(self) -> List<Phrase>? {
-  (:number(:bump, one), :number(:bump, other)) = (@from, @to) else return none
-  if @lead is not [.., "between"] or one == other { return none }
-
-  (earlier, later) = (Point.number(:bump, min(one, other)), Point.number(:bump, max(one, other)))
-  after: List<Text> = @lead[..@lead.size - 1] + ["after"]
-  [
-    Phrase { ..self, lead: after, from: earlier, to: earlier, is_range: false, trail: [] },
-    Phrase { ..self, lead: ["and", "before"], from: later, to: later, is_range: false },
-  ]
+// Whether the line plainly asks about a stretch of the afternoon. A loose number needn't.
+pub fn names_a_stretch(wording: Wording) -> Bool {
+  clauses_in(wording, :rock)
+    .any(clause => not clause.extent.is_loose_number() or leads_to_a_time(clause.lead))
 }
 
-// Whether the line plainly asks about a stretch of the afternoon. A lone number needn't.
-pub fn names_a_stretch(wording: Wording) -> Bool {
-  phrases_in(wording, :rock)
-    .any(phrase => phrase.is_exact or phrase.lead.last() is some("before" | "after" | "between"))
+fn leads_to_a_time(lead: [Text]) -> Bool { lead is [.., "before" | "after" | "between"] }
+
+// A phrase whose words haven't been read yet. They leave out nouns and padding.
+type Clause {
+  lead: List<Text>,  // the words since the last clause
+  extent: Extent,
+  trail: List<Text>,  // the rest of the line, if this is its last clause
+}
+
+// Pairs up the ends of ranges.
+fn clauses_in(wording: Wording, usual: Counted) -> List<Clause> {
+  (mentions, rest) = mentions_in(wording.without("number minute"), usual)
+  has_noun = says_what_it_counts(wording.words)
+  var clauses = List<Clause>(), at = 0
+  while at < mentions.size {
+    from = mentions[at]
+    has_two_ends = at + 1 < mentions.size and joins_a_range(from.lead, mentions[at + 1].lead)
+    if has_two_ends { at += 1 }
+    to = mentions[at]
+    at += 1
+
+    expects_time = leads_to_a_time(from.lead)
+      or (clauses.last() is some(previous) and is_after_until(previous.lead, from.lead))
+    is_oclock = are_oclock(from, to, expects_hour: expects_time and not has_noun)
+    (start, end) = (from.read(is_oclock), to.read(is_oclock))
+    clauses.push(Clause {
+      lead: from.lead,
+      extent: if has_two_ends { :range(start, end) } else { :point(start) },
+      trail: if at == mentions.size { copy rest } else { [] },
+    })
+  }
+
+  clauses
+}
+
+// Both ends of a range count the same thing, so "between 2 and 3" is hours, and "3 and 8" isn't.
+fn are_oclock(from: Mention, to: Mention, expects_hour: Bool) -> Bool {
+  if from.point is :time(_) or to.point is :time(_) { return true }
+  expects_hour and (from.hour, to.hour) is (some(2..=5), some(_)) | (some(_), some(2..=5))
 }
 
 // Beside "you", a noun is a verb, as in "did anyone bump you?"
@@ -88,18 +120,17 @@ fn says_what_it_counts(words: [Text]) -> Bool {
   false
 }
 
-fn Mention.read(self, is_oclock: Bool) -> Point {
-  if is_oclock and @hour is some(hour) { :time(on_the_hour(hour)) } else { @point }
-}
-
-fn is_range(from: Mention, to: Mention) -> Bool {
-  (from.lead.last() == "between" and to.lead == ["and"])
-    or (not to.lead.is_empty() and to.lead.all(word => is_link(word)))
+// Whether these are the words ahead of A and B in "A to B" or "between A and B".
+fn joins_a_range(start_lead: [Text], end_lead: [Text]) -> Bool {
+  if start_lead.last() == "between" and end_lead == ["and"] { return true }
+  not end_lead.is_empty()
+    and end_lead.all(word => is_link(word))
+    and not is_after_until(start_lead, end_lead)
 }
 
 // Whether these are the words ahead of A and B in "after A until B" or "from just after A to B".
 // In "after rocks 1 to 6", the "after" goes for the whole range instead.
-fn is_limit(start_lead: [Text], end_lead: [Text]) -> Bool {
+fn is_after_until(start_lead: [Text], end_lead: [Text]) -> Bool {
   start = without_at(start_lead)
   match without_at(end_lead) {
     [.., "until" | "till"] => start is [.., "after"]
@@ -114,78 +145,76 @@ fn without_at(lead: [Text]) -> [Text] {
   if lead is [.., "at"] { lead[..lead.size - 1] } else { lead }
 }
 
-fn is_link(word: Str) -> Bool { word is "-" | "to" | "through" | "until" | "till" }
-
-// A number goes with its noun, as in "rocks 4 and 5" or "the third spell", and counts the usual
-// kind if the line has no such noun. Also returns the words after the last one.
-fn mentions_in(wording: Wording, usual: Counted) -> (List<Mention>, List<Text>) {
-  words = wording.words
-  var kind = words.filter_map(word => counted_by(word)).first() else usual
-  var mentions = List<Mention>(), lead = List<Text>(), at = 0
-  while at < words.size {
-    word = words[at]
-    follows_noun = counted_by(words.get(at - 1) else "") is not none
-    is_hyphenated = follows_noun and cardinal_in(word) is not none  // as in "rock-3"
-    if wording.dashes.has(at) and not is_hyphenated { lead.push("-") }
-
-    if time_at(words, at, follows_noun) is some(time) {
-      mentions.push(Mention { lead: replace(edit lead, []), point: :time(time) })
-      at += time.word_count
-      continue
-    }
-
-    if counted_by(word) is some(named) {
-      kind = named
-    } else if words[at..] is ["second", "to", "last", ..] and not lead.has("from") {
-      counted = noun_for_ordinal(words[at + 3..]) else kind
-      point = Point.number(counted, counted.count - 1)
-      mentions.push(Mention { lead: replace(edit lead, []), point })
-      at += 2
-    } else if is_ordinal(word) {
-      counted = noun_for_ordinal(words[at + 1..]) else kind
-      point = Point.number(counted, ordinal_in(word) else counted.count)
-      mentions.push(Mention { lead: replace(edit lead, []), point })
-    } else if cardinal_in(word) is some(number) and not is_pronoun(wording, at) {
-      point = Point.number(kind, number)
-      hour: Int? = if 1 <= number <= 6 and not follows_noun { number } else { none }
-      mentions.push(Mention { lead: replace(edit lead, []), point, hour, follows_noun })
-    } else if not is_among(word, padding) {
-      lead.push(word)
-    }
-
-    at += 1
+// `sides` has its before, its after or its until, if it has any.
+fn Clause.phrase(self, take sides: List<Preposition>) -> Phrase {
+  var prepositions = sides
+  if prepositions.is_empty() {
+    prepositions.push(if @lead.last() == "between" { :between } else { :during })
+  } else if @includes_itself() and @extent.bump_numbers() is none {
+    prepositions.push(:also_during)
   }
 
-  (mentions, lead)
+  Phrase { conjunction: @conjunction(), prepositions, extent: @extent }
 }
 
-fn is_ordinal(word: Str) -> Bool { word is "last" | "final" or ordinal_in(word) is not none }
-
-// Two ordinals may share a noun, as in "the second and the third spells".
-fn noun_for_ordinal(following: [Text]) -> Counted? {
-  if counted_by(try following.first()) is some(kind) { return kind }
-  near = following.first_items(4)
-  at = try near.find_where(word => not (word is "and" | "the" or is_link(word)))
-  if is_ordinal(near[at]) { counted_by(try near.get(at + 1)) } else { none }
+fn Clause.conjunction(self) -> Conjunction? {
+  if @lead.has("or") { :alternative } else if @lead.has("and") { :addition } else { none }
 }
 
-// "One" is a number in "rock one" and "one to six", but not in "the next one" or "one more".
-fn is_pronoun(wording: Wording, at: Int) -> Bool {
-  require 0 <= at < wording.words.size
-
-  words = wording.words
-  before = words.get(at - 1) else ""
-  words[at] == "one"
-    and words.size > 1
-    and before is not "and" | "explain" | "before" | "after" | "between"
-    and counted_by(before) is none
-    and not is_linked(wording, at - 1, at - 2, wording.dashes.has(at))
-    and not is_linked(wording, at + 1, at + 2, wording.dashes.has(at + 1))
+// As in "at or after 3:10", or "rock 3 and the one after".
+fn Clause.includes_itself(self) -> Bool {
+  @lead is [.., "at" | "in" | "during", "and" | "or", _]
+    or @trail is ["and" | "or", .., "before" | "after"]
 }
 
-// Whether the near word is a number across a dash, or is a link to a number at the far word.
-fn is_linked(wording: Wording, near: Int, far: Int, has_dash: Bool) -> Bool {
-  word = wording.words.get(near) else ""
-  (has_dash and cardinal_in(word) is not none)
-    or (is_link(word) and cardinal_in(wording.words.get(far) else "") is not none)
+// In "after rocks 3 and 7", the one word goes for both. Returns none if there's no such word.
+fn Clause.shared_sides(self, earlier: [Phrase]) -> List<Preposition>? {
+  if @lead is not ([] | ["and"] | ["or"]) { return none }
+  var sides = List<Preposition>()
+  for preposition in (try earlier.last()).prepositions {
+    if preposition is :before | :until { sides.push(:before) }
+    if preposition is :after { sides.push(:after) }
+  }
+
+  if sides.is_empty() { none } else { sides }
+}
+
+// The word has to come just before the clause, or end the line, since "before the end of spell 2"
+// isn't before spell 2. A bump has no length, so with one it may be anywhere.
+fn Clause.own_sides(self) -> List<Preposition> {
+  var words = last_sides(@lead)
+  if words.is_empty() {
+    words = last_sides(@trail.filter(word => word is not "that" | "it"))
+  }
+
+  if words.is_empty() and @extent.bump_numbers() is not none { words = @lead + @trail }
+  [Preposition.before, Preposition.after].filter(side => words.has(side.name))
+}
+
+// Returns the "after" or the "before and after" that these words end with, if they do.
+fn last_sides(words: [Text]) -> List<Text> {
+  match words.last_items(3) {
+    ["before" | "after", "and" | "or", "before" | "after"] => copy words.last_items(3)
+    [.., "before" | "after"] => copy words.last_items(1)
+    [.., "before" | "after", "at"] => copy words.last_items(2)  // "after the rock at 2:30"
+    else => []
+  }
+}
+
+// Returns after the earlier and before the later, or none unless it's between two different bumps.
+fn Clause.time_inside_bumps(self) -> List<Phrase>? {
+  (one, other) = try @extent.bump_numbers()
+  if one == other { return none }
+  sides: List<Preposition> = match @lead {
+    [.., "before", "and" | "or", "between"] => [:before, :after]
+    [.., "between"] => [:after]
+    else => return none
+  }
+
+  earlier = Extent.point(:number(:bump, min(one, other)))
+  later = Extent.point(:number(:bump, max(one, other)))
+  [
+    Phrase { conjunction: @conjunction(), prepositions: sides, extent: earlier },
+    Phrase { conjunction: :addition, prepositions: [:before], extent: later },
+  ]
 }

@@ -6,12 +6,9 @@ import ./cues {
 }
 import ./evidence { Fete, bump_count, spell_count }
 import ./parts { Counted, Part }
-import ./phrases { phrases_in }
 import ./request { Request }
 import ./rocking { Rock, reach_of, rock_count }
-import ./stretches {
-  Stretch, bumps_of, parts_of, relation_of, rocks_during, stretches_in, stretches_of,
-}
+import ./stretches { Stretch, bumps_of, parts_of, relation_of, rocks_during, stretches_in }
 import ./topics { remark_on, topics_in }
 import ./wording { Wording }
 
@@ -152,16 +149,11 @@ fn ring_question(wording: Wording) -> Request? {
   if rocks.is_empty() { none } else { :rocks(rocks) }
 }
 
-// "Between bumps 1 and 2" is the time inside them if he's asked what he saw, and otherwise it lists
-// the bumps.
+// In a line that speaks of a bump, a number counts bumps unless the line says otherwise.
 fn stretches_asked(wording: Wording, bump_cue: BumpCue, fete: Fete) -> List<Stretch> {
   if bump_cue == :absent { return stretches_in(wording, :rock, fete) }
-  var phrases = phrases_in(wording, :bump)
-  if bump_cue.asks_for_sights_between(wording) {
-    phrases = phrases.flat_map(phrase => phrase.inside_bumps() else [phrase])
-  }
-
-  stretches_of(phrases, fete)
+  asks_for_sights = bump_cue.asks_for_sights_between(wording)
+  stretches_in(wording, :bump, fete, if asks_for_sights { :the_time_inside } else { :the_bumps })
 }
 
 fn parts_in(wording: Wording, usual: Counted, fete: Fete) -> List<Part> {

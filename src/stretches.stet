@@ -1,7 +1,8 @@
 // The stretches of the afternoon that a question asks about, and what falls in each.
 import ./evidence { Bump, Fete, bump_count }
+import ./mentions { Point }
 import ./parts { Counted, Part, Span, numbered }
-import ./phrases { Phrase, Point, phrases_in }
+import ./phrases { BetweenBumps, Extent, Phrase, Preposition, phrases_in }
 import ./rocking { Minute, Rock, minute_of, minutes_per_day, rock_count }
 import ./wording { Wording }
 
@@ -28,94 +29,61 @@ pub data Stretch {
 // Whether "before" or "after" went into it.
 pub fn Stretch.is_relative(self) -> Bool { @relation is :before | :after | :within }
 
-pub fn stretches_in(wording: Wording, usual: Counted, fete: Fete) -> List<Stretch> {
-  stretches_of(phrases_in(wording, usual), fete)
-}
-
-pub fn stretches_of(phrases: [Phrase], fete: Fete) -> List<Stretch> {
-  var stretches = List<Stretch>(), sides = List<Relation>(), was_exact = false
-  for phrase in phrases {
-    named = Stretch.of(phrase, fete)
-
-    // In "after rocks 3 and 7", the one word goes for both.
-    is_listed = phrase.lead is [] | ["and"] | ["or"] and not sides.is_empty()
-    if not is_listed { sides = sides_of(phrase, named.unit) }
-
-    var found: List<Stretch> = if phrase.is_limit {
-      [named.up_to_its_end()]
-    } else if sides.is_empty() {
-      [named]
-    } else {
-      sides.map(side => named.beyond(side))
-    }
-
-    if not sides.is_empty() and includes_itself(phrase) and named.unit != :bump {
-      found.push(Stretch { ..named, relation: :within })
-    }
-
-    if found is [next]
+// Fails if the line names a rock, a spell, a bump or a time of day that doesn't exist.
+pub fn stretches_in(
+  wording: Wording,
+  usual: Counted,
+  fete: Fete,
+  between_bumps: BetweenBumps = :the_bumps,
+) -> List<Stretch> {
+  phrases = phrases_in(wording, usual, between_bumps)
+  var stretches = List<Stretch>()
+  for at, phrase in phrases {
+    named = Stretch.of(phrase.extent, fete)
+    if at > 0
+        and phrase.prepositions is [preposition]
         and stretches.last() is some(previous)
-        and combined(previous, was_exact, next, phrase) is some(both) {
+        and combined(previous, phrases[at - 1], named.under(preposition), phrase) is some(both) {
       _ = stretches.pop()
       stretches.push(both)
     } else {
-      stretches.append(found)
+      for preposition in phrase.prepositions { stretches.push(named.under(preposition)) }
     }
-
-    was_exact = phrase.is_exact
   }
 
   stretches
 }
 
-fn Stretch.of(phrase: Phrase, fete: Fete) -> Stretch {
-  (from, from_unit) = span_of(phrase.from, fete)
-  (to, to_unit) = span_of(phrase.to, fete)
+fn Stretch.of(extent: Extent, fete: Fete) -> Stretch {
+  ends = extent.ends()
+  (from, from_unit) = span_of(ends.0, fete)
+  (to, to_unit) = span_of(ends.1, fete)
   Stretch {
-    relation: if phrase.lead.last() == "between" { :between } else { :during },
+    relation: :during,
     span: Span { start: min(from.start, to.start), end: max(from.end, to.end) },
     unit: if from_unit == to_unit { from_unit } else { :rock },
     has_bump_end: from_unit == :bump or to_unit == :bump,
-    is_range: phrase.is_range,
+    is_range: extent is :range(_, _),
   }
 }
 
 fn span_of(point: Point, fete: Fete) -> (Span, Counted) {
   match point {
     :time(time) => (Span.at(time.of_day() else fail NoSuchTime {}), :rock)
-    :number(kind, number) => (numbered(kind, number).span(fete), kind)
+    :number(kind, number) | :loose_number(kind, number) => (numbered(kind, number).span(fete), kind)
   }
 }
 
-// The word has to come just before the phrase, or end the line, since "before the end of spell 2"
-// isn't before spell 2. A bump has no length, so with one it may be anywhere.
-fn sides_of(phrase: Phrase, unit: Counted) -> List<Relation> {
-  if phrase.is_limit { return [:before] }
-
-  (lead, trail) = (phrase.lead, phrase.trail)
-  var words = last_sides(lead)
-  if words.is_empty() {
-    words = last_sides(trail.filter(word => word is not "that" | "it"))
+// Returns what a preposition makes of the point or the range that it stands before.
+fn Stretch.under(self, preposition: Preposition) -> Stretch {
+  match preposition {
+    :during => self
+    :between => Stretch { ..self, relation: :between }
+    :before => @beyond(:before)
+    :after => @beyond(:after)
+    :until => @up_to_its_end()
+    :also_during => Stretch { ..self, relation: :within }
   }
-
-  if words.is_empty() and unit == :bump { words = lead + trail }
-  [Relation.before, Relation.after].filter(side => words.has(side.name))
-}
-
-// Returns the "after" or the "before and after" that these words end with, if they do.
-fn last_sides(words: [Text]) -> List<Text> {
-  match words.last_items(3) {
-    ["before" | "after", "and" | "or", "before" | "after"] => copy words.last_items(3)
-    [.., "before" | "after"] => copy words.last_items(1)
-    [.., "before" | "after", "at"] => copy words.last_items(2)  // "after the rock at 2:30"
-    else => []
-  }
-}
-
-// As in "at or after 3:10", or "rock 3 and the one after".
-fn includes_itself(phrase: Phrase) -> Bool {
-  phrase.lead is [.., "at" | "in" | "during", "and" | "or", _]
-    or phrase.trail is ["and" | "or", .., "before" | "after"]
 }
 
 // Returns all the time on one side of this stretch.
@@ -145,17 +113,17 @@ fn Stretch.up_to_its_end(self) -> Stretch {
 }
 
 // Returns what two stretches in a row come to, if one narrows the other and they aren't a list.
-fn combined(previous: Stretch, was_exact: Bool, next: Stretch, phrase: Phrase) -> Stretch? {
-  if phrase.lead.has("or") { return none }
+fn combined(previous: Stretch, previous_phrase: Phrase, next: Stretch, phrase: Phrase) -> Stretch? {
+  if phrase.conjunction == :alternative { return none }
   match (previous.is_relative(), next.is_relative()) {
     (false, false) => return none
     (true, true) => if previous.relation == next.relation or not previous.span.overlaps(next.span) {
       return none
     }
-    _ if phrase.lead.has("and") => return none
+    _ if phrase.conjunction == :addition => return none
     // "The first thing after 3:00" isn't rock 1.
-    (false, true) => if not was_exact { return next }
-    (true, false) => if not phrase.is_exact { return previous }
+    (false, true) => if previous_phrase.extent.is_loose_number() { return next }
+    (true, false) => if phrase.extent.is_loose_number() { return previous }
   }
 
   (one, other) = (previous.span, next.span)
