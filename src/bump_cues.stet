@@ -50,7 +50,7 @@ pub fn BumpCue.means_a_passer_by(
   topics: [Topic],
   stretches: [Stretch],
 ) -> Bool {
-  names_a_bump = stretches.any(stretch => stretch.has_bump_end)
+  names_a_bump = stretches.any(stretch => stretch.bump_role != :unnamed)
   topics == [:people]
     and @asks_who_bumped(if names_a_bump { :people_and_named_bump } else { :people })
     and not wording.mentions("see saw seen")
@@ -58,7 +58,7 @@ pub fn BumpCue.means_a_passer_by(
 
 // Whether he should tell what he saw, as for "after bump 2" or "between bump 1 and 3:10".
 pub fn BumpCue.only_says_when(self, stretches: [Stretch]) -> Bool {
-  has_range = stretches.any(stretch => stretch.is_range)
-  stretches.all(stretch => stretch.has_bump_end and stretch.unit != :bump)
+  has_range = stretches.any(stretch => stretch.form.has_two_ends)
+  stretches.all(stretch => stretch.bump_role == :says_when)
     and not (has_range and @asks_who_bumped(:range_with_named_bump))
 }

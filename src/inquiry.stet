@@ -5,6 +5,7 @@ import ./carrying
 import ./compass { Direction }
 import ./confrontation
 import ./deduction { is_solvable }
+import ./denials
 import ./evidence { Bump, Evidence, Spell, bump_count, spell_count }
 import ./guests { GuestIndex }
 import ./hints { Hint }
@@ -15,7 +16,6 @@ import ./plan
 import ./request { Request }
 import ./rocking { Rock, rock_count }
 import ./scuffs
-import ./stretches { Relation }
 import ./testimony
 import ./topics { Topic, reply_to }
 
@@ -84,7 +84,7 @@ pub fn Inquiry.answer(edit self, line: Str) -> Reply {
     :explain(rocks) => @explain(if rocks.is_empty() { copy @latest_rocks } else { rocks })
     :about(topics) => topics.map(topic => @tell_about(topic)).join("\n\n")
     :about_then(topics, rocks) => topics.map(topic => @tell_about_then(topic, rocks)).join("\n\n")
-    :none_then(relation) => "\"{relation.denial}\""
+    :no_bumps(form) => denials.of_bumps(form)
     :remark(remark) => page.prose("\"{reply_to(remark)}\"")
     :scuffs(spells) => @inspect(spells)
     :map => plan.show(@evidence, @notebook)

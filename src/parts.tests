@@ -551,3 +551,7 @@ test "any other range of bumps tells the bumps" {
 }
 
 expect told_for("what scuffs did you see between bumps 1 and 2?") == Told { scuffs: [1, 2, 3] }
+
+test "asked who bumped him in spells and bumps that share no time, he gives the ten minutes" {
+  expect outcome_of("who bumped you after spell 4 until bump 4 in spell 5?").0 == ten_minutes
+}

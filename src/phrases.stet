@@ -12,8 +12,8 @@ pub type Conjunction =
   | addition     // "and"
 
 pub type Preposition =
-  | during  // "at", "in" or nothing
-  | between
+  | during   // "at", "in" or nothing
+  | between  // two different ends
   | before
   | after
   | until        // B's, in "after A until B"
@@ -29,10 +29,16 @@ pub fn Extent.ends(self) -> (Point, Point) {
   }
 }
 
+fn Extent.has_different_ends(self) -> Bool {
+  match @ends() {
+    (:time(from), :time(to)) => from.of_day() != to.of_day()
+    (from, to) => from.counted() != to.counted()
+  }
+}
+
 // Whether it has just one number, which may not be meant to say when, like "first" or "two".
 pub fn Extent.is_loose_number(self) -> Bool {
-  (from, to) = @ends()
-  from is :loose_number(_, _) and from.counted() == to.counted()
+  @ends().0 is :loose_number(_, _) and not @has_different_ends()
 }
 
 // Returns the numbers of its ends, if both are bumps.
@@ -149,7 +155,8 @@ fn without_at(lead: [Text]) -> [Text] {
 fn Clause.phrase(self, take sides: List<Preposition>) -> Phrase {
   var prepositions = sides
   if prepositions.is_empty() {
-    prepositions.push(if @lead.last() == "between" { :between } else { :during })
+    is_between = @lead.last() == "between" and @extent.has_different_ends()
+    prepositions.push(if is_between { :between } else { :during })
   } else if @includes_itself() and @extent.bump_numbers() is none {
     prepositions.push(:also_during)
   }

@@ -4,11 +4,13 @@ import ./cues {
   TimeCue, asks_for_bearing, asks_for_hint, asks_for_meaning, asks_for_packets, asks_for_scuffs,
   asks_if_he_saw, guests_named, is_meant_for_pencil,
 }
-import ./evidence { Fete, bump_count, spell_count }
+import ./evidence { Fete, spell_count }
 import ./parts { Counted, Part }
 import ./request { Request }
 import ./rocking { Rock, reach_of, rock_count }
-import ./stretches { Stretch, bumps_of, parts_of, relation_of, rocks_during, stretches_in }
+import ./stretches {
+  Stretch, bumps_of, every_bump, parts_of, rocks_during, shared_form, stretches_in,
+}
 import ./topics { remark_on, topics_in }
 import ./wording { Wording }
 
@@ -91,7 +93,7 @@ fn sighting_question(wording: Wording, bump_cue: BumpCue, fete: Fete) -> Request
   if bump_cue == :absent and TimeCue.of(wording) != :plain { return none }
 
   stretches = stretches_asked(wording, bump_cue, fete)
-  if not stretches.any(stretch => stretch.is_relative()) { return none }
+  if not stretches.any(stretch => stretch.form.is_relative) { return none }
   if bump_cue.means_a_passer_by(wording, topics, stretches) { return none }
 
   rocks = rocks_during(stretches)
@@ -101,11 +103,11 @@ fn sighting_question(wording: Wording, bump_cue: BumpCue, fete: Fete) -> Request
 // Reads any other line that speaks of a bump.
 fn bump_question(wording: Wording, bump_cue: BumpCue, fete: Fete) -> Request {
   stretches = stretches_asked(wording, bump_cue, fete)
-  if stretches.is_empty() { return :bumps(List.filled_by(bump_count, bump => bump)) }
+  if stretches.is_empty() { return :bumps(every_bump) }
   if bump_cue.only_says_when(stretches) { return glimpses_of(parts_of(stretches, fete), fete) }
 
   bumps = bumps_of(stretches, fete)
-  if bumps.is_empty() { :none_then(relation_of(stretches)) } else { :bumps(bumps) }
+  if bumps.is_empty() { :no_bumps(shared_form(stretches)) } else { :bumps(bumps) }
 }
 
 // Reads a question about what he saw in the rocks or spells that it names.

@@ -7,7 +7,7 @@ import ./orders { Order, order_in }
 import ./parts { Counted }
 import ./questions { question }
 import ./rocking { Rock }
-import ./stretches { NoSuchTime, Relation }
+import ./stretches { Form, NoSuchTime }
 import ./topics { Remark, Topic }
 import ./wording { Wording }
 
@@ -32,7 +32,7 @@ pub type Request =
   | explain(List<Rock>)  // or the latest glimpses, if the list is empty
   | about(List<Topic>)
   | about_then(List<Topic>, SomeRocks)  // looking only in these rocks
-  | none_then(Relation)
+  | no_bumps(Form?)                     // in a time of this form, or of several
   | remark(Remark)
   | scuffs(List<Spell>)
   | map
