@@ -52,7 +52,7 @@ pub fn Inquiry.answer(edit self, line: Str) -> Reply {
   }
 
   // Whatever the line, a denial that names rocks is true, and has a rock to name.
-  claim before Topic.denial_in(topic, rocks) {
+  claim before denials.not_in(topic, rocks) {
     not rocks.is_empty() and every rock in rocks { not topic.covers((old @evidence).sights[rock]) }
   }
 
@@ -82,8 +82,8 @@ pub fn Inquiry.answer(edit self, line: Str) -> Reply {
     :spells(spells) => spells.map(spell => @tell_spell(spell)).join("\n\n")
     :bumps(bumps) => bumps.map(bump => @tell_bump(bump)).join("\n")
     :explain(rocks) => @explain(if rocks.is_empty() { copy @latest_rocks } else { rocks })
-    :about(topics) => topics.map(topic => @tell_about(topic)).join("\n\n")
-    :about_then(topics, rocks) => topics.map(topic => @tell_about_then(topic, rocks)).join("\n\n")
+    :about(topics) => topics.map(topic => @tell_about(topic, none)).join("\n\n")
+    :about_then(topics, rocks) => topics.map(topic => @tell_about(topic, rocks)).join("\n\n")
     :no_bumps(form) => denials.of_bumps(form)
     :remark(remark) => page.prose("\"{reply_to(remark)}\"")
     :scuffs(spells) => @inspect(spells)
@@ -97,7 +97,7 @@ pub fn Inquiry.answer(edit self, line: Str) -> Reply {
     :confront(guest, rock) => @confront(guest, rock)
     :confront_whom => "Give one guest and one rock, as in: confront NAME with rock 5"
     :no_such(kind) => "The {kind.name}s are numbered from 1 to {kind.count}."
-    :no_such_time => "\"I rocked once every ten minutes, from 2:00 to 4:50. The rest was sky.\""
+    :no_such_time => denials.no_such_time
   })
 }
 
@@ -143,21 +143,17 @@ fn Inquiry.tell_next(edit self) -> Text {
   "\"That is all that I saw. I will repeat any of it, slowly.\" (Try: spell 1)"
 }
 
-fn Inquiry.tell_about(edit self, topic: Topic) -> Text {
-  @tell_sightings(topic, List.filled_by(rock_count, rock => rock))
-    else page.prose("\"{topic.echo()}? {topic.denial()}\"")
-}
+const every_rock: List<Rock> = List.filled_by(rock_count, rock => rock)
 
-fn Inquiry.tell_about_then(edit self, topic: Topic, rocks: [Rock]) -> Text {
+// He looks among these rocks, or among them all if the question gave no time.
+fn Inquiry.tell_about(edit self, topic: Topic, among: [Rock]?) -> Text {
   // A denial is the same whatever those rocks did show, so it can't say who stood where.
-  claim if every rock in rocks { not topic.covers(@evidence.sights[rock]) } {
-    result == spoken_denial(topic, rocks) and identical(self, old self)
+  claim if every rock in (among else every_rock) { not topic.covers(@evidence.sights[rock]) } {
+    result == denials.of_sight(topic, among) and identical(self, old self)
   }
 
-  @tell_sightings(topic, rocks) else spoken_denial(topic, rocks)
+  @tell_sightings(topic, among else every_rock) else denials.of_sight(topic, among)
 }
-
-fn spoken_denial(topic: Topic, rocks: [Rock]) -> Text { page.prose("\"{topic.denial_in(rocks)}\"") }
 
 // Returns none if none of these rocks showed it.
 fn Inquiry.tell_sightings(edit self, topic: Topic, among: [Rock]) -> Text? {

@@ -3,8 +3,6 @@ import ./evidence { Sight }
 import ./garden { Landmark }
 import ./guests { Boots, Habit, Height, Mark }
 import ./page
-import ./rocking { Rock }
-import ./runs
 import ./testimony
 import ./wording { Wording }
 
@@ -89,25 +87,6 @@ pub fn Topic.echo(self) -> Text {
     :sacks => "Sacks"
     :people => "People"
   }
-}
-
-const warning = "But people will stand in front of things."
-
-// What he says of a topic that no glimpse shows. He may still have looked at a landmark's spot.
-pub fn Topic.denial(self) -> Text {
-  match self {
-    :landmark(:marrow_table) => "Someone may have been in front of it. I did see sacks, later on."
-    :landmark(_) => "I never saw it. {warning}"
-    else => "Not in any glimpse of mine."
-  }
-}
-
-// What he says of a topic that none of these rocks shows. He names them, so that it's true even if
-// he mistook the time. Every landmark gets the warning, since saying which was hidden would give
-// away a bearing.
-pub fn Topic.denial_in(self, rocks: [Rock]) -> Text {
-  denial = "{@echo()}? Not in {runs.named(rocks)}."
-  if self is :landmark(_) { "{denial} {warning}" } else { denial }
 }
 
 // A question that no glimpse answers. The first whose words appear is the one that's meant.
