@@ -2,7 +2,7 @@
 import ./evidence { Evidence, Spell }
 import ./guests { Guest, GuestIndex, Mark }
 import ./mystery { Mystery }
-import ./notebook { Notebook }
+import ./notebook { Notebook, pencil_in_first }
 import ./page
 import ./rocking { Rock, rock_count }
 import ./testimony
@@ -29,12 +29,14 @@ pub fn response(evidence: Evidence, notebook: Notebook, guest: GuestIndex, rock:
   if fete.guests[guest].mark_in(spot.ring) == mark { :droops } else { :crossed_off(mark) }
 }
 
+pub const how_to_confront = "Give one guest and one rock, as in: confront NAME with rock 5"
+
 pub fn Response.words(self, guest: Guest, rock: Rock) -> Text {
   name = guest.villager.full_name()
   page.prose(match self {
     :unheard => "You haven't heard rock {rock + 1}."
     :nobody => "Rock {rock + 1} shows nobody."
-    :no_bearing(spell) => "Pencil in spell {spell + 1} first."
+    :no_bearing(spell) => pencil_in_first(spell)
     :accounted_for(claimant) =>
       "The constable shakes his head. " + "\"{claimant.full_name()}'s packet accounts for that.\""
     :crossed_off(mark) => "\"{page.capitalized(testimony.described(mark))}? Read my packet,\" says "

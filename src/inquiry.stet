@@ -40,8 +40,6 @@ pub fn Inquiry.new(evidence: Evidence) -> Inquiry {
 const puzzled = "Gladstone blinks, which takes some time. \"Ask me what happened next, or what I "
   + "saw, or who bumped me.\" (Or type help.)"
 
-const how_to_carry = "Give two neighbouring spells, as in: carry 1 to 2"
-
 pub fn Inquiry.answer(edit self, line: Str) -> Reply {
   // Only an accusation counts as one, and it falls on the guest whom it names.
   claim if result is :accuse(guest) { accuses(line, @evidence.fete.guests[guest].villager) }
@@ -93,9 +91,9 @@ pub fn Inquiry.answer(edit self, line: Str) -> Reply {
     :pencil(spell, facing) => @pencil(spell, facing)
     :pencil_what => "Give one spell and where his head pointed, as in: face 2 north-east"
     :carry(from, to) => @carry(from, to)
-    :carry_what => how_to_carry
+    :carry_what => carrying.how_to_carry
     :confront(guest, rock) => @confront(guest, rock)
-    :confront_whom => "Give one guest and one rock, as in: confront NAME with rock 5"
+    :confront_whom => confrontation.how_to_confront
     :no_such(kind) => "The {kind.name}s are numbered from 1 to {kind.count}."
     :no_such_time => denials.no_such_time
   })
@@ -244,10 +242,7 @@ fn Inquiry.carry(edit self, from: Spell, to: Spell) -> Text {
   }
 
   match carrying.outcome(@evidence, @notebook, from, to) {
-    :not_neighbours => how_to_carry
-    :no_bearing => "Pencil in spell {from + 1} first."
-    :unheard(bump) => "You haven't heard bump {bump + 1}."
-    :unsettled(bump) => "Bump {bump + 1} doesn't settle it."
+    :refused(refusal) => refusal.words()
     :carried(facing) => @pencil(to, facing)
   }
 }

@@ -46,6 +46,9 @@ pub fn Notebook.pencil(edit self, fete: Fete, spell: Spell, facing: Direction?) 
   }
 }
 
+// The answer to an order that needs a bearing which this spell doesn't have yet.
+pub fn pencil_in_first(spell: Spell) -> Text { "Pencil in spell {spell + 1} first." }
+
 pub fn Notebook.cross_off(edit self, guest: GuestIndex, rock: Rock) {
   @crossings[rock][guest] = true
 }
