@@ -7,11 +7,12 @@ import ./rocking { Rock, rock_count }
 import ./villagers { Villager }
 import ./wording { Wording, cardinal_in, ordinal_in }
 
+// A spell or a rock is none if its number is out of range.
 pub type Order =
   | quit
-  | pencil(Int, Direction?)    // The spell's number may be out of range. None rubs the bearing out.
-  | carry(Spell?, Spell?)      // None is a spell that's out of range.
-  | confront(Villager, Rock?)  // None is a rock that's out of range.
+  | pencil(Spell?, Direction?)  // With no direction, it rubs the bearing out.
+  | carry(Spell?, Spell?)
+  | confront(Villager, Rock?)
 
 // In a phrase, N stands for a number and D for a direction.
 const quitting: List<Text> = ["quit", "exit", "bye", "goodbye"]
@@ -54,10 +55,10 @@ pub fn order_in(line: Str) -> Order? {
   if words.first() == "confront" { return confrontation_in(words[1..]) }
   if words.first() == "carry" { return carry_in(words[1..]) }
 
-  var parts = List<Text>(), number = 0, direction = ""
+  var parts = List<Text>(), spell: Spell? = none, direction = ""
   for word in words {
-    if (cardinal_in(word) else ordinal_in(word)) is some(found) {
-      number = found
+    if number_in(word) is not none {
+      spell = index_in(word, spell_count)
       parts.push("N")
     } else if direction_named(word) is not none {
       direction.add(word)  // "north east" is one direction
@@ -69,8 +70,8 @@ pub fn order_in(line: Str) -> Order? {
 
   phrase = parts.join(" ")
   if quitting.has(phrase) { return :quit }
-  if erasing.has(phrase) { return :pencil(number, none) }
-  if facing.has(phrase) { return :pencil(number, try direction_named(direction)) }
+  if erasing.has(phrase) { return :pencil(spell, none) }
+  if facing.has(phrase) { return :pencil(spell, try direction_named(direction)) }
   none
 }
 
@@ -101,16 +102,18 @@ fn spell_number_in(words: [Text]) -> Text? {
   }
 }
 
+fn number_in(word: Str) -> Int? { cardinal_in(word) else ordinal_in(word) }
+
 // Figures are a number even if there are too many of them for an Int.
 fn is_number(word: Str) -> Bool {
-  (cardinal_in(word) else ordinal_in(word)) is not none or word.bytes.all(byte => byte.is_digit())
+  number_in(word) is not none or word.bytes.all(byte => byte.is_digit())
 }
 
 // Turns a number from 1 to count into one that starts at 0. Any other is none.
 fn index_in(word: Str, count: Int) -> Int? {
   claim if result is some(index) { 0 <= index < count }
 
-  number = try (cardinal_in(word) else ordinal_in(word))
+  number = try number_in(word)
   if 1 <= number <= count { number - 1 } else { none }
 }
 
@@ -126,6 +129,6 @@ fn direction_named(word: Str) -> Direction? {
 }
 
 expect order_in("face 2 {each("NE", "north-east", "north east", "northeast")}")
-  == :pencil(2, :north_east)
+  == :pencil(1, :north_east)
 
 expect order_in(each("face 2 north or south", "face 2 north south", "face 2 != north")) is none

@@ -1,6 +1,6 @@
 // The rocks, spells and bumps that a question can name, and when each of them was.
 import ./evidence { Bump, Fete, Spell, bump_count, spell_count }
-import ./rocking { Minute, Rock, minute_of, minutes_per_day, rock_count }
+import ./rocking { Minute, Rock, minute_of, minutes_per_day, minutes_per_rock, rock_count }
 import ./wording { is_among }
 
 // A scuff has its spell's number.
@@ -79,10 +79,16 @@ pub fn Part.span(self, fete: Fete) -> Span {
   }
 }
 
+// The minute of a spell's first rock. This and `end_of` count the rocks that have gone by, and
+// don't look one up, since a Fete's type doesn't promise that every spell has a rock, and reading a
+// line is proved not to panic.
 fn start_of(spell: Spell, fete: Fete) -> Edge {
-  minute_of(0) + 10 * fete.spell_of.count(other => other < spell)
+  first_rock = fete.spell_of.count(other => other < spell)
+  minute_of(0) + minutes_per_rock * first_rock
 }
 
+// The minute after a spell's last rock.
 fn end_of(spell: Spell, fete: Fete) -> Edge {
-  minute_of(0) + 10 * (fete.spell_of.count(other => other <= spell) - 1) + 1
+  last_rock = fete.spell_of.count(other => other <= spell) - 1
+  minute_of(0) + minutes_per_rock * last_rock + 1
 }

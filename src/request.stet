@@ -1,7 +1,7 @@
 // Works out what a line of input asks for. It's an accusation, an order or else a question.
 import ./accusation { accused_in, accuses }
 import ./compass { Direction }
-import ./evidence { Bump, Fete, Spell, spell_count }
+import ./evidence { Bump, Fete, Spell }
 import ./guests { GuestIndex }
 import ./orders { Order, order_in }
 import ./parts { Counted }
@@ -82,10 +82,9 @@ pub fn Request.of(line: Str, fete: Fete) -> Request {
 fn ordered(order: Order, fete: Fete) -> Request {
   match order {
     :quit => :quit
-    :pencil(number, facing) if 1 <= number <= spell_count => :pencil(number - 1, facing)
-    :pencil(_, _) => :no_such(:spell)
+    :pencil(some(spell), facing) => :pencil(spell, facing)
     :carry(some(from), some(to)) => :carry(from, to)
-    :carry(_, _) => :no_such(:spell)
+    :pencil(_, _) | :carry(_, _) => :no_such(:spell)
     :confront(villager, rock) => {
       guest = fete.find_guest(villager) else return :confront_whom
       :confront(guest, rock else return :no_such(:rock))

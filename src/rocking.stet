@@ -55,12 +55,13 @@ pub proof fn rocks_alternate_and_grow(facing: Direction, rock: Rock, next: Rock)
 // He rocks every ten minutes from two o'clock.
 pub fn time_of(rock: Rock) -> Text { "{2 + rock / 6}:{(rock % 6 * 10).zero_pad(2)}" }
 
+pub const minutes_per_rock = 10
 pub const minutes_per_day = 24 * 60
 
 // Counted from midnight.
 pub type Minute = Int where 0 <= it < minutes_per_day
 
-pub fn minute_of(rock: Rock) -> Minute { 14 * 60 + 10 * rock }
+pub fn minute_of(rock: Rock) -> Minute { 14 * 60 + minutes_per_rock * rock }
 
 expect spot_seen(:north, 0) == Spot { ring: :lawn, direction: :east }
 expect spot_seen(:north, 5) == Spot { ring: :lawn, direction: :west }

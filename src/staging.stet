@@ -41,8 +41,8 @@ fn draw_pair(edit rng: random.Rng, taken: Spot) -> List<Spot> {
 }
 
 // The glimpses don't point to the thief until they're placed. In each ring he sees someone who
-// doesn't look like the thief, and only at the marrow table does anyone come or go between two
-// looks.
+// doesn't look like the thief. Within a spell, only at the marrow table does anyone come or go
+// between two looks at one spot. Between looks in different spells, that can happen elsewhere too.
 pub spec fn hides_the_thief(afternoon: Afternoon) -> Bool {
   fete = afternoon.fete
   (every ring: Ring {
@@ -160,8 +160,10 @@ fn tally(evidence: Evidence, thief: Guest, ring: Ring) -> Tally {
   seen
 }
 
-// A figure who comes or goes between two looks at one spot is plainly the thief. That's allowed
-// only at the marrow table, where it makes a good scene and gives away just one mark.
+// Whether he looks at this rock's spot twice within its spell. A figure who comes or goes between
+// those looks is plainly the thief. That's allowed only at the marrow table, where it makes a good
+// scene and gives away just one mark. A look in another spell doesn't count, since it takes the
+// turns between them to know that it's the same spot.
 fn is_seen_twice(fete: Fete, rock: Rock) -> Bool {
   fete.is_second_look(rock) or (rock + 2 < rock_count and fete.is_second_look(rock + 2))
 }
