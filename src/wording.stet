@@ -70,12 +70,18 @@ pub fn time_in(word: Str) -> (Int, Int)? {
   }
 }
 
-// Whether the word is one of the choices, which are separated by spaces, or is one with an s added.
+// Whether the word is this choice, or is that with an s added.
+fn is_form_of(word: Str, choice: Str) -> Bool { word == choice or word.strip_suffix("s") == choice }
+
+// The choices are separated by spaces.
 pub fn is_among(word: Str, choices: Str) -> Bool {
-  choices.words().any(choice => word == choice or word.strip_suffix("s") == choice)
+  choices.words().any(choice => is_form_of(word, choice))
 }
 
-pub fn Wording.mentions(self, choices: Str) -> Bool { @words.any(word => is_among(word, choices)) }
+// Whether any word is among the choices, which are split just once however long the line is.
+pub fn Wording.mentions(self, choices: Str) -> Bool {
+  choices.words().any(choice => @words.any(word => is_form_of(word, choice)))
+}
 
 // Whether these words come one after another.
 pub fn Wording.has_phrase(self, phrase: Str) -> Bool {
