@@ -1,11 +1,8 @@
 // A glimpse is told again in the notebook, on the map, by the constable and under each topic. These
 // tests check that each agrees with the tortoise's own words, as the detective reads them.
 import ./detective { Findings, Glimpse, Place, ask, investigate, on_one_line, points, word_for }
-import ./evidence { Bump, Spell }
 import ./inquiry { Inquiry }
 import ./mystery { CaseNumber, deal }
-import ./page
-import ./rocking { Rock }
 
 type Head = Int where 0 <= it < 8
 
@@ -96,119 +93,3 @@ fn translates_truly(number: CaseNumber) {
 test "the constable translates each glimpse truly" (number: CaseNumber) { translates_truly(number) }
 
 test "that holds for a second look at the bare table" { translates_truly(147) }
-
-// Things to ask about, and the words of the glimpses that each answer has to tell.
-pub const questions: List<(Text, Text)> = [
-  ("a bucket", "BUCKET"),
-  ("a deckchair", "CHAIR"),
-  ("a hoop", "HOOP"),
-  ("a gnome", "GNOME"),
-  ("a wheelbarrow", "BARROW"),
-  ("a molehill", "MOLE"),
-  ("the marrow", "MARROW"),
-  ("the urn", "URN"),
-  ("coconuts", "COCONUTS"),
-  ("the tombola", "TOMBOLA"),
-  ("cakes", "CAKES"),
-  ("the band", "BAND"),
-  ("the maypole", "MAYPOLE"),
-  ("Punch", "PUNCH"),
-  ("the hedge", "HEDGE Tall Short"),
-  ("a sack", "Tall Short"),
-  ("anyone tall", "Tall"),
-  ("anyone short", "Short"),
-  ("boots", "Green Red Yellow Blue White"),
-  ("green boots", "Green"),
-  ("red boots", "Red"),
-  ("yellow boots", "Yellow"),
-  ("blue boots", "Blue"),
-  ("white boots", "White"),
-  ("anyone asleep", "Nodding"),
-  ("anyone crying", "Weeping"),
-  ("a scarf", "Trailing"),
-  ("knitting", "Twining"),
-  ("crumbs", "Seeding"),
-  ("a boa", "Bushy"),
-]
-
-test "he tells every glimpse of what he's asked about, and denies only what he never saw" (
-  number: CaseNumber,
-) {
-  var inquiry = Inquiry(deal(number).evidence)
-  glimpses = investigate(edit inquiry).glimpses
-  for (thing, words) in questions {
-    reply = ask(edit inquiry, "did you see {thing}?")
-    for at, glimpse in glimpses {
-      expect reply.contains("Rock {at + 1} at") == words.words().has(glimpse.word)
-    }
-
-    expect reply.contains("Let me see.") == glimpses.any(seen => words.words().has(seen.word))
-  }
-}
-
-type When = rock(Rock) | spell(Spell) | bump(Bump) | time(PastOne)
-type PastOne = Int where 0 <= it <= 300  // in minutes
-
-// Returns the words for a moment, and whether the glimpse came before it (-1) or after it (1).
-fn placed(moment: When, at: Int, glimpse: Glimpse) -> (Text, Int) {
-  match moment {
-    :rock(rock) => ("rock {rock + 1}", (at - rock).sign())
-    :spell(spell) => ("spell {spell + 1}", (glimpse.spell - spell).sign())
-    :bump(bump) => ("bump {bump + 1}", if glimpse.spell <= bump { -1 } else { 1 })
-    :time(minutes) => {
-      time = "{1 + minutes / 60}:{(minutes % 60).zero_pad(2)}"
-      (time, if glimpse.time < time { -1 } else if glimpse.time > time { 1 } else { 0 })
-    }
-  }
-}
-
-pub const ten_minutes = `"I rocked once every ten minutes, from 2:00 to 4:50. The rest was sky."`
-
-// What follows a denial for a time. It goes by the heading alone, so it can give nothing away.
-pub fn warning_for(heading: Str) -> Str {
-  if heading.starts_with("What you call") {
-    " But people will stand in front of things."
-  } else {
-    ""
-  }
-}
-
-// What he says of a thing that isn't in one unbroken run of rocks.
-fn denial(thing: Str, rocks: [Int]) -> Text {
-  run = match rocks {
-    [] => return ten_minutes
-    [only] => "rock {only}"
-    else => "rocks {rocks[0]} to {rocks[rocks.size - 1]}"
-  }
-
-  page.prose("\"{thing}? Not in {run}.{warning_for(thing)}\"")
-}
-
-test "before or after any moment, he tells and notes every glimpse of a thing, and no other" (
-  number: CaseNumber,
-  moment: When,
-) {
-  fresh = Inquiry(deal(number).evidence)
-  var witness = copy fresh
-  glimpses = investigate(edit witness).glimpses
-  when = placed(moment, 0, glimpses[0]).0
-  for (thing, words) in questions + [("anyone", people)] {
-    heading = copy ask(edit witness, "did you see {thing}?").lines()[0]
-    for (side, sign) in [("before", -1), ("after", 1)] {
-      var listing = copy fresh, told: List<Text> = [heading], rocks = List<Int>()
-      for at, glimpse in glimpses {
-        if placed(moment, at, glimpse).1 != sign { continue }
-        rocks.push(at + 1)
-        if words.words().has(glimpse.word) { told.push(ask(edit listing, "rock {at + 1}")) }
-      }
-
-      var inquiry = copy fresh
-      expect ask(edit inquiry, "did you see {thing} {side} {when}?")
-        == if told.size > 1 { told.join("\n") } else { denial(heading.cut('?').0[1..], rocks) }
-      expect ask(edit inquiry, "notes") == ask(edit listing, "notes")
-    }
-  }
-}
-
-pub const people =
-  "Green Red Yellow Blue White Nodding Weeping Trailing Twining Seeding Bushy Tall Short"

@@ -1,5 +1,5 @@
+import ./asking { request_for }
 import ./request { Request }
-import ./sample
 
 test "in each doubtful line, the cue that settles it asks who bumped him, and a weaker one doesn't" {
   (line, wanted) = each(
@@ -12,5 +12,5 @@ test "in each doubtful line, the cue that settles it asks who bumped him, and a 
     ("who spun you between bump 1 and 2:40?", Request.rocks([3, 4])),
     ("who bumped you between bump 1 and 2:40?", Request.bumps([0])),
   )
-  expect Request.of(line, sample.afternoon().fete) == wanted
+  expect request_for(line) == wanted
 }

@@ -1,9 +1,48 @@
 // A player builds on his denials, so each has to be true as it's printed, whatever was meant. These
 // tests count from 1, as the player does.
-import ./agreement { people, questions, ten_minutes, warning_for }
+import ./asking { Told, glimpses_in, noted_in, ten_minutes, told_in }
 import ./detective { Glimpse, ask, between, investigate, on_one_line }
+import ./evidence { Bump, Spell }
 import ./inquiry { Inquiry }
 import ./mystery { CaseNumber, deal }
+import ./naming { PastOne, on_the_clock, up_to }
+
+// Things to ask about, and the words of the glimpses that each answer has to tell.
+const questions: List<(Text, Text)> = [
+  ("a bucket", "BUCKET"),
+  ("a deckchair", "CHAIR"),
+  ("a hoop", "HOOP"),
+  ("a gnome", "GNOME"),
+  ("a wheelbarrow", "BARROW"),
+  ("a molehill", "MOLE"),
+  ("the marrow", "MARROW"),
+  ("the urn", "URN"),
+  ("coconuts", "COCONUTS"),
+  ("the tombola", "TOMBOLA"),
+  ("cakes", "CAKES"),
+  ("the band", "BAND"),
+  ("the maypole", "MAYPOLE"),
+  ("Punch", "PUNCH"),
+  ("the hedge", "HEDGE Tall Short"),
+  ("a sack", "Tall Short"),
+  ("anyone tall", "Tall"),
+  ("anyone short", "Short"),
+  ("boots", "Green Red Yellow Blue White"),
+  ("green boots", "Green"),
+  ("red boots", "Red"),
+  ("yellow boots", "Yellow"),
+  ("blue boots", "Blue"),
+  ("white boots", "White"),
+  ("anyone asleep", "Nodding"),
+  ("anyone crying", "Weeping"),
+  ("a scarf", "Trailing"),
+  ("knitting", "Twining"),
+  ("crumbs", "Seeding"),
+  ("a boa", "Bushy"),
+]
+
+const people =
+  "Green Red Yellow Blue White Nodding Weeping Trailing Twining Seeding Bushy Tall Short"
 
 // `heading` is what he calls it when there's no time in the question, and `rocks` all show it.
 type Thing { name: Text, heading: Text, rocks: List<Int> }
@@ -36,6 +75,15 @@ fn read_runs(text: Str) -> List<Int> {
   }
 
   rocks
+}
+
+// What follows a denial for a time. It goes by the heading alone, so it can give nothing away.
+fn warning_for(heading: Str) -> Str {
+  if heading.starts_with("What you call") {
+    " But people will stand in front of things."
+  } else {
+    ""
+  }
 }
 
 // Expects a denial of this thing and nothing more, and returns the rocks that it names.
@@ -71,7 +119,7 @@ test "in any set of rocks, he tells each glimpse of a thing, or names just those
     var inquiry = copy fresh
     reply = ask(edit inquiry, "did you see {thing.name} {when}?")
     seen = asked.filter(rock => thing.rocks.has(rock))
-    expect all_rocks.filter(rock => reply.contains("Rock {rock} at")) == seen
+    expect glimpses_in(reply) == seen
     if asked.is_empty() {
       expect reply == ten_minutes
     } else if seen.is_empty() {
@@ -137,12 +185,70 @@ test "however jumbled the question, a denial is true, and just what's told is no
       expect not read_denial(paragraph, thing).any(rock => thing.rocks.has(rock))
     }
 
-    for at, is_noted in inquiry.notebook.has_rock {
-      expect is_noted == reply.contains("Rock {at + 1} at")
-    }
+    expect noted_in(inquiry) == Told { rocks: glimpses_in(reply), bumps: told_in(reply).bumps }
+  }
+}
 
-    for at, is_noted in inquiry.notebook.has_bump {
-      expect is_noted == reply.contains("Bump {at + 1},")
+test "he tells every glimpse of what he's asked about, and denies only what he never saw" (
+  number: CaseNumber,
+) {
+  var inquiry = Inquiry(deal(number).evidence)
+  glimpses = investigate(edit inquiry).glimpses
+  for (thing, words) in questions {
+    reply = ask(edit inquiry, "did you see {thing}?")
+    expect glimpses_in(reply) == up_to(18).filter(n => words.words().has(glimpses[n - 1].word))
+    expect reply.contains("Let me see.") == glimpses.any(seen => words.words().has(seen.word))
+  }
+}
+
+type When = rock(Rock) | spell(Spell) | bump(Bump) | time(PastOne)
+
+// Returns the words for a moment, and whether the glimpse came before it (-1) or after it (1).
+fn placed(moment: When, at: Int, glimpse: Glimpse) -> (Text, Int) {
+  match moment {
+    :rock(rock) => ("rock {rock + 1}", (at - rock).sign())
+    :spell(spell) => ("spell {spell + 1}", (glimpse.spell - spell).sign())
+    :bump(bump) => ("bump {bump + 1}", if glimpse.spell <= bump { -1 } else { 1 })
+    :time(minutes) => {
+      time = on_the_clock(minutes)
+      (time, if glimpse.time < time { -1 } else if glimpse.time > time { 1 } else { 0 })
+    }
+  }
+}
+
+// What he says of a thing that isn't in one unbroken run of rocks.
+fn denial(thing: Str, rocks: [Int]) -> Text {
+  run = match rocks {
+    [] => return ten_minutes
+    [only] => "rock {only}"
+    else => "rocks {rocks[0]} to {rocks[rocks.size - 1]}"
+  }
+
+  page.prose("\"{thing}? Not in {run}.{warning_for(thing)}\"")
+}
+
+test "before or after any moment, he tells and notes every glimpse of a thing, and no other" (
+  number: CaseNumber,
+  moment: When,
+) {
+  fresh = Inquiry(deal(number).evidence)
+  var witness = copy fresh
+  glimpses = investigate(edit witness).glimpses
+  when = placed(moment, 0, glimpses[0]).0
+  for (thing, words) in questions + [("anyone", people)] {
+    heading = copy ask(edit witness, "did you see {thing}?").lines()[0]
+    for (side, sign) in [("before", -1), ("after", 1)] {
+      var listing = copy fresh, told: List<Text> = [heading], rocks = List<Int>()
+      for at, glimpse in glimpses {
+        if placed(moment, at, glimpse).1 != sign { continue }
+        rocks.push(at + 1)
+        if words.words().has(glimpse.word) { told.push(ask(edit listing, "rock {at + 1}")) }
+      }
+
+      var inquiry = copy fresh
+      expect ask(edit inquiry, "did you see {thing} {side} {when}?")
+        == if told.size > 1 { told.join("\n") } else { denial(heading.cut('?').0[1..], rocks) }
+      expect ask(edit inquiry, "notes") == ask(edit listing, "notes")
     }
   }
 }

@@ -1,36 +1,33 @@
+import ./asking { glimpses_in, noted_in, told_in }
 import ./deduction { no_bearings }
+import ./detective { ask }
 import ./mystery { CaseNumber, deal }
 import ./sample
 
-fn Inquiry.ask(edit self, line: Str) -> Text {
-  :say(text) = @answer(line) else panic("the line should have had an answer")
-  text
-}
-
 test "asking what happened next goes through the whole afternoon once" {
   var inquiry = Inquiry(sample.clues()), told = ""
-  for _ in 0..spell_count { told.add(inquiry.ask("what happened next?")) }
+  for _ in 0..spell_count { told.add(ask(edit inquiry, "what happened next?")) }
   for rock in 1..=18 { expect told.count("Rock {rock} at") == 1 }
   for bump in 1..=5 { expect told.count("Bump {bump},") == 1 }
-  expect inquiry.ask("next").contains("That is all")
+  expect ask(edit inquiry, "next").contains("That is all")
 }
 
 test "the constable translates the latest glimpse" {
   var inquiry = Inquiry(sample.clues())
-  expect inquiry.ask("what do you mean?").contains("not told you a glimpse yet")
-  expect inquiry.ask("what did you see at 3:30?").contains("a round boat")
-  expect inquiry.ask("what do you mean?").contains("Rock 10, that'd be the bandstand.")
+  expect ask(edit inquiry, "what do you mean?").contains("not told you a glimpse yet")
+  expect ask(edit inquiry, "what did you see at 3:30?").contains("a round boat")
+  expect ask(edit inquiry, "what do you mean?").contains("Rock 10, that'd be the bandstand.")
 }
 
 test "what's been asked and inspected goes into the notebook" {
   var inquiry = Inquiry(sample.clues())
-  expect inquiry.ask("scuffs")
+  expect ask(edit inquiry, "scuffs")
     .contains(`Spell 3  (\)  a long groove, running south-east and north-w`)
   for line in ["rock 4", "bump 1", "face 2 east", "face 3 west", "erase 3"] {
-    _ = inquiry.ask(line)
+    _ = ask(edit inquiry, line)
   }
 
-  expect inquiry.ask("notes").lines()[4..11] == [
+  expect ask(edit inquiry, "notes").lines()[4..11] == [
     "      ~ bump 1: a quarter turn to the left",
     "SPELL 2   scuff: trampled   facing: east",
     "   4  right lawn    green boots          -> N  gnome [Plumb]",
@@ -43,23 +40,23 @@ test "what's been asked and inspected goes into the notebook" {
 
 test "he tells every glimpse of a topic, and no other" {
   var inquiry = Inquiry(sample.clues())
-  told = inquiry.ask("did you see green boots?")
-  for rock in 1..=18 { expect told.contains("Rock {rock} at") == (rock is 4..=6) }
-  expect inquiry.ask("any yellow boots?")
+  told = ask(edit inquiry, "did you see green boots?")
+  expect glimpses_in(told) == [4, 5, 6]
+  expect ask(edit inquiry, "any yellow boots?")
     == "\"Someone in yellow boots? Not in any glimpse of mine.\""
 }
 
 test "a hint is spelled out only when it's asked for twice" {
   var inquiry = Inquiry(sample.clues())
-  expect not inquiry.ask("hint").contains("north")
-  expect inquiry.ask("I'm stuck").contains("north")
-  _ = inquiry.ask("face 1 north")
-  expect inquiry.ask("hint").contains("You can settle spell 2")
+  expect not ask(edit inquiry, "hint").contains("north")
+  expect ask(edit inquiry, "I'm stuck").contains("north")
+  _ = ask(edit inquiry, "face 1 north")
+  expect ask(edit inquiry, "hint").contains("You can settle spell 2")
 }
 
 test "he doesn't deny having looked at a spot that someone was hiding" {
   var inquiry = Inquiry(sample.clues())
-  expect inquiry.ask("did you see the tea urn?")
+  expect ask(edit inquiry, "did you see the tea urn?")
     .replace("\n", " ")
     .contains("stand in front of things")
 }
@@ -79,7 +76,7 @@ test "any mix of words gets a reply that fits the screen, and never ends the gam
   var inquiry = Inquiry(deal(number).evidence)
   for picks in lines {
     if picks.is_empty() { continue }
-    reply = inquiry.ask(picks.map(pick => words[Int(pick) % words.size]).join(" "))
+    reply = ask(edit inquiry, picks.map(pick => words[Int(pick) % words.size]).join(" "))
     expect not reply.is_empty() and reply.lines().all(line => line.char_count() <= 78)
   }
 }
@@ -131,21 +128,13 @@ test "the notebook holds just what has been told, and the bearings as they were 
 ) {
   var inquiry = Inquiry(deal(number).evidence), told = "", bearings = no_bearings
   for move in moves {
-    reply = inquiry.ask(typed(move))
+    reply = ask(edit inquiry, typed(move))
     if move != :other(:hint) { told.add(reply) }
     if move is :face(spell, facing) { bearings[spell] = facing }
     if move is :erase(spell) { bearings[spell] = none }
 
-    notebook = inquiry.notebook
-    expect notebook.bearings == bearings
-    for rock, is_noted in notebook.has_rock {
-      expect is_noted == (told.contains("Rock {rock + 1} at") or told.contains("Rock {rock + 1},"))
-    }
-
-    for bump, is_noted in notebook.has_bump { expect is_noted == told.contains("Bump {bump + 1},") }
-    for spell, is_noted in notebook.has_scuff {
-      expect is_noted == told.contains("Spell {spell + 1}  (")
-    }
+    expect inquiry.notebook.bearings == bearings
+    expect noted_in(inquiry) == told_in(told)
   }
 }
 
@@ -155,15 +144,16 @@ test "a bearing gets the same words whether it's right or wrong" (
 ) {
   var inquiry = Inquiry(deal(number).evidence)
   replies = Direction.all.map(
-    facing => inquiry.ask(typed(:face(spell, facing))).replace("facing: {facing.word}", "")
+    facing => ask(edit inquiry, typed(:face(spell, facing))).replace("facing: {facing.word}", "")
   )
   expect replies.all(reply => reply == replies[0])
 }
 
 test "a question, a denial or a misspelling leaves a bearing as it was" {
   var inquiry = Inquiry(sample.clues())
-  _ = inquiry.ask("face 1 south")
-  _ = inquiry.ask(
+  _ = ask(edit inquiry, "face 1 south")
+  _ = ask(
+    edit inquiry,
     each(
       "in spell 1 did you face north",
       "in spell 1 his left was east",
@@ -172,16 +162,17 @@ test "a question, a denial or a misspelling leaves a bearing as it was" {
       "face 1 north no east",
       "face 1 nroth-east",
       "clear as mud, that one",
-    )
+    ),
   )
   expect inquiry.notebook.bearings[0] == :south
 }
 
 test "a confrontation that crosses nobody off changes nothing" {
   var inquiry = Inquiry(sample.clues())
-  for line in ["rocks 4 to 9", "face 2 east", "rock 1", "hint"] { _ = inquiry.ask(line) }
+  for line in ["rocks 4 to 9", "face 2 east", "rock 1", "hint"] { _ = ask(edit inquiry, line) }
   before = inquiry
-  _ = inquiry.ask(
+  _ = ask(
+    edit inquiry,
     each(
       "confront thrift 2",   // unheard
       "confront thrift 1",   // nobody
@@ -191,21 +182,21 @@ test "a confrontation that crosses nobody off changes nothing" {
       "confront thrift 19",
       "confront thrift 5?",
       "confront hint",
-    )
+    ),
   )
   expect inquiry == before
 }
 
 test "the help and the rules explain confronting and the lineup" {
   var inquiry = Inquiry(sample.clues())
-  text = inquiry.ask(each("help", "rules"))
+  text = ask(edit inquiry, each("help", "rules"))
   expect text.lines().all(line => line.char_count() <= 78)
   expect text.replace("\n", " ").contains("confront NAME with rock 5") and text.contains("lineup")
 }
 
 test "the help and the rules explain carrying" {
   var inquiry = Inquiry(sample.clues())
-  expect inquiry.ask(each("help", "rules")).replace("\n", " ").contains("carry 1 to 2")
+  expect ask(edit inquiry, each("help", "rules")).replace("\n", " ").contains("carry 1 to 2")
 }
 
 test "asking about the exits, or about quitting, doesn't leave the game" {
@@ -226,7 +217,7 @@ test "a number that's given for a rock, a spell or the hour isn't taken for anot
     ("what happened at 2:30 and 3:10?", "at 3:10,"),
     ("next one", "Bump 1,"),
   )
-  expect inquiry.ask(line).contains(wanted)
+  expect ask(edit inquiry, line).contains(wanted)
 }
 
 test "a question about something that he saw is put to him" {
@@ -237,34 +228,36 @@ test "a question about something that he saw is put to him" {
     ("did you see the small stiff man?", "the gnome?"),
     ("did you see a 'sponge'?", "the cake stall?"),
   )
-  expect inquiry.ask(line).contains(echo)
+  expect ask(edit inquiry, line).contains(echo)
 }
 
 test "a question that only has the word stuck or clue in it gives no bearing away" {
   var inquiry = Inquiry(sample.clues())
   line = each("what was stuck to the grass?", "are the scuffs a clue?")
-  for _ in 0..2 { expect not inquiry.ask(line).contains("Constable Dock") }
+  for _ in 0..2 {
+    expect not ask(edit inquiry, line).contains("Constable Dock")
+  }
 }
 
 test "he doesn't deny having spoken when he has told of a bump" {
   var inquiry = Inquiry(sample.clues())
-  _ = inquiry.ask("who bumped you?")
-  expect not inquiry.ask("what do you mean?").contains("not said anything")
+  _ = ask(edit inquiry, "who bumped you?")
+  expect not ask(edit inquiry, "what do you mean?").contains("not said anything")
 }
 
 test "what he says of the conversation so far is true" (number: CaseNumber, moves: List<Move>) {
   var inquiry = Inquiry(deal(number).evidence)
   for move in moves {
-    _ = inquiry.ask(typed(move))
+    _ = ask(edit inquiry, typed(move))
     has_rock = inquiry.notebook.has_rock
 
     var aside = copy inquiry
-    meaning = aside.ask("what do you mean?")
+    meaning = ask(edit aside, "what do you mean?")
     expect meaning.starts_with(
       if has_rock.has(true) { "Constable Dock bends" } else { "\"I have not told you a glimpse" }
     )
 
-    if aside.ask("next").contains("That is all") { expect not has_rock.has(false) }
+    if ask(edit aside, "next").contains("That is all") { expect not has_rock.has(false) }
   }
 }
 
@@ -281,7 +274,7 @@ test "whichever guests are named, in whatever order, just their packets are show
     guests.map(guest => copy guest.villager.title),
   )
   noun = if guests.size == 1 { "packet" } else { "packets" }
-  expect inquiry.ask("{each("compare", "the alibis of")} {names.join(", ")}")
+  expect ask(edit inquiry, "{each("compare", "the alibis of")} {names.join(", ")}")
     == "Gladstone knows nobody by name, but the constable finds the {noun}.\n\n"
       + packets.show(fete.garden, guests)
 }
@@ -295,16 +288,16 @@ test "asked if he saw a thing that he doesn't know, he blinks and nothing is not
   moves: FewMoves,
 ) {
   var inquiry = Inquiry(sample.clues())
-  for move in moves { _ = inquiry.ask(typed(move)) }
-  notes = inquiry.ask("notes")
+  for move in moves { _ = ask(edit inquiry, typed(move)) }
+  notes = ask(edit inquiry, "notes")
 
   // None of his words begins with zz.
   thing =
     each("a zz{letters.map(letter => "{Char(letter)}").join("")}", "an owl", "a small dog", "a man")
   for ending in ["", "?", " at all?", " then?", " next?"] {
     line = "{each("did", "Did", "Gladstone, did")} you see {thing}{ending}"
-    expect inquiry.ask(line).starts_with("Gladstone blinks")
-    expect inquiry.ask("notes") == notes
+    expect ask(edit inquiry, line).starts_with("Gladstone blinks")
+    expect ask(edit inquiry, "notes") == notes
   }
 }
 
@@ -313,7 +306,7 @@ test "the lawn and the stalls are their six rocks, whatever has been told alread
   moves: List<Move>,
 ) {
   var inquiry = Inquiry(deal(number).evidence)
-  for move in moves { _ = inquiry.ask(typed(move)) }
+  for move in moves { _ = ask(edit inquiry, typed(move)) }
   for (place, rocks) in [
     ("on the lawn", "1 to 6"),
     ("at the stalls", "7 to 12"),
@@ -321,7 +314,7 @@ test "the lawn and the stalls are their six rocks, whatever has been told alread
   ] {
     for asking in ["what did you see", "what happened", "what was", "tell me everything you saw"] {
       var asked = copy inquiry, listed = copy inquiry
-      expect asked.ask("{asking} {place}?") == listed.ask("rocks {rocks}")
+      expect ask(edit asked, "{asking} {place}?") == ask(edit listed, "rocks {rocks}")
       expect asked.notebook == listed.notebook
     }
   }

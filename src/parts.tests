@@ -1,52 +1,10 @@
 // However a question names a part of the afternoon, the answer is about that part and no other. In
 // the sample each spell has three rocks. These tests count from 1, as the player does.
-import ./detective { ask }
-import ./inquiry { Inquiry }
-import ./sample
-
-type Told { rocks: List<Int> = [], scuffs: List<Int> = [], bumps: List<Int> = [] }
-
-fn up_to(count: Size) -> List<Int> { List.filled_by(count, at => at + 1) }
-
-fn told_for(line: Str) -> Told {
-  var inquiry = Inquiry(sample.clues())
-  reply = ask(edit inquiry, line)
-  Told {
-    rocks: up_to(18).filter(n => reply.contains("Rock {n} at") or reply.contains("Rock {n},")),
-    scuffs: up_to(6).filter(n => reply.contains("Spell {n}  (")),
-    bumps: up_to(5).filter(n => reply.contains("Bump {n},")),
-  }
+import ./asking { Told, expect_same_answers, outcome_of, ten_minutes, told_for }
+import ./naming {
+  PastOne, bumps_beside, from_to, in_order, minutes_at, moments, names_of, on_the_clock, ranges_of,
+  spelled, times_of, up_to,
 }
-
-const spelled: List<Text> = ["one", "two", "three", "four", "five", "six"]
-const in_order: List<Text> = ["first", "second", "third", "fourth", "fifth", "sixth"]
-
-fn names_of(noun: Str, number: Int, count: Int) -> List<Text> {
-  var names: List<Text> = ["{noun} {number}", "{noun} number {number}"]
-  if number <= 6 {
-    names.append(["{noun} {spelled[number - 1]}", "the {in_order[number - 1]} {noun}"])
-  }
-
-  if number == count { names.push("the last {noun}") }
-  names
-}
-
-fn times_of(rock: Int) -> List<Text> {
-  (hours, tens) = (2 + (rock - 1) / 6, (rock - 1) % 6)
-  (hour, next) = (spelled[hours - 1], spelled[hours])
-  times: List<Text> = match tens {
-    0 => ["{hours}", hour, "{hour} o'clock", "{hours} p.m.", "{hours}pm"]
-    1 => ["ten past {hour}", "10 past {hours}", "{hour} ten"]
-    2 => ["twenty past {hour}", "{hour} twenty"]
-    3 => ["half past {hour}", "{hour} thirty"]
-    4 => ["twenty to {next}", "{hour} forty"]
-    else => ["ten to {next}", "10 to {hours + 1}", "{hour} fifty"]
-  }
-
-  times + ["{hours}:{tens}0", "{hours + 12}.{tens}0"]
-}
-
-fn bumps_beside(spell: Int) -> List<Int> { up_to(5).filter(n => n == spell - 1 or n == spell) }
 
 test "a rock, by its number or its time" {
   rock = each(1..=18)
@@ -100,21 +58,6 @@ test "two rocks in one question" {
   expect told_for(line).rocks == up_to(18).filter(n => n == one or n == other)
 }
 
-// Returns the reply, and the notebook after it.
-fn outcome_of(line: Str) -> (Text, Text) {
-  var inquiry = Inquiry(sample.clues())
-  reply = ask(edit inquiry, line)
-  (reply, ask(edit inquiry, "notes"))
-}
-
-fn from_to(one: Int, other: Int) -> List<Int> {
-  up_to(max(one, other)).filter(n => n >= min(one, other))
-}
-
-fn ranges_of(one: Str, other: Str) -> List<Text> {
-  ["from {one} to {other}", "{one}-{other}", "{one} – {other}", "between {one} and {other}"]
-}
-
 test "a range answers as listing everything in it would, whichever end comes first" {
   (asking, noun, count) = each(
     ("what did you see in", "rock", 18),
@@ -145,15 +88,6 @@ test "a range answers as listing everything in it would, whichever end comes fir
     }
   }
 }
-
-const ten_minutes = "\"I rocked once every ten minutes, from 2:00 to 4:50. The rest was sky.\""
-
-// Minutes after one o'clock, so that some are before his first rock and some after his last.
-type PastOne = Int where 0 <= it <= 300
-
-fn on_the_clock(minutes: PastOne) -> Text { "{1 + minutes / 60}:{(minutes % 60).zero_pad(2)}" }
-
-fn minutes_at(rock: Int) -> Int { 50 + 10 * rock }
 
 test "a range of times has just the rocks that fall in it" (one: PastOne, other: PastOne) {
   rocks = up_to(18).filter(rock => min(one, other) <= minutes_at(rock) <= max(one, other))
@@ -276,21 +210,6 @@ test "a range of bumps to tell may have ends of different kinds, or be one of a 
 
 test "a single time with no rock at it still gets the ten minutes" {
   expect outcome_of("who bumped you {each("", "in rocks 1 to 6 or ")}at 2:25?").0 == ten_minutes
-}
-
-// Every way to name a moment or a stretch, with its first and last minute, as `minutes_at` counts.
-fn moments() -> List<(Text, Int, Int)> {
-  var found = List<(Text, Int, Int)>()
-  for rock in 1..=18 {
-    names = names_of("rock", rock, 18) + times_of(rock)
-    for name in names { found.push((name, minutes_at(rock), minutes_at(rock))) }
-  }
-
-  for minutes in [0, 59, 61, 135, 229, 231, 240, 300] {
-    found.push((on_the_clock(minutes), minutes, minutes))
-  }
-
-  found + [("5", 240, 240), ("8", 130, 130), ("rocks 2 to 5", 70, 100)]
 }
 
 test "before or after a rock or a time is the nearest rock on that side" {
@@ -433,16 +352,6 @@ const askings: List<Text> = [
   "the scuffs",
   "who bumped you",
 ]
-
-fn expect_same_answers(asked: [Text], whens: [Text], plain: Str) {
-  for asking in asked {
-    wanted = outcome_of("{asking} {plain}?")
-    for when in whens {
-      line = "{asking} {when}?"
-      expect (line, outcome_of(line)) == (line, wanted)
-    }
-  }
-}
 
 type BeforeSix = Int where 0 <= it < 300
 

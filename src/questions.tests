@@ -1,4 +1,5 @@
 // Questions that a player put in case 7, and the answers to them, word for word.
+import ./asking { expect_notes }
 import ./detective { ask }
 import ./inquiry { Inquiry }
 import ./mystery { deal }
@@ -520,15 +521,6 @@ test "in a range, he tells only the bumps that could have fallen inside it" {
       17  (not asked)
       18  (not asked)
     """
-}
-
-// Expects the notes of a player who has asked for just these rocks, bumps and scuffs.
-fn expect_notes(take inquiry: Inquiry, rocks: [Int], bumps: [Int], scuffs: [Int] = []) {
-  var listing = Inquiry(inquiry.evidence)
-  for rock in rocks { _ = ask(edit listing, "rock {rock}") }
-  for bump in bumps { _ = ask(edit listing, "bump {bump}") }
-  for scuff in scuffs { _ = ask(edit listing, "scuff {scuff}") }
-  expect ask(edit inquiry, "notes") == ask(edit listing, "notes")
 }
 
 test "when he mistakes a question, his denial shows what he understood" {

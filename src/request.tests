@@ -1,59 +1,58 @@
+import ./asking { request_for }
 import ./guests { guest_count }
 import ./sample
 import ./typing { slips_of }
 
-fn request(line: Str) -> Request { Request.of(line, sample.afternoon().fete) }
-
 test "looking around" {
-  expect request(each("packets", "Compare the alibis.", "who are the suspects?")) == :packets
-  expect request(each("burdock", "What is the Major's alibi?")) == :packets_of([2])
-  expect request(each("map", "look", "show me the garden")) == :map
-  expect request(each("lineup", "Show me the lineup.", "line-up")) == :lineup
-  expect request("do the scuffs line up?") is :scuffs(_)
-  expect request("explain the rules") == :rules
-  expect request(each("help", "?")) == :help
-  expect request(each("", " \t")) == :nothing
-  expect request(each("xyzzy", "...")) == :unclear
+  expect request_for(each("packets", "Compare the alibis.", "who are the suspects?")) == :packets
+  expect request_for(each("burdock", "What is the Major's alibi?")) == :packets_of([2])
+  expect request_for(each("map", "look", "show me the garden")) == :map
+  expect request_for(each("lineup", "Show me the lineup.", "line-up")) == :lineup
+  expect request_for("do the scuffs line up?") is :scuffs(_)
+  expect request_for("explain the rules") == :rules
+  expect request_for(each("help", "?")) == :help
+  expect request_for(each("", " \t")) == :nothing
+  expect request_for(each("xyzzy", "...")) == :unclear
 }
 
 test "only a bare word quits" {
-  expect request(each("quit", " Exit! ")) == :quit
-  expect request("why not quit?") != :quit
+  expect request_for(each("quit", " Exit! ")) == :quit
+  expect request_for("why not quit?") != :quit
 }
 
 test "questions about the rocks, spells and bumps" {
-  expect request(each("3", "rock 3", "What did you see on your third rock?", "and at 2:20?"))
+  expect request_for(each("3", "rock 3", "What did you see on your third rock?", "and at 2:20?"))
     == :rocks([2])
-  expect request("rocks 11 12") == :rocks([10, 11])
-  expect request("what was the last thing you saw?") == :rocks([17])
-  expect request(each("What happened first?", "tell me about spell one")) == :spells([0])
-  expect request(each("next", "Go on.", "and then?", "what did you see?")) == :next
-  expect request("who bumped you?") == :bumps([0, 1, 2, 3, 4])
-  expect request(each("bump 5", "how did the last bump spin you?")) == :bumps([4])
-  expect request("what do you mean?") == :explain([])
-  expect request("explain 7") == :explain([6])
+  expect request_for("rocks 11 12") == :rocks([10, 11])
+  expect request_for("what was the last thing you saw?") == :rocks([17])
+  expect request_for(each("What happened first?", "tell me about spell one")) == :spells([0])
+  expect request_for(each("next", "Go on.", "and then?", "what did you see?")) == :next
+  expect request_for("who bumped you?") == :bumps([0, 1, 2, 3, 4])
+  expect request_for(each("bump 5", "how did the last bump spin you?")) == :bumps([4])
+  expect request_for("what do you mean?") == :explain([])
+  expect request_for("explain 7") == :explain([6])
 }
 
 test "numbers out of range are refused" {
-  expect request(each("rock 0", "19", "explain 9223372036854775807")) == :no_such(:rock)
-  expect request("spell 7") == :no_such(:spell)
-  expect request("bump 6") == :no_such(:bump)
-  expect request(each("what did you see at 2:35?", "at six o'clock")) == :no_such_time
+  expect request_for(each("rock 0", "19", "explain 9223372036854775807")) == :no_such(:rock)
+  expect request_for("spell 7") == :no_such(:spell)
+  expect request_for("bump 6") == :no_such(:bump)
+  expect request_for(each("what did you see at 2:35?", "at six o'clock")) == :no_such_time
 }
 
 test "scuffs and bearings" {
-  expect request("inspect the scuffs") == :scuffs([0, 1, 2, 3, 4, 5])
-  expect request("look at the scuff from spell 2") == :scuffs([1])
-  expect request(each("face 2 ne", "Spell two faced north-east.")) == :pencil(1, :north_east)
-  expect request("erase 2") == :pencil(1, none)
-  expect request(each("face 2", "face north", "face 1 2 n", "face rock 2 n")) == :pencil_what
-  expect request("face 7 n") == :no_such(:spell)
-  expect request("in spell 2, did you face north?") is not :pencil(_, _)
+  expect request_for("inspect the scuffs") == :scuffs([0, 1, 2, 3, 4, 5])
+  expect request_for("look at the scuff from spell 2") == :scuffs([1])
+  expect request_for(each("face 2 ne", "Spell two faced north-east.")) == :pencil(1, :north_east)
+  expect request_for("erase 2") == :pencil(1, none)
+  expect request_for(each("face 2", "face north", "face 1 2 n", "face rock 2 n")) == :pencil_what
+  expect request_for("face 7 n") == :no_such(:spell)
+  expect request_for("in spell 2, did you face north?") is not :pencil(_, _)
 }
 
 test "an accusation names one guest" {
   line = each("accuse burdock", "I accuse Major Burdock of theft!", "Accuse the Major.")
-  expect request(line) == :accuse(2)
+  expect request_for(line) == :accuse(2)
 }
 
 test "nothing doubtful counts as an accusation" {
@@ -71,20 +70,20 @@ test "nothing doubtful counts as an accusation" {
     "accuse burdock of, no wait, tansy",
     "accuse major of course not",
   )
-  expect request(line) == :accuse_whom
-  expect request("it was plumb") == :packets_of([0])
+  expect request_for(line) == :accuse_whom
+  expect request_for("it was plumb") == :packets_of([0])
 }
 
 test "a confrontation names a guest as an accusation does, and then a rock" {
   name = each("burdock", "major", "Major Burdock", "the major", "THE MAJOR BURDOCK")
   rock = each("with rock 5", "with 5", "rock 5", "5", "with rock five.", "- rock 5!")
-  expect request("confront {name} {rock}") == :confront(2, 4)
+  expect request_for("confront {name} {rock}") == :confront(2, 4)
 }
 
 test "its rock has to be in range" {
-  expect request("confront Mr. Sorrel 1") == :confront(5, 0)
-  expect request("confront sorrel 18") == :confront(5, 17)
-  expect request("confront sorrel {each("0", "19", "99999999999999999999")}") == :no_such(:rock)
+  expect request_for("confront Mr. Sorrel 1") == :confront(5, 0)
+  expect request_for("confront sorrel 18") == :confront(5, 17)
+  expect request_for("confront sorrel {each("0", "19", "99999999999999999999")}") == :no_such(:rock)
 }
 
 test "any other line that begins with confront is told the form" {
@@ -111,7 +110,7 @@ test "any other line that begins with confront is told the form" {
     "  Confront hint",
     "confronting burdock with rock 5",
   )
-  expect request(line) == :confront_whom
+  expect request_for(line) == :confront_whom
 }
 
 test "no slip of one key confronts another guest, or gives another order" {
@@ -119,7 +118,7 @@ test "no slip of one key confronts another guest, or gives another order" {
   villager = sample.afternoon().fete.guests[meant].villager
   for name in [villager.surname, villager.title, villager.full_name()[..]] {
     for slip in slips_of("confront {name} with rock 5") {
-      asked = request(slip)
+      asked = request_for(slip)
       expect asked is not (:accuse(_) | :quit | :pencil(_, _) | :carry(_, _))
       if asked is :confront(guest, rock) { expect (guest, rock) == (meant, 4) }
     }
@@ -128,13 +127,13 @@ test "no slip of one key confronts another guest, or gives another order" {
 
 test "a carry names two spells" {
   (from, to) = (each("1", "spell 1", "one", "Spell One,"), each("2", "spell 2", "two.", "2nd!"))
-  expect request("{each("carry", " CARRY:")} {from} to {to}") == :carry(0, 1)
-  expect request("carry 6 to 5") == :carry(5, 4)
+  expect request_for("{each("carry", " CARRY:")} {from} to {to}") == :carry(0, 1)
+  expect request_for("carry 6 to 5") == :carry(5, 4)
 }
 
 test "both of its spells have to be in range" {
   (good, bad) = (each("1", "6"), each("0", "7", "spell twenty", "99999999999999999999"))
-  expect request("carry {each("{good} to {bad}", "{bad} to {good}", "{bad} to {bad}")}")
+  expect request_for("carry {each("{good} to {bad}", "{bad} to {good}", "{bad} to {bad}")}")
     == :no_such(:spell)
 }
 
@@ -162,48 +161,48 @@ test "any other line whose first word is carry is told the form" {
     "carry help",
     "  Carry hint",
   )
-  expect request(line) == :carry_what
+  expect request_for(line) == :carry_what
 }
 
 test "carry on is a question, and so is a line that has carry later" {
-  expect request(each("carry on", "Carry on!", "carry on?")) == :unclear
-  expect request("carry on with rock 3") == :rocks([2])
-  expect request("Carry on, what happened next?") == :next
-  expect request("carry on 1 to 2") == :rocks([0, 1])
-  expect request(each("did anyone carry a sack?", "carrying a sack")) == request("a sack")
+  expect request_for(each("carry on", "Carry on!", "carry on?")) == :unclear
+  expect request_for("carry on with rock 3") == :rocks([2])
+  expect request_for("Carry on, what happened next?") == :next
+  expect request_for("carry on 1 to 2") == :rocks([0, 1])
+  expect request_for(each("did anyone carry a sack?", "carrying a sack")) == request_for("a sack")
 }
 
 test "no slip of one key carries between other spells, or gives another order" {
   for slip in slips_of(each("carry 2 to 3", "carry spell two to spell three")) {
-    asked = request(slip)
+    asked = request_for(slip)
     expect asked is not (:accuse(_) | :quit | :pencil(_, _) | :confront(_, _))
     if asked is :carry(from, to) { expect (from, to) == (1, 2) }
   }
 }
 
 test "questions about things and people" {
-  expect request("Did you see any green boots?") == :about([:mark(:boots(:green))])
-  expect request("a bucket, or boots?") == :about([:landmark(:bucket), :boots])
-  expect request("tell me about the green airship") == :about([:landmark(:marrow_table)])
-  expect request("which one was crying?") == :about([:mark(:habit(:weeping))])
-  expect request("who did you see?") == :about([:people])
-  expect request(each("Who stole the marrow?", "who did it")) == :remark(:culprit)
-  expect request("which way were you facing?") == :remark(:bearing)
+  expect request_for("Did you see any green boots?") == :about([:mark(:boots(:green))])
+  expect request_for("a bucket, or boots?") == :about([:landmark(:bucket), :boots])
+  expect request_for("tell me about the green airship") == :about([:landmark(:marrow_table)])
+  expect request_for("which one was crying?") == :about([:mark(:habit(:weeping))])
+  expect request_for("who did you see?") == :about([:people])
+  expect request_for(each("Who stole the marrow?", "who did it")) == :remark(:culprit)
+  expect request_for("which way were you facing?") == :remark(:bearing)
 }
 
 test "a time is never taken for two rocks" {
-  expect request(each("the glimpse at 3:10", "3.10", "rock at 15:10.", "3:10pm")) == :rocks([7])
-  expect request(each("3pm", "3 pm", "your rock at three o'clock")) == :rocks([6])
-  expect request("explain 3:10") == :explain([7])
-  expect request("11 12 11") == :rocks([10, 11])
+  expect request_for(each("the glimpse at 3:10", "3.10", "rock at 15:10.", "3:10pm")) == :rocks([7])
+  expect request_for(each("3pm", "3 pm", "your rock at three o'clock")) == :rocks([6])
+  expect request_for("explain 3:10") == :explain([7])
+  expect request_for("11 12 11") == :rocks([10, 11])
 }
 
 test "questions that came up in play" {
-  expect request("what happened after the second bump?") == :spells([2])
-  expect request("what did you see before the first bump?") == :spells([0])
-  expect request("which way did you face in spell 2?") == :remark(:bearing)
-  expect request("how far did you tip?") == :remark(:tipping)
-  expect request("face 2 to the north") == :pencil(1, :north)
-  expect request("give us a clue") == :hint
-  expect request("explain one") == :explain([0])
+  expect request_for("what happened after the second bump?") == :spells([2])
+  expect request_for("what did you see before the first bump?") == :spells([0])
+  expect request_for("which way did you face in spell 2?") == :remark(:bearing)
+  expect request_for("how far did you tip?") == :remark(:tipping)
+  expect request_for("face 2 to the north") == :pencil(1, :north)
+  expect request_for("give us a clue") == :hint
+  expect request_for("explain one") == :explain([0])
 }

@@ -1,4 +1,5 @@
 // A player will ask about a glimpse in any of the words that the game has used for it.
+import ./asking { request_for }
 import ./evidence { Evidence }
 import ./request { Request }
 import ./sample
@@ -19,15 +20,13 @@ fn words_for(sight: Sight) -> List<Text> {
   [riddle.trim_suffix(".\""), testimony.gist(sight), testimony.right_way_up(sight)]
 }
 
-fn request(line: Str) -> Request { Request.of(line, sample.afternoon().fete) }
-
 test "any of the game's words for a sight ask about that sight" {
   sight = each(every_sight())
   for phrase in words_for(sight) {
     quoted = phrase.words().map(word => "'{word}'").join(" ")
     for asked in [phrase, quoted, "{phrase} in the garden"] {
       line = "did you see {asked}?"
-      :about(topics) = request(line) else panic("{line} should be about something")
+      :about(topics) = request_for(line) else panic("{line} should be about something")
       expect topics.any(topic => topic.covers(sight))
     }
   }
@@ -37,17 +36,20 @@ test "a question with one of his words in it never gets a hint" {
   for phrase in words_for(each(every_sight())) {
     for word in phrase.words() {
       line = "what was {word}?"
-      expect (line, request(line)) != (line, Request.hint)
+      expect (line, request_for(line)) != (line, Request.hint)
     }
   }
 }
 
 test "asking outright for a hint or the map gets it" {
-  expect request(each("hint", "a hint about the bucket", "I'm stuck", "I am so stuck!", "stuck"))
-    == :hint
-  expect request(each("clue", "give me a clue", "any clues?", "can I have another clue please?"))
-    == :hint
-  expect request(each("is the bucket on the map?", "garden", "show the plan", "compass")) == :map
+  expect request_for(
+    each("hint", "a hint about the bucket", "I'm stuck", "I am so stuck!", "stuck")
+  ) == :hint
+  expect request_for(
+    each("clue", "give me a clue", "any clues?", "can I have another clue please?")
+  ) == :hint
+  expect request_for(each("is the bucket on the map?", "garden", "show the plan", "compass"))
+    == :map
 }
 
 test "inspect does as examine does for the packets, any guest or any landmark" {
@@ -56,31 +58,33 @@ test "inspect does as examine does for the packets, any guest or any landmark" {
     + guests.flat_map(villager => [copy villager.surname, copy villager.title])
     + Landmark.all.flat_map(landmark => words_for(:thing(landmark)))
   thing = each(things)
-  expect request("inspect {thing}") is :packets | :packets_of(_) | :about(_)
+  expect request_for("inspect {thing}") is :packets | :packets_of(_) | :about(_)
   for rest in ["", " at 3:10", " after rock 4", " and the scuffs"] {
-    expect request("inspect {thing}{rest}") == request("examine {thing}{rest}")
+    expect request_for("inspect {thing}{rest}") == request_for("examine {thing}{rest}")
   }
 }
 
 test "with anything else, inspect shows the scuffs" {
-  expect request(
+  expect request_for(
     "inspect {each("", "the lawn", "the grass", "the stalls", "green boots", "a dog")}"
   ) == :scuffs([0, 1, 2, 3, 4, 5])
-  expect request(each("inspect 2", "inspect spell 2", "inspect the scuff by the hedge in spell 2"))
-    == :scuffs([1])
+  expect request_for(
+    each("inspect 2", "inspect spell 2", "inspect the scuff by the hedge in spell 2")
+  ) == :scuffs([1])
 }
 
 test "the small man is the gnome, and nothing else that's small is" {
-  expect request(each("did you see a small man?", "who was the very small man?", "small men"))
+  expect request_for(each("did you see a small man?", "who was the very small man?", "small men"))
     == :about([:landmark(:gnome)])
-  expect request("did you see a small white trapeze?") == :about([:landmark(:hoop)])
+  expect request_for("did you see a small white trapeze?") == :about([:landmark(:hoop)])
 }
 
 test "anything more exact comes before the lawn or the stalls" {
   place = each("on the lawn", "at the stalls")
   for asked in ["at 3:10", "in spell 2", "after rock 3", "by the cake stall", "first", "of boots"] {
-    expect request("what did you see {place} {asked}?") == request("what did you see {asked}?")
+    expect request_for("what did you see {place} {asked}?")
+      == request_for("what did you see {asked}?")
   }
 }
 
-expect request(each("what did you see?", "what did you see a bit later?")) == :next
+expect request_for(each("what did you see?", "what did you see a bit later?")) == :next
