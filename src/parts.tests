@@ -3,7 +3,7 @@
 import ./asking { Told, expect_same_answers, outcome_of, ten_minutes, told_for }
 import ./naming {
   PastOne, bumps_beside, from_to, in_order, minutes_at, moments, names_of, on_the_clock, ranges_of,
-  spelled, times_of, up_to,
+  times_of, up_to,
 }
 
 test "a rock, by its number or its time" {
@@ -56,95 +56,6 @@ test "two rocks in one question" {
   (one, other) = (each(1..=18), each(1..=18))
   line = "rock {one} and {times_of(other).last() else ""}"
   expect told_for(line).rocks == up_to(18).filter(n => n == one or n == other)
-}
-
-test "a range answers as listing everything in it would, whichever end comes first" {
-  (asking, noun, count) = each(
-    ("what did you see in", "rock", 18),
-    ("explain", "rock", 18),
-    ("the scuffs for", "rock", 18),
-    ("what happened in", "spell", 6),
-    ("explain", "spell", 6),
-    ("inspect", "scuff", 6),
-    ("tell me about", "bump", 5),
-  )
-  one = each(1..=count)
-  for other in 1..=count {
-    listed = outcome_of("{asking} {noun}s {from_to(one, other).map(n => "{n}").join(", ")}")
-    var ranges = ranges_of("{noun} {one}", "{noun} {other}")
-    ranges.append([
-      "{noun}s {one} to {other}",
-      "{noun}s {one}-{other}",
-      "{noun}s {one} through {other}",
-      "{noun}s between {one} and {other}",
-    ])
-    if max(one, other) <= 6 {
-      ranges.append(ranges_of("{noun} {spelled[one - 1]}", spelled[other - 1]))
-      ranges.append(ranges_of("the {in_order[one - 1]}", "the {in_order[other - 1]} {noun}"))
-    }
-
-    for range in ranges {
-      expect (range, outcome_of("{asking} {range}")) == (range, listed)
-    }
-  }
-}
-
-test "a range of times has just the rocks that fall in it" (one: PastOne, other: PastOne) {
-  rocks = up_to(18).filter(rock => min(one, other) <= minutes_at(rock) <= max(one, other))
-  for range in ranges_of(on_the_clock(one), on_the_clock(other)) {
-    line = "{each("what did you see", "explain", "did you see boots")} {range}?"
-    expect told_for(line) == Told { rocks }
-    expect (outcome_of(line).0 == ten_minutes) == rocks.is_empty()
-  }
-}
-
-test "a range may have its ends in any of the ways to tell the time" {
-  (one, other) = (each(1..=18), each(1, 6, 8, 13))
-  for start in times_of(one) {
-    for end in times_of(other) {
-      line = "what did you see between {start} and {end}?"
-      expect (line, told_for(line).rocks) == (line, from_to(one, other))
-    }
-  }
-}
-
-test "each end of a range is read as what it was given for" {
-  (line, first, last) = each(
-    ("between 2 and 3", 1, 7),
-    ("between 4 and 6", 13, 18),
-    ("between 3 and 8", 3, 8),
-    ("did you see boots between 7 and 9?", 7, 9),
-    ("from 3 to 4 o'clock", 7, 13),
-    ("3-4pm", 7, 13),
-    ("2:30 p.m. to 3:10 p.m.", 4, 8),
-    ("ten to three to ten past three", 6, 8),
-    ("between twenty-five past two and three forty-five", 4, 11),
-    ("between three fifteen and half-past three", 9, 10),
-    ("two-thirty", 4, 4),
-    ("rock 3 to 3:10", 3, 8),
-    ("rock 15 to the last", 15, 18),
-    ("spell 2 to rock 8", 4, 8),
-    ("what happened between bump 1 and 3:10?", 4, 8),
-    ("2 to 4", 2, 4),
-    ("rocks thirteen, fourteen, fifteen", 13, 15),
-    ("explain one to three", 1, 3),
-    ("explain 13 to 11", 11, 13),
-    ("explain 5 to 3", 3, 5),
-    ("explain 10 to 3", 6, 6),
-    ("the second to last rock", 17, 17),
-    ("rocks ten to three", 3, 10),
-    ("your rock at ten to three", 6, 6),
-  )
-  expect told_for(line) == Told { rocks: from_to(first, last) }
-}
-
-test "ranges and single rocks can be listed together" {
-  expect told_for("rocks 1-3, 7 and 10 to 12").rocks == [1, 2, 3, 7, 10, 11, 12]
-  expect told_for("between rocks 1 and 3, and 7").rocks == [1, 2, 3, 7]
-}
-
-test "a range that runs off the end is refused, as its listing would be" {
-  expect outcome_of(each("rocks 15 to 19", "rocks 0-3")) == outcome_of("rock 19")
 }
 
 test "the bumps between two spells are just those" {

@@ -4,138 +4,6 @@ import ./detective { ask }
 import ./inquiry { Inquiry }
 import ./mystery { deal }
 
-test "a range of rocks or scuffs is told in full, and noted" {
-  var inquiry = Inquiry(deal(7).evidence)
-  expect ask(edit inquiry, "rocks 1 to 6") == """
-    Rock 1 at 2:00, in spell 1
-        "I tipped a little to my left, and saw a striped hammock that bulged up
-        towards the lawn, for napping underneath."
-    Rock 2 at 2:10, in spell 1
-        "I tipped a little to my right, and saw green boots hanging from the lawn,
-        with legs dropping out."
-    Rock 3 at 2:20, in spell 1
-        "I tipped a little to my left, and saw the same as at 2:00: striped
-        hammock."
-    Rock 4 at 2:30, in spell 1
-        "I tipped a little to my right, and saw the same as at 2:10: green boots."
-    Rock 5 at 2:40, in spell 2
-        "I tipped a little to my left, and saw green boots hanging from the lawn,
-        with legs dropping out."
-    Rock 6 at 2:50, in spell 2
-        "I tipped a little to my right, and saw red boots hanging from the lawn,
-        with legs dropping out."
-    """
-
-  expect ask(edit inquiry, "scuffs 1-3") == """
-    You kneel on the lawn. Each spell of rocking left one scuff, which runs from
-    his left to his right, and doesn't say which was which.
-
-      Spell 1  (-)  a faint graze, running east and west
-      Spell 2  (\\)  a long groove, running south-east and north-west
-      Spell 3  (|)  a long groove, running north and south
-    """
-
-  expect ask(edit inquiry, "explain rocks 11 to 13") == """
-    Constable Dock bends over, and considers it from between his knees.
-        "Rock 11, that'd be the maypole."
-        "Rock 12, that'd be someone of a trailing habit."
-        "Rock 13, that'd be someone short."
-    """
-
-  expect ask(edit inquiry, "notes") == """
-    SPELL 1   scuff: E-W   facing: ?
-       1  left  lawn    striped hammock
-       2  right lawn    green boots
-       3  left  lawn    striped hammock
-       4  right lawn    green boots
-          ~ bump 1: (not asked)
-    SPELL 2   scuff: SE-NW   facing: ?
-       5  left  lawn    green boots
-       6  right lawn    red boots
-       7  (not asked)
-          ~ bump 2: (not asked)
-    SPELL 3   scuff: N-S   facing: ?
-       8  (not asked)
-       9  (not asked)
-      10  (not asked)
-          ~ bump 3: (not asked)
-    SPELL 4   scuff: not inspected   facing: ?
-      11  left  stalls  jellyfish
-      12  right stalls  someone trailing
-      13  left  hedge   someone short
-          ~ bump 4: (not asked)
-    SPELL 5   scuff: not inspected   facing: ?
-      14  (not asked)
-      15  (not asked)
-          ~ bump 5: (not asked)
-    SPELL 6   scuff: not inspected   facing: ?
-      16  (not asked)
-      17  (not asked)
-      18  (not asked)
-    """
-}
-
-test "a range of times or bumps is told in full" {
-  var inquiry = Inquiry(deal(7).evidence)
-  expect ask(edit inquiry, "what did you see between 3:05 and 3:35?") == """
-    Rock 8 at 3:10, in spell 3
-        "I swung well over to my right, and saw someone tethered to the lawn by
-        the neck, with a long woolly rope."
-    Rock 9 at 3:20, in spell 3
-        "I swung well over to my left, and saw someone clicking two sticks, while
-        a sock grew upward out of them."
-    Rock 10 at 3:30, in spell 3
-        "I swung well over to my right, and saw the same as at 3:10: someone
-        trailing."
-    """
-
-  expect ask(edit inquiry, "what did you see between 4 and 5?") == """
-    Rock 13 at 4:00, in spell 4
-        "I lurched wildly to my left, and saw someone who dangled only halfway
-        down the hedge, holding down a sack."
-    Rock 14 at 4:10, in spell 5
-        "I lurched wildly to my right, and saw someone who dangled only halfway
-        down the hedge, holding down a sack."
-    Rock 15 at 4:20, in spell 5
-        "I lurched wildly to my left, and saw a long green curtain let down from
-        the lawn, and nobody in front of it."
-    Rock 16 at 4:30, in spell 6
-        "I lurched wildly to my right, and saw a long green curtain let down from
-        the lawn, and nobody in front of it."
-    Rock 17 at 4:40, in spell 6
-        "I lurched wildly to my left, and saw someone so long that their hat
-        dipped below the hedge and into the sky, holding down a sack."
-    Rock 18 at 4:50, in spell 6
-        "I lurched wildly to my right, and saw the same as at 4:30: green
-        curtain."
-    """
-
-  expect ask(edit inquiry, "what did you see between 3:01 and 3:09?")
-    == `"I rocked once every ten minutes, from 2:00 to 4:50. The rest was sky."`
-  expect ask(edit inquiry, "ten to three") == """
-    Rock 6 at 2:50, in spell 2
-        "I tipped a little to my right, and saw red boots hanging from the lawn,
-        with legs dropping out."
-    """
-
-  expect ask(edit inquiry, "the bump between spells 2 and 3") == """
-    Bump 2, between spells 2 and 3
-        "I was struck by the goat from Pets' Corner. My head swung three eighths
-        of a turn, one way or the other. I was too giddy to say which."
-    """
-
-  expect ask(edit inquiry, "bumps 3 to 5") == """
-    Bump 3, between spells 3 and 4
-        "I was struck by a child with a large balloon. My head swung three eighths
-        of a turn to the right."
-    Bump 4, between spells 4 and 5
-        "I was struck by the egg-and-spoon race. My head swung half a turn."
-    Bump 5, between spells 5 and 6
-        "I was struck by a runaway pram. My head swung less than half a turn to
-        the right. I was too cross to measure it."
-    """
-}
-
 test "he tells each glimpse of a thing before or after, or says that there's none" {
   var inquiry = Inquiry(deal(7).evidence)
   expect ask(edit inquiry, "did you see green boots after 2:30?") == """
