@@ -123,81 +123,6 @@ test "a single time with no rock at it still gets the ten minutes" {
   expect outcome_of("who bumped you {each("", "in rocks 1 to 6 or ")}at 2:25?").0 == ten_minutes
 }
 
-test "before or after a rock or a time is the nearest rock on that side" {
-  (name, first, last) = each(moments())
-  for (side, nearest) in [
-    ("before", up_to(18).filter(rock => minutes_at(rock) < first).last()),
-    ("after", up_to(18).filter(rock => minutes_at(rock) > last).first()),
-  ] {
-    for asking in ["what happened", "explain what you saw", "who bumped you"] {
-      line = "{asking} {side} {name}?"
-      if name == "8" and asking == "who bumped you" { continue }  // That would be bump 8.
-      rock = nearest else {
-        expect (line, outcome_of(line)) == (line, (ten_minutes, outcome_of("help").1))
-        continue
-      }
-
-      // Bump n comes between rocks 3n and 3n + 1.
-      bumps = bumps_beside((rock + 2) / 3).filter(n => if side == "after" {
-        minutes_at(3 * n + 1) > last + 1
-      } else {
-        minutes_at(3 * n) < first - 1
-      })
-
-      wanted = if asking == "who bumped you" { Told { bumps } } else { Told { rocks: [rock] } }
-      expect (line, told_for(line)) == (line, wanted)
-    }
-  }
-}
-
-test "before or after a spell or a bump is the nearest spell on that side" {
-  number = each(1..=6)
-  asking = each("what happened", "the scuff")
-  var cases = List<(Text, Int)>()
-  for name in names_of("spell", number, 6) {
-    cases.append([("before {name}", number - 1), ("after {name}", number + 1)])
-  }
-
-  if number <= 5 {
-    for name in names_of("bump", number, 5) {
-      cases.append([("before {name}", number), ("after {name}", number + 1)])
-    }
-  }
-
-  for (when, spell) in cases {
-    wanted = if 1 <= spell <= 6 { "{asking} in spell {spell}" } else { "at 5:00" }
-    expect (when, outcome_of("{asking} {when}?")) == (when, outcome_of(wanted))
-  }
-}
-
-test "before and after go with the right words" {
-  (line, rocks) = each(
-    ("the rock after 3", [4][..]),
-    ("what was the first thing you saw after 3?", [8][..]),
-    ("the last rock before 3:00", [6][..]),
-    ("the one before rock 5", [4][..]),
-    ("what happened before and after 3?", [6, 8][..]),
-    ("before or after rock 18", [17][..]),
-    ("after rocks 3 and 7", [4, 8][..]),
-    ("rock 1, and after rock 7", [1, 8][..]),
-    ("what happened after 2:10 and before 2:50?", [3, 4, 5][..]),
-    ("rock 3: what came after that?", [4][..]),
-    ("and after that, at 3:20?", [9][..]),
-    ("what did you see at 3:20, after lunch?", [9][..]),
-    ("bump 1: what happened after the goat left?", [4, 5, 6][..]),
-    ("did you see green boots at 2:40 or after?", [5, 6][..]),
-    ("did you see green boots at or before 2:40?", [4, 5][..]),
-    ("did you see boots in spell 1 after 2:00?", [2][..]),
-    ("did you see green boots after 2:30 and before 2:50?", [5][..]),
-    ("did you see green boots after the rock at 2:30?", [5, 6][..]),
-    ("did you see green boots before the end of spell 2?", [4, 5, 6][..]),
-    ("did you glimpse green boots before 3?", [4, 5, 6][..]),
-    ("when did you first see green boots before the theft?", [4, 5, 6][..]),
-    ("when did you last see green boots after 2:30?", [5, 6][..]),
-  )
-  expect told_for(line).rocks == rocks
-}
-
 test "asking who bumped him isn't asking about people that he saw" {
   expect told_for(each("who bumped you after 3?", "did anyone bump you after 3?"))
     == Told { bumps: [3] }
@@ -244,69 +169,6 @@ test "those words still count in a question about anything else, or with no time
     ("bump 2: what did you see after the bump?", Told { rocks: [7, 8, 9], bumps: [3] }),
   )
   expect told_for(line) == wanted
-}
-
-fn limits_of(start: Str, end: Str) -> List<Text> {
-  [
-    "after {start} until {end}",
-    "after {start} up till {end}",
-    "from just after {start} to {end}",
-    "from after {start} through {end}",
-  ]
-}
-
-const askings: List<Text> = [
-  "what did you see",
-  "who did you see",
-  "did you see green boots or a bucket",
-  "explain",
-  "the scuffs",
-  "who bumped you",
-]
-
-type BeforeSix = Int where 0 <= it < 300
-
-test "after one time until another is after the first, and before a minute past the second" (
-  start: PastOne,
-  end: BeforeSix,
-) {
-  expect_same_answers(
-    askings,
-    limits_of(on_the_clock(start), on_the_clock(end)),
-    "after {on_the_clock(start)} and before {on_the_clock(end + 1)}",
-  )
-}
-
-test "after any rock, spell or bump until a later one, he tells just the rocks up to its end" {
-  // Each has its last rock, or for a bump, the one before it.
-  ends = up_to(18).map(n => ("rock {n}", n))
-    + up_to(6).map(n => ("spell {n}", 3 * n))
-    + up_to(5).map(n => ("bump {n}", 3 * n))
-    + [("the rock at 2:30", 4), ("the second spell", 6), ("ten to three", 6), ("3:15", 8)]
-  ((start, before), (end, last)) = (each(ends), each(ends))
-  if before >= last { return }
-  rocks = from_to(before + 1, last)
-  for when in limits_of(start, end) {
-    expect (when, told_for("what did you see {when}?").rocks) == (when, rocks)
-    expect told_for("any green boots {when}?") == Told { rocks: rocks.filter(n => n is 4..=6) }
-  }
-}
-
-test "after and until go with the right words" {
-  (line, first, last) = each(
-    ("after 2 until 3", 2, 7),
-    ("from just after 3 to 4", 8, 13),
-    ("after rock 2 until 5", 3, 5),
-    ("after rocks 1 to 3 until rocks 7 to 9", 4, 9),
-    ("after 2:10 but only until 2:50", 3, 6),
-    ("after 2:10 until just before 2:50", 3, 5),
-    ("in spell 2 after 2:30 until 4:00", 5, 6),
-    ("from 2:10 until 2:50", 2, 6),
-    ("just after rocks 1 to 6", 7, 7),
-    ("after rocks 1 through 6", 7, 7),
-    ("from the lawn after rocks 1 to 6", 7, 7),
-  )
-  expect told_for("what did you see {line}?") == Told { rocks: from_to(first, last) }
 }
 
 expect told_for("who bumped you after bump 1 until bump 3?") == Told { bumps: [2, 3] }

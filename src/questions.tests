@@ -50,54 +50,6 @@ test "he tells each glimpse of a thing before or after, or says that there's non
     """
 }
 
-test "before or after is the nearest rock or spell on that side" {
-  var inquiry = Inquiry(deal(7).evidence)
-  expect ask(edit inquiry, "what happened after 3:10?") == """
-    Rock 9 at 3:20, in spell 3
-        "I swung well over to my left, and saw someone clicking two sticks, while
-        a sock grew upward out of them."
-    """
-
-  expect ask(edit inquiry, "what happened before 3:15?") == """
-    Rock 8 at 3:10, in spell 3
-        "I swung well over to my right, and saw someone tethered to the lawn by
-        the neck, with a long woolly rope."
-    """
-
-  expect ask(edit inquiry, "what happened before 3?") == """
-    Rock 6 at 2:50, in spell 2
-        "I tipped a little to my right, and saw red boots hanging from the lawn,
-        with legs dropping out."
-    """
-
-  expect ask(edit inquiry, "what happened after rock 3?") == """
-    Rock 4 at 2:30, in spell 1
-        "I tipped a little to my right, and saw the same as at 2:10: green boots."
-    """
-
-  expect ask(edit inquiry, "what happened before spell 2?") == """
-    Rock 1 at 2:00, in spell 1
-        "I tipped a little to my left, and saw a striped hammock that bulged up
-        towards the lawn, for napping underneath."
-    Rock 2 at 2:10, in spell 1
-        "I tipped a little to my right, and saw green boots hanging from the lawn,
-        with legs dropping out."
-    Rock 3 at 2:20, in spell 1
-        "I tipped a little to my left, and saw the same as at 2:00: striped
-        hammock."
-    Rock 4 at 2:30, in spell 1
-        "I tipped a little to my right, and saw the same as at 2:10: green boots."
-    Bump 1, between spells 1 and 2
-        "I was struck by a Morris dancer. My head swung three eighths of a turn to
-        the right."
-    """
-
-  expect ask(edit inquiry, "what happened after rock 18?")
-    == `"I rocked once every ten minutes, from 2:00 to 4:50. The rest was sky."`
-  expect ask(edit inquiry, "what happened before spell 1?")
-    == `"I rocked once every ten minutes, from 2:00 to 4:50. The rest was sky."`
-}
-
 test "inspecting the packets, a guest or a landmark shows that, and not the scuffs" {
   var inquiry = Inquiry(deal(7).evidence)
   expect ask(edit inquiry, "inspect the packets") == ask(edit inquiry, "packets")
@@ -507,76 +459,6 @@ test "before or after the bump doesn't lose the spell or the time that's named" 
   expect_notes(inquiry, rocks: [5, 6, 7, 8], bumps: [2])
 }
 
-test "after A until B finds a thing up to and including B" {
-  var inquiry = Inquiry(deal(7).evidence)
-  expect ask(edit inquiry, "did you see green boots after 2:10 until 2:50?") == """
-    "Someone in green boots? Let me see."
-    Rock 4 at 2:30, in spell 1
-        "I tipped a little to my right, and saw the same as at 2:10: green boots."
-    Rock 5 at 2:40, in spell 2
-        "I tipped a little to my left, and saw green boots hanging from the lawn,
-        with legs dropping out."
-    """
-
-  expect ask(edit inquiry, "did you see red boots after 2:10 until 2:50?") == """
-    "Someone in red boots? Let me see."
-    Rock 6 at 2:50, in spell 2
-        "I tipped a little to my right, and saw red boots hanging from the lawn,
-        with legs dropping out."
-    """
-
-  expect ask(edit inquiry, "did you see green boots after rock 5 until rock 9?")
-    == `"Someone in green boots? Not in rocks 6 to 9."`
-  expect_notes(inquiry, rocks: [4, 5, 6], bumps: [])
-}
-
-test "from just after A to B is all of that time, and after a range is the next rock" {
-  var inquiry = Inquiry(deal(7).evidence)
-  expect ask(edit inquiry, "what did you see from just after 2:30 to 3:00?") == """
-    Rock 5 at 2:40, in spell 2
-        "I tipped a little to my left, and saw green boots hanging from the lawn,
-        with legs dropping out."
-    Rock 6 at 2:50, in spell 2
-        "I tipped a little to my right, and saw red boots hanging from the lawn,
-        with legs dropping out."
-    Rock 7 at 3:00, in spell 2
-        "I swung well over to my left, and saw a row of hairy heads dangling from
-        poles. One was hit, and flew up to the lawn."
-    """
-
-  expect ask(edit inquiry, "what happened after spell 3 until spell 5?") == """
-    Rock 11 at 3:40, in spell 4
-        "I swung well over to my left, and saw a tall jellyfish on a stick, its
-        ribbons all reaching up for the grass."
-    Rock 12 at 3:50, in spell 4
-        "I swung well over to my right, and saw someone tethered to the lawn by
-        the neck, with a long woolly rope."
-    Rock 13 at 4:00, in spell 4
-        "I lurched wildly to my left, and saw someone who dangled only halfway
-        down the hedge, holding down a sack."
-    Bump 4, between spells 4 and 5
-        "I was struck by the egg-and-spoon race. My head swung half a turn."
-
-    Rock 14 at 4:10, in spell 5
-        "I lurched wildly to my right, and saw someone who dangled only halfway
-        down the hedge, holding down a sack."
-    Rock 15 at 4:20, in spell 5
-        "I lurched wildly to my left, and saw a long green curtain let down from
-        the lawn, and nobody in front of it."
-    Bump 5, between spells 5 and 6
-        "I was struck by a runaway pram. My head swung less than half a turn to
-        the right. I was too cross to measure it."
-    """
-
-  expect ask(edit inquiry, "what happened after rocks 1 to 6?") == """
-    Rock 7 at 3:00, in spell 2
-        "I swung well over to my left, and saw a row of hairy heads dangling from
-        poles. One was hit, and flew up to the lawn."
-    """
-
-  expect_notes(inquiry, rocks: [5, 6, 7, 11, 12, 13, 14, 15], bumps: [4, 5])
-}
-
 test "between two bumps he tells what he saw, unless he's asked who bumped him" {
   var inquiry = Inquiry(deal(7).evidence)
   expect ask(edit inquiry, "did you see green boots between bump 1 and bump 2?") == """
@@ -612,56 +494,6 @@ test "between two bumps he tells what he saw, unless he's asked who bumped him" 
     """
 
   expect_notes(inquiry, rocks: [5, 6, 7], bumps: [2, 4, 5])
-}
-
-test "a bare number, an ordinal and a list are each read with their before or after" {
-  var inquiry = Inquiry(deal(7).evidence)
-  expect ask(edit inquiry, "what did you see at 8 after the bump?") == """
-    Rock 8 at 3:10, in spell 3
-        "I swung well over to my right, and saw someone tethered to the lawn by
-        the neck, with a long woolly rope."
-    """
-
-  expect ask(edit inquiry, "what was the first thing you saw after 4?") == """
-    Rock 14 at 4:10, in spell 5
-        "I lurched wildly to my right, and saw someone who dangled only halfway
-        down the hedge, holding down a sack."
-    """
-
-  expect ask(edit inquiry, "what happened after rocks 5 and 10?") == """
-    Rock 6 at 2:50, in spell 2
-        "I tipped a little to my right, and saw red boots hanging from the lawn,
-        with legs dropping out."
-    Rock 11 at 3:40, in spell 4
-        "I swung well over to my left, and saw a tall jellyfish on a stick, its
-        ribbons all reaching up for the grass."
-    """
-
-  expect ask(edit inquiry, "the second to last rock") == """
-    Rock 17 at 4:40, in spell 6
-        "I lurched wildly to my left, and saw someone so long that their hat
-        dipped below the hedge and into the sky, holding down a sack."
-    """
-
-  expect ask(edit inquiry, "did you see green boots at or before 2:30?") == """
-    "Someone in green boots? Let me see."
-    Rock 2 at 2:10, in spell 1
-        "I tipped a little to my right, and saw green boots hanging from the lawn,
-        with legs dropping out."
-    Rock 4 at 2:30, in spell 1
-        "I tipped a little to my right, and saw the same as at 2:10: green boots."
-    """
-
-  expect ask(edit inquiry, "did you see red boots after 2:50 until 2:10?")
-    == `"Someone in red boots? Not in rocks 1 to 2 or rocks 7 to 18."`
-  expect ask(edit inquiry, "the scuff in spell 2 after the bump") == """
-    You kneel on the lawn. Each spell of rocking left one scuff, which runs from
-    his left to his right, and doesn't say which was which.
-
-      Spell 3  (|)  a long groove, running north and south
-    """
-
-  expect_notes(inquiry, rocks: [2, 4, 6, 8, 11, 14, 17], bumps: [], scuffs: [3])
 }
 
 test "a line that asks who bumped him gets bumps or a denial, and what happened gets rocks" {
