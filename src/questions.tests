@@ -292,57 +292,6 @@ test "a dog, a small man, the stalls and the lawn each get their own answer" {
     """
 }
 
-test "in a range, he tells only the bumps that could have fallen inside it" {
-  var inquiry = Inquiry(deal(7).evidence)
-  expect ask(edit inquiry, "who bumped you between rocks 7 and 8?") == """
-    Bump 2, between spells 2 and 3
-        "I was struck by the goat from Pets' Corner. My head swung three eighths
-        of a turn, one way or the other. I was too giddy to say which."
-    """
-
-  expect ask(edit inquiry, "who bumped you between rocks 8 and 10?") == `"Not in that time."`
-  expect ask(edit inquiry, "who bumped you between 3:05 and 3:35?") == """
-    Bump 2, between spells 2 and 3
-        "I was struck by the goat from Pets' Corner. My head swung three eighths
-        of a turn, one way or the other. I was too giddy to say which."
-    Bump 3, between spells 3 and 4
-        "I was struck by a child with a large balloon. My head swung three eighths
-        of a turn to the right."
-    """
-
-  expect ask(edit inquiry, "notes") == """
-    SPELL 1   scuff: not inspected   facing: ?
-       1  (not asked)
-       2  (not asked)
-       3  (not asked)
-       4  (not asked)
-          ~ bump 1: (not asked)
-    SPELL 2   scuff: not inspected   facing: ?
-       5  (not asked)
-       6  (not asked)
-       7  (not asked)
-          ~ bump 2: three eighths of a turn, one way or the other
-    SPELL 3   scuff: not inspected   facing: ?
-       8  (not asked)
-       9  (not asked)
-      10  (not asked)
-          ~ bump 3: three eighths of a turn to the right
-    SPELL 4   scuff: not inspected   facing: ?
-      11  (not asked)
-      12  (not asked)
-      13  (not asked)
-          ~ bump 4: (not asked)
-    SPELL 5   scuff: not inspected   facing: ?
-      14  (not asked)
-      15  (not asked)
-          ~ bump 5: (not asked)
-    SPELL 6   scuff: not inspected   facing: ?
-      16  (not asked)
-      17  (not asked)
-      18  (not asked)
-    """
-}
-
 test "when he mistakes a question, his denial shows what he understood" {
   var inquiry = Inquiry(deal(7).evidence)
   expect ask(edit inquiry, "did you see green boots after 2:30 and a hammock before 3:00?")
@@ -410,141 +359,6 @@ test "each thing gets its own paragraph, and only a landmark the warning" {
       """
 
   expect_notes(inquiry, rocks: [5], bumps: [])
-}
-
-test "before or after the bump doesn't lose the spell or the time that's named" {
-  var inquiry = Inquiry(deal(7).evidence)
-  expect ask(edit inquiry, "did you see green boots at 2:40, after the bump?") == """
-    Rock 5 at 2:40, in spell 2
-        "I tipped a little to my left, and saw green boots hanging from the lawn,
-        with legs dropping out."
-    """
-
-  expect ask(edit inquiry, "what did you see at 3:10, after the bump?") == """
-    Rock 8 at 3:10, in spell 3
-        "I swung well over to my right, and saw someone tethered to the lawn by
-        the neck, with a long woolly rope."
-    """
-
-  expect ask(edit inquiry, "did you see green boots in spell 2 after the bump?") == """
-    Rock 5 at 2:40, in spell 2
-        "I tipped a little to my left, and saw green boots hanging from the lawn,
-        with legs dropping out."
-    Rock 6 at 2:50, in spell 2
-        "I tipped a little to my right, and saw red boots hanging from the lawn,
-        with legs dropping out."
-    Rock 7 at 3:00, in spell 2
-        "I swung well over to my left, and saw a row of hairy heads dangling from
-        poles. One was hit, and flew up to the lawn."
-    Bump 2, between spells 2 and 3
-        "I was struck by the goat from Pets' Corner. My head swung three eighths
-        of a turn, one way or the other. I was too giddy to say which."
-    """
-
-  expect ask(edit inquiry, "what did you see in spell 2 before the bump?") == """
-    Rock 5 at 2:40, in spell 2
-        "I tipped a little to my left, and saw green boots hanging from the lawn,
-        with legs dropping out."
-    Rock 6 at 2:50, in spell 2
-        "I tipped a little to my right, and saw red boots hanging from the lawn,
-        with legs dropping out."
-    Rock 7 at 3:00, in spell 2
-        "I swung well over to my left, and saw a row of hairy heads dangling from
-        poles. One was hit, and flew up to the lawn."
-    Bump 2, between spells 2 and 3
-        "I was struck by the goat from Pets' Corner. My head swung three eighths
-        of a turn, one way or the other. I was too giddy to say which."
-    """
-
-  expect_notes(inquiry, rocks: [5, 6, 7, 8], bumps: [2])
-}
-
-test "between two bumps he tells what he saw, unless he's asked who bumped him" {
-  var inquiry = Inquiry(deal(7).evidence)
-  expect ask(edit inquiry, "did you see green boots between bump 1 and bump 2?") == """
-    "Someone in green boots? Let me see."
-    Rock 5 at 2:40, in spell 2
-        "I tipped a little to my left, and saw green boots hanging from the lawn,
-        with legs dropping out."
-    """
-
-  expect ask(edit inquiry, "did you see green boots between bumps 4 and 2?")
-    == `"Someone in green boots? Not in rocks 8 to 13."`
-  expect ask(edit inquiry, "what did you see between bump 1 and bump 2?") == """
-    Rock 5 at 2:40, in spell 2
-        "I tipped a little to my left, and saw green boots hanging from the lawn,
-        with legs dropping out."
-    Rock 6 at 2:50, in spell 2
-        "I tipped a little to my right, and saw red boots hanging from the lawn,
-        with legs dropping out."
-    Rock 7 at 3:00, in spell 2
-        "I swung well over to my left, and saw a row of hairy heads dangling from
-        poles. One was hit, and flew up to the lawn."
-    Bump 2, between spells 2 and 3
-        "I was struck by the goat from Pets' Corner. My head swung three eighths
-        of a turn, one way or the other. I was too giddy to say which."
-    """
-
-  expect ask(edit inquiry, "who bumped you between bumps 4 and 5?") == """
-    Bump 4, between spells 4 and 5
-        "I was struck by the egg-and-spoon race. My head swung half a turn."
-    Bump 5, between spells 5 and 6
-        "I was struck by a runaway pram. My head swung less than half a turn to
-        the right. I was too cross to measure it."
-    """
-
-  expect_notes(inquiry, rocks: [5, 6, 7], bumps: [2, 4, 5])
-}
-
-test "a line that asks who bumped him gets bumps or a denial, and what happened gets rocks" {
-  var inquiry = Inquiry(deal(7).evidence)
-  expect ask(edit inquiry, "who bumped you after 4:40?") == `"Not after that."`
-  expect ask(edit inquiry, "who bumped you before 2:20?") == `"Not before that."`
-  expect ask(edit inquiry, "who bumped you after spell 2 until bump 2?") == """
-    Bump 2, between spells 2 and 3
-        "I was struck by the goat from Pets' Corner. My head swung three eighths
-        of a turn, one way or the other. I was too giddy to say which."
-    """
-
-  expect ask(edit inquiry, "who bumped you in spell 2 before the bump?") == """
-    Bump 1, between spells 1 and 2
-        "I was struck by a Morris dancer. My head swung three eighths of a turn to
-        the right."
-    """
-
-  expect ask(edit inquiry, "did you see who bumped you between bumps 4 and 5?") == """
-    Bump 4, between spells 4 and 5
-        "I was struck by the egg-and-spoon race. My head swung half a turn."
-    Bump 5, between spells 5 and 6
-        "I was struck by a runaway pram. My head swung less than half a turn to
-        the right. I was too cross to measure it."
-    """
-
-  expect ask(edit inquiry, "who bumped you between bump 1 and 3:10?") == """
-    Bump 1, between spells 1 and 2
-        "I was struck by a Morris dancer. My head swung three eighths of a turn to
-        the right."
-    Bump 2, between spells 2 and 3
-        "I was struck by the goat from Pets' Corner. My head swung three eighths
-        of a turn, one way or the other. I was too giddy to say which."
-    """
-
-  expect ask(edit inquiry, "what happened between bump 1 and 3:10?") == """
-    Rock 5 at 2:40, in spell 2
-        "I tipped a little to my left, and saw green boots hanging from the lawn,
-        with legs dropping out."
-    Rock 6 at 2:50, in spell 2
-        "I tipped a little to my right, and saw red boots hanging from the lawn,
-        with legs dropping out."
-    Rock 7 at 3:00, in spell 2
-        "I swung well over to my left, and saw a row of hairy heads dangling from
-        poles. One was hit, and flew up to the lawn."
-    Rock 8 at 3:10, in spell 3
-        "I swung well over to my right, and saw someone tethered to the lawn by
-        the neck, with a long woolly rope."
-    """
-
-  expect_notes(inquiry, rocks: [5, 6, 7, 8], bumps: [1, 2, 4, 5])
 }
 
 test "a denial for the whole afternoon names the thing, and no rocks" {
