@@ -1,11 +1,12 @@
 // A player builds on his denials, so each has to be true as it's printed, whatever was meant. These
 // tests count from 1, as the player does.
-import ./asking { Told, glimpses_in, noted_in, ten_minutes, told_in }
+import ./asking { Told, expect_notes, glimpses_in, noted_in, outcome_of, ten_minutes, told_in }
 import ./detective { Glimpse, ask, between, investigate, on_one_line }
 import ./evidence { Bump, Spell }
 import ./inquiry { Inquiry }
 import ./mystery { CaseNumber, deal }
 import ./naming { PastOne, on_the_clock, up_to }
+import ./sample
 
 // Things to ask about, and the words of the glimpses that each answer has to tell.
 const questions: List<(Text, Text)> = [
@@ -251,4 +252,164 @@ test "before or after any moment, he tells and notes every glimpse of a thing, a
       expect ask(edit inquiry, "notes") == ask(edit listing, "notes")
     }
   }
+}
+
+test "he tells every glimpse of a topic, and no other" {
+  var inquiry = Inquiry(sample.clues())
+  told = ask(edit inquiry, "did you see green boots?")
+  expect glimpses_in(told) == [4, 5, 6]
+  expect ask(edit inquiry, "any yellow boots?")
+    == "\"Someone in yellow boots? Not in any glimpse of mine.\""
+}
+
+test "he doesn't deny having looked at a spot that someone was hiding" {
+  var inquiry = Inquiry(sample.clues())
+  expect ask(edit inquiry, "did you see the tea urn?")
+    .replace("\n", " ")
+    .contains("stand in front of things")
+}
+
+test "of two things, he denies just the one that he didn't see" {
+  reply = outcome_of("did you see green boots or yellow boots after 2:40?").0
+  expect reply.starts_with("\"Someone in green boots? Let me see.\"\nRock 6 at")
+  expect reply.ends_with("\n\n\"Someone in yellow boots? Not in rocks 6 to 18.\"")
+  expect outcome_of("green or yellow boots after 3?").0 == """
+    "Someone in green boots? Not in rocks 8 to 18."
+
+    "Someone in yellow boots? Not in rocks 8 to 18."
+    """
+
+  expect outcome_of("green boots after 2:00 and before 2:30?").0
+    == `"Someone in green boots? Not in rocks 2 to 3."`
+}
+
+test "a denial for the whole afternoon names the thing, and no rocks" {
+  var inquiry = Inquiry(deal(7).evidence)
+  expect ask(edit inquiry, "did you see the marrow?") == """
+    "What you call the marrow table? Someone may have been in front of it. I did
+    see sacks, later on."
+    """
+
+  expect ask(edit inquiry, "did you see the tea urn?") == """
+    "What you call the tea urn? I never saw it. But people will stand in front of
+    things."
+    """
+
+  expect ask(edit inquiry, "did you see yellow boots?")
+    == `"Someone in yellow boots? Not in any glimpse of mine."`
+}
+
+test "he tells each glimpse of a thing before or after, or says that there's none" {
+  var inquiry = Inquiry(deal(7).evidence)
+  expect ask(edit inquiry, "did you see green boots after 2:30?") == """
+    "Someone in green boots? Let me see."
+    Rock 5 at 2:40, in spell 2
+        "I tipped a little to my left, and saw green boots hanging from the lawn,
+        with legs dropping out."
+    """
+
+  expect ask(edit inquiry, "did you see green boots after 2:40?")
+    == `"Someone in green boots? Not in rocks 6 to 18."`
+  expect ask(edit inquiry, "did you see red boots before bump 1?")
+    == `"Someone in red boots? Not in rocks 1 to 4."`
+  expect ask(edit inquiry, "notes") == """
+    SPELL 1   scuff: not inspected   facing: ?
+       1  (not asked)
+       2  (not asked)
+       3  (not asked)
+       4  (not asked)
+          ~ bump 1: (not asked)
+    SPELL 2   scuff: not inspected   facing: ?
+       5  left  lawn    green boots
+       6  (not asked)
+       7  (not asked)
+          ~ bump 2: (not asked)
+    SPELL 3   scuff: not inspected   facing: ?
+       8  (not asked)
+       9  (not asked)
+      10  (not asked)
+          ~ bump 3: (not asked)
+    SPELL 4   scuff: not inspected   facing: ?
+      11  (not asked)
+      12  (not asked)
+      13  (not asked)
+          ~ bump 4: (not asked)
+    SPELL 5   scuff: not inspected   facing: ?
+      14  (not asked)
+      15  (not asked)
+          ~ bump 5: (not asked)
+    SPELL 6   scuff: not inspected   facing: ?
+      16  (not asked)
+      17  (not asked)
+      18  (not asked)
+    """
+}
+
+test "when he mistakes a question, his denial shows what he understood" {
+  var inquiry = Inquiry(deal(7).evidence)
+  expect ask(edit inquiry, "did you see green boots after 2:30 and a hammock before 3:00?")
+    .starts_with(`"What you call the deckchair? Not in rocks 5 to 6.`)
+}
+
+test "a denial names the thing and the rocks, if the time has any" {
+  var inquiry = Inquiry(deal(7).evidence)
+  expect ask(edit inquiry, "did you see green boots after rock 17?")
+    == `"Someone in green boots? Not in rock 18."`
+  expect ask(edit inquiry, "did you see red boots before 2:20?")
+    == `"Someone in red boots? Not in rocks 1 to 2."`
+  expect ask(edit inquiry, "did you see anyone tall before or after rock 17?")
+    == `"Someone tall? Not in rocks 1 to 16 or rock 18."`
+  expect ask(edit inquiry, "did you see green boots or a hammock after 4:50?")
+    == `"I rocked once every ten minutes, from 2:00 to 4:50. The rest was sky."`
+  expect_notes(inquiry, rocks: [], bumps: [])
+}
+
+test "denying a landmark for a time, he warns that someone may have hidden it" {
+  var inquiry = Inquiry(deal(7).evidence)
+  expect ask(edit inquiry, "did you see anyone at the marrow table after 3:00?") == """
+    "What you call the marrow table? Not in rocks 8 to 18. But people will stand
+    in front of things."
+    """
+
+  expect ask(edit inquiry, "did you see anyone by the bandstand before 4:00?") == """
+    "What you call the bandstand? Not in rocks 1 to 12. But people will stand in
+    front of things."
+    """
+
+  expect ask(edit inquiry, "did you see the maypole before spell 2?") == """
+    "What you call the maypole? Not in rocks 1 to 4. But people will stand in
+    front of things."
+    """
+
+  expect ask(edit inquiry, "did you see the maypole after 3:00?") == """
+    "What you call the maypole? Let me see."
+    Rock 11 at 3:40, in spell 4
+        "I swung well over to my left, and saw a tall jellyfish on a stick, its
+        ribbons all reaching up for the grass."
+    """
+
+  expect_notes(inquiry, rocks: [11], bumps: [])
+}
+
+test "each thing gets its own paragraph, and only a landmark the warning" {
+  var inquiry = Inquiry(deal(7).evidence)
+  expect ask(edit inquiry, "did you see green boots or a hammock after 3:00?") == """
+    "What you call the deckchair? Not in rocks 8 to 18. But people will stand in
+    front of things."
+
+    "Someone in green boots? Not in rocks 8 to 18."
+    """
+
+  expect ask(edit inquiry, "did you see green boots or a hammock after 2:30 and before 3:00?")
+    == """
+      "What you call the deckchair? Not in rocks 5 to 6. But people will stand in
+      front of things."
+
+      "Someone in green boots? Let me see."
+      Rock 5 at 2:40, in spell 2
+          "I tipped a little to my left, and saw green boots hanging from the lawn,
+          with legs dropping out."
+      """
+
+  expect_notes(inquiry, rocks: [5], bumps: [])
 }

@@ -1,4 +1,4 @@
-import ./asking { glimpses_in, noted_in, told_in }
+import ./asking { noted_in, told_in }
 import ./deduction { no_bearings }
 import ./detective { ask }
 import ./mystery { CaseNumber, deal }
@@ -38,27 +38,12 @@ test "what's been asked and inspected goes into the notebook" {
   ]
 }
 
-test "he tells every glimpse of a topic, and no other" {
-  var inquiry = Inquiry(sample.clues())
-  told = ask(edit inquiry, "did you see green boots?")
-  expect glimpses_in(told) == [4, 5, 6]
-  expect ask(edit inquiry, "any yellow boots?")
-    == "\"Someone in yellow boots? Not in any glimpse of mine.\""
-}
-
 test "a hint is spelled out only when it's asked for twice" {
   var inquiry = Inquiry(sample.clues())
   expect not ask(edit inquiry, "hint").contains("north")
   expect ask(edit inquiry, "I'm stuck").contains("north")
   _ = ask(edit inquiry, "face 1 north")
   expect ask(edit inquiry, "hint").contains("You can settle spell 2")
-}
-
-test "he doesn't deny having looked at a spot that someone was hiding" {
-  var inquiry = Inquiry(sample.clues())
-  expect ask(edit inquiry, "did you see the tea urn?")
-    .replace("\n", " ")
-    .contains("stand in front of things")
 }
 
 const vocabulary =

@@ -1,6 +1,6 @@
 // However a question names a part of the afternoon, the answer is about that part and no other. In
 // the sample each spell has three rocks. These tests count from 1, as the player does.
-import ./asking { Told, outcome_of, told_for }
+import ./asking { Told, told_for }
 import ./naming { bumps_beside, names_of, times_of, up_to }
 
 test "a rock, by its number or its time" {
@@ -53,18 +53,4 @@ test "two rocks in one question" {
   (one, other) = (each(1..=18), each(1..=18))
   line = "rock {one} and {times_of(other).last() else ""}"
   expect told_for(line).rocks == up_to(18).filter(n => n == one or n == other)
-}
-
-test "of two things, he denies just the one that he didn't see" {
-  reply = outcome_of("did you see green boots or yellow boots after 2:40?").0
-  expect reply.starts_with("\"Someone in green boots? Let me see.\"\nRock 6 at")
-  expect reply.ends_with("\n\n\"Someone in yellow boots? Not in rocks 6 to 18.\"")
-  expect outcome_of("green or yellow boots after 3?").0 == """
-    "Someone in green boots? Not in rocks 8 to 18."
-
-    "Someone in yellow boots? Not in rocks 8 to 18."
-    """
-
-  expect outcome_of("green boots after 2:00 and before 2:30?").0
-    == `"Someone in green boots? Not in rocks 2 to 3."`
 }
