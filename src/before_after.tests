@@ -1,6 +1,8 @@
 // Questions with "before", "after" or "until" in them. In the sample each spell has three rocks.
 // These tests count from 1, as the player does.
-import ./asking { Told, expect_notes, expect_same_answers, outcome_of, ten_minutes, told_for }
+import ./asking {
+  Told, expect_notes, expect_same_answers, outcome_of, request_for, ten_minutes, told_for,
+}
 import ./detective { ask }
 import ./inquiry { Inquiry }
 import ./mystery { deal }
@@ -312,4 +314,9 @@ test "from just after A to B is all of that time, and after a range is the next 
     """
 
   expect_notes(inquiry, rocks: [5, 6, 7, 11, 12, 13, 14, 15], bumps: [4, 5])
+}
+
+test "before or after a bump that's named by an ordinal is the spell on that side" {
+  expect request_for("what happened after the second bump?") == :spells([2])
+  expect request_for("what did you see before the first bump?") == :spells([0])
 }

@@ -1,6 +1,7 @@
 import ./detective { ask }
 import ./inquiry { Inquiry }
 import ./mystery { deal }
+import ./sample
 
 test "the help lists all that a player can type" {
   var inquiry = Inquiry(deal(7).evidence)
@@ -77,4 +78,16 @@ test "the rules say how a tortoise works, a thief is caught and a case is proved
     You may accuse at any time. But the case is PROVED only if you name the thief,
     and have crossed off the other five by true bearings.
     """
+}
+
+test "the help and the rules explain confronting and the lineup" {
+  var inquiry = Inquiry(sample.clues())
+  text = ask(edit inquiry, each("help", "rules"))
+  expect text.lines().all(line => line.char_count() <= 78)
+  expect text.replace("\n", " ").contains("confront NAME with rock 5") and text.contains("lineup")
+}
+
+test "the help and the rules explain carrying" {
+  var inquiry = Inquiry(sample.clues())
+  expect ask(edit inquiry, each("help", "rules")).replace("\n", " ").contains("carry 1 to 2")
 }

@@ -2,6 +2,7 @@
 import ./detective { ask }
 import ./inquiry { Inquiry }
 import ./mystery { deal }
+import ./sample
 
 test "a confrontation needs a guest, and a figure that has been heard of and placed" {
   var inquiry = Inquiry(deal(7).evidence)
@@ -268,4 +269,24 @@ test "changing or erasing a bearing cancels its crossings-off for good" {
       17  left  hedge   someone tall
       18  (not asked)
     """
+}
+
+test "a confrontation that crosses nobody off changes nothing" {
+  var inquiry = Inquiry(sample.clues())
+  for line in ["rocks 4 to 9", "face 2 east", "rock 1", "hint"] { _ = ask(edit inquiry, line) }
+  before = inquiry
+  _ = ask(
+    edit inquiry,
+    each(
+      "confront thrift 2",   // unheard
+      "confront thrift 1",   // nobody
+      "confront thrift 9",   // no bearing
+      "confront thrift 4",   // accounted for
+      "confront burdock 5",  // droops
+      "confront thrift 19",
+      "confront thrift 5?",
+      "confront hint",
+    ),
+  )
+  expect inquiry == before
 }

@@ -276,3 +276,11 @@ test "with all six bearings right, the hints turn to the figures" {
     Which one guest is all of those?"
     """
 }
+
+test "a hint is spelled out only when it's asked for twice" {
+  var inquiry = Inquiry(sample.clues())
+  expect not ask(edit inquiry, "hint").contains("north")
+  expect ask(edit inquiry, "I'm stuck").contains("north")
+  _ = ask(edit inquiry, "face 1 north")
+  expect ask(edit inquiry, "hint").contains("You can settle spell 2")
+}

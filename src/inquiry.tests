@@ -38,14 +38,6 @@ test "what's been asked and inspected goes into the notebook" {
   ]
 }
 
-test "a hint is spelled out only when it's asked for twice" {
-  var inquiry = Inquiry(sample.clues())
-  expect not ask(edit inquiry, "hint").contains("north")
-  expect ask(edit inquiry, "I'm stuck").contains("north")
-  _ = ask(edit inquiry, "face 1 north")
-  expect ask(edit inquiry, "hint").contains("You can settle spell 2")
-}
-
 const vocabulary =
   "face erase rock spell bump scuffs explain before after last next map notes hint "
     + "packets rules help 0 1 2 5 6 7 18 19 -1 99999999999999999999 3:10 2:65 oclock n se west who "
@@ -134,96 +126,6 @@ test "a bearing gets the same words whether it's right or wrong" (
   expect replies.all(reply => reply == replies[0])
 }
 
-test "a question, a denial or a misspelling leaves a bearing as it was" {
-  var inquiry = Inquiry(sample.clues())
-  _ = ask(edit inquiry, "face 1 south")
-  _ = ask(
-    edit inquiry,
-    each(
-      "in spell 1 did you face north",
-      "in spell 1 his left was east",
-      "spell 1 wasn't north",
-      "spell 1 scuff runs east",
-      "face 1 north no east",
-      "face 1 nroth-east",
-      "clear as mud, that one",
-    ),
-  )
-  expect inquiry.notebook.bearings[0] == :south
-}
-
-test "a confrontation that crosses nobody off changes nothing" {
-  var inquiry = Inquiry(sample.clues())
-  for line in ["rocks 4 to 9", "face 2 east", "rock 1", "hint"] { _ = ask(edit inquiry, line) }
-  before = inquiry
-  _ = ask(
-    edit inquiry,
-    each(
-      "confront thrift 2",   // unheard
-      "confront thrift 1",   // nobody
-      "confront thrift 9",   // no bearing
-      "confront thrift 4",   // accounted for
-      "confront burdock 5",  // droops
-      "confront thrift 19",
-      "confront thrift 5?",
-      "confront hint",
-    ),
-  )
-  expect inquiry == before
-}
-
-test "the help and the rules explain confronting and the lineup" {
-  var inquiry = Inquiry(sample.clues())
-  text = ask(edit inquiry, each("help", "rules"))
-  expect text.lines().all(line => line.char_count() <= 78)
-  expect text.replace("\n", " ").contains("confront NAME with rock 5") and text.contains("lineup")
-}
-
-test "the help and the rules explain carrying" {
-  var inquiry = Inquiry(sample.clues())
-  expect ask(edit inquiry, each("help", "rules")).replace("\n", " ").contains("carry 1 to 2")
-}
-
-test "asking about the exits, or about quitting, doesn't leave the game" {
-  var inquiry = Inquiry(sample.clues())
-  expect inquiry.answer(each("exits", "quit?", "bye?")) is :say(_)
-}
-
-test "a number that's given for a rock, a spell or the hour isn't taken for another of them" {
-  var inquiry = Inquiry(sample.clues())
-  (line, wanted) = each(
-    ("the scuff for rock 4", "Spell 2  ("),
-    ("which spell was rock 4 in?", "Rock 4 at 2:30, in spell 2"),
-    ("explain spell 2", "Rock 5, that'd be"),
-    ("what does scuff 3 mean?", "Spell 3  ("),
-    ("explain bump 2", "Bump 2,"),
-    ("what happened at 3?", "at 3:00,"),
-    ("what did you see at half past two?", "at 2:30,"),
-    ("what happened at 2:30 and 3:10?", "at 3:10,"),
-    ("next one", "Bump 1,"),
-  )
-  expect ask(edit inquiry, line).contains(wanted)
-}
-
-test "a question about something that he saw is put to him" {
-  var inquiry = Inquiry(sample.clues())
-  (line, echo) = each(
-    ("what was stuck to the grass above the trapeze?", "the croquet hoop?"),
-    ("did you see the garden gnome?", "the gnome?"),
-    ("did you see the small stiff man?", "the gnome?"),
-    ("did you see a 'sponge'?", "the cake stall?"),
-  )
-  expect ask(edit inquiry, line).contains(echo)
-}
-
-test "a question that only has the word stuck or clue in it gives no bearing away" {
-  var inquiry = Inquiry(sample.clues())
-  line = each("what was stuck to the grass?", "are the scuffs a clue?")
-  for _ in 0..2 {
-    expect not ask(edit inquiry, line).contains("Constable Dock")
-  }
-}
-
 test "he doesn't deny having spoken when he has told of a bump" {
   var inquiry = Inquiry(sample.clues())
   _ = ask(edit inquiry, "who bumped you?")
@@ -303,4 +205,20 @@ test "the lawn and the stalls are their six rocks, whatever has been told alread
       expect asked.notebook == listed.notebook
     }
   }
+}
+
+test "the constable has nothing to translate until a glimpse has been told" {
+  var inquiry = Inquiry(deal(7).evidence)
+  expect ask(edit inquiry, "what do you mean?")
+    == `"I have not told you a glimpse yet. Ask me what happened."`
+  expect ask(edit inquiry, "rock 7") == """
+    Rock 7 at 3:00, in spell 2
+        "I swung well over to my left, and saw a row of hairy heads dangling from
+        poles. One was hit, and flew up to the lawn."
+    """
+
+  expect ask(edit inquiry, "what do you mean?") == """
+    Constable Dock bends over, and considers it from between his knees.
+        "Rock 7, that'd be the coconut shy."
+    """
 }

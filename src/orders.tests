@@ -1,5 +1,4 @@
 // A line that's nearly an order must not cost the player a bearing, or the game.
-import ./compass { Direction }
 import ./detective { ask }
 import ./inquiry { Inquiry }
 import ./mystery { deal }
@@ -104,4 +103,27 @@ test "pencilling and rubbing out show the spell, and a doubtful accusation is to
     """
 
   expect inquiry.answer("quit") == :quit
+}
+
+test "a question, a denial or a misspelling leaves a bearing as it was" {
+  var inquiry = Inquiry(sample.clues())
+  _ = ask(edit inquiry, "face 1 south")
+  _ = ask(
+    edit inquiry,
+    each(
+      "in spell 1 did you face north",
+      "in spell 1 his left was east",
+      "spell 1 wasn't north",
+      "spell 1 scuff runs east",
+      "face 1 north no east",
+      "face 1 nroth-east",
+      "clear as mud, that one",
+    ),
+  )
+  expect inquiry.notebook.bearings[0] == :south
+}
+
+test "asking about the exits, or about quitting, doesn't leave the game" {
+  var inquiry = Inquiry(sample.clues())
+  expect inquiry.answer(each("exits", "quit?", "bye?")) is :say(_)
 }

@@ -1,7 +1,57 @@
-// Questions that a player put in case 7, and the answers to them, word for word.
+// Which reading of a question wins, and some of the answers in case 7, word for word.
+import ./asking { request_for }
 import ./detective { ask }
 import ./inquiry { Inquiry }
 import ./mystery { deal }
+
+test "looking around" {
+  expect request_for(each("packets", "Compare the alibis.", "who are the suspects?")) == :packets
+  expect request_for(each("burdock", "What is the Major's alibi?")) == :packets_of([2])
+  expect request_for(each("map", "look", "show me the garden")) == :map
+  expect request_for(each("lineup", "Show me the lineup.", "line-up")) == :lineup
+  expect request_for("do the scuffs line up?") is :scuffs(_)
+  expect request_for("explain the rules") == :rules
+  expect request_for(each("help", "?")) == :help
+  expect request_for(each("", " \t")) == :nothing
+  expect request_for(each("xyzzy", "...")) == :unclear
+}
+
+test "questions about the rocks, spells and bumps" {
+  expect request_for(each("3", "rock 3", "What did you see on your third rock?", "and at 2:20?"))
+    == :rocks([2])
+  expect request_for("rocks 11 12") == :rocks([10, 11])
+  expect request_for("what was the last thing you saw?") == :rocks([17])
+  expect request_for(each("What happened first?", "tell me about spell one")) == :spells([0])
+  expect request_for(each("next", "Go on.", "and then?", "what did you see?")) == :next
+  expect request_for("who bumped you?") == :bumps([0, 1, 2, 3, 4])
+  expect request_for(each("bump 5", "how did the last bump spin you?")) == :bumps([4])
+  expect request_for("what do you mean?") == :explain([])
+  expect request_for("explain 7") == :explain([6])
+  expect request_for("explain one") == :explain([0])
+}
+
+test "questions about things and people" {
+  expect request_for("Did you see any green boots?") == :about([:mark(:boots(:green))])
+  expect request_for("a bucket, or boots?") == :about([:landmark(:bucket), :boots])
+  expect request_for("tell me about the green airship") == :about([:landmark(:marrow_table)])
+  expect request_for("which one was crying?") == :about([:mark(:habit(:weeping))])
+  expect request_for("who did you see?") == :about([:people])
+  expect request_for(each("Who stole the marrow?", "who did it")) == :remark(:culprit)
+  expect request_for("which way were you facing?") == :remark(:bearing)
+}
+
+test "asking which way he faced in a spell, or how far he tipped, gets a remark" {
+  expect request_for("which way did you face in spell 2?") == :remark(:bearing)
+  expect request_for("how far did you tip?") == :remark(:tipping)
+}
+
+test "anything more exact comes before the lawn or the stalls" {
+  place = each("on the lawn", "at the stalls")
+  for asked in ["at 3:10", "in spell 2", "after rock 3", "by the cake stall", "first", "of boots"] {
+    expect request_for("what did you see {place} {asked}?")
+      == request_for("what did you see {asked}?")
+  }
+}
 
 test "inspecting the packets, a guest or a landmark shows that, and not the scuffs" {
   var inquiry = Inquiry(deal(7).evidence)
@@ -251,20 +301,4 @@ test "he can't say who the thief is, or which way he faced" {
     == `"I saw several people, a piece at a time. None of the pieces was labelled."`
   expect ask(edit inquiry, "which way were you facing?")
     == `"Which way? Up, mostly. I had a left and a right. The compass is your affair."`
-}
-
-test "the constable has nothing to translate until a glimpse has been told" {
-  var inquiry = Inquiry(deal(7).evidence)
-  expect ask(edit inquiry, "what do you mean?")
-    == `"I have not told you a glimpse yet. Ask me what happened."`
-  expect ask(edit inquiry, "rock 7") == """
-    Rock 7 at 3:00, in spell 2
-        "I swung well over to my left, and saw a row of hairy heads dangling from
-        poles. One was hit, and flew up to the lawn."
-    """
-
-  expect ask(edit inquiry, "what do you mean?") == """
-    Constable Dock bends over, and considers it from between his knees.
-        "Rock 7, that'd be the coconut shy."
-    """
 }

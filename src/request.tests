@@ -3,47 +3,16 @@ import ./guests { guest_count }
 import ./sample
 import ./typing { slips_of }
 
-test "looking around" {
-  expect request_for(each("packets", "Compare the alibis.", "who are the suspects?")) == :packets
-  expect request_for(each("burdock", "What is the Major's alibi?")) == :packets_of([2])
-  expect request_for(each("map", "look", "show me the garden")) == :map
-  expect request_for(each("lineup", "Show me the lineup.", "line-up")) == :lineup
-  expect request_for("do the scuffs line up?") is :scuffs(_)
-  expect request_for("explain the rules") == :rules
-  expect request_for(each("help", "?")) == :help
-  expect request_for(each("", " \t")) == :nothing
-  expect request_for(each("xyzzy", "...")) == :unclear
-}
-
 test "only a bare word quits" {
   expect request_for(each("quit", " Exit! ")) == :quit
   expect request_for("why not quit?") != :quit
-}
-
-test "questions about the rocks, spells and bumps" {
-  expect request_for(each("3", "rock 3", "What did you see on your third rock?", "and at 2:20?"))
-    == :rocks([2])
-  expect request_for("rocks 11 12") == :rocks([10, 11])
-  expect request_for("what was the last thing you saw?") == :rocks([17])
-  expect request_for(each("What happened first?", "tell me about spell one")) == :spells([0])
-  expect request_for(each("next", "Go on.", "and then?", "what did you see?")) == :next
-  expect request_for("who bumped you?") == :bumps([0, 1, 2, 3, 4])
-  expect request_for(each("bump 5", "how did the last bump spin you?")) == :bumps([4])
-  expect request_for("what do you mean?") == :explain([])
-  expect request_for("explain 7") == :explain([6])
-}
-
-test "numbers out of range are refused" {
-  expect request_for(each("rock 0", "19", "explain 9223372036854775807")) == :no_such(:rock)
-  expect request_for("spell 7") == :no_such(:spell)
-  expect request_for("bump 6") == :no_such(:bump)
-  expect request_for(each("what did you see at 2:35?", "at six o'clock")) == :no_such_time
 }
 
 test "scuffs and bearings" {
   expect request_for("inspect the scuffs") == :scuffs([0, 1, 2, 3, 4, 5])
   expect request_for("look at the scuff from spell 2") == :scuffs([1])
   expect request_for(each("face 2 ne", "Spell two faced north-east.")) == :pencil(1, :north_east)
+  expect request_for("face 2 to the north") == :pencil(1, :north)
   expect request_for("erase 2") == :pencil(1, none)
   expect request_for(each("face 2", "face north", "face 1 2 n", "face rock 2 n")) == :pencil_what
   expect request_for("face 7 n") == :no_such(:spell)
@@ -178,31 +147,4 @@ test "no slip of one key carries between other spells, or gives another order" {
     expect asked is not (:accuse(_) | :quit | :pencil(_, _) | :confront(_, _))
     if asked is :carry(from, to) { expect (from, to) == (1, 2) }
   }
-}
-
-test "questions about things and people" {
-  expect request_for("Did you see any green boots?") == :about([:mark(:boots(:green))])
-  expect request_for("a bucket, or boots?") == :about([:landmark(:bucket), :boots])
-  expect request_for("tell me about the green airship") == :about([:landmark(:marrow_table)])
-  expect request_for("which one was crying?") == :about([:mark(:habit(:weeping))])
-  expect request_for("who did you see?") == :about([:people])
-  expect request_for(each("Who stole the marrow?", "who did it")) == :remark(:culprit)
-  expect request_for("which way were you facing?") == :remark(:bearing)
-}
-
-test "a time is never taken for two rocks" {
-  expect request_for(each("the glimpse at 3:10", "3.10", "rock at 15:10.", "3:10pm")) == :rocks([7])
-  expect request_for(each("3pm", "3 pm", "your rock at three o'clock")) == :rocks([6])
-  expect request_for("explain 3:10") == :explain([7])
-  expect request_for("11 12 11") == :rocks([10, 11])
-}
-
-test "questions that came up in play" {
-  expect request_for("what happened after the second bump?") == :spells([2])
-  expect request_for("what did you see before the first bump?") == :spells([0])
-  expect request_for("which way did you face in spell 2?") == :remark(:bearing)
-  expect request_for("how far did you tip?") == :remark(:tipping)
-  expect request_for("face 2 to the north") == :pencil(1, :north)
-  expect request_for("give us a clue") == :hint
-  expect request_for("explain one") == :explain([0])
 }

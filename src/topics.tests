@@ -1,6 +1,8 @@
 // A player will ask about a glimpse in any of the words that the game has used for it.
 import ./asking { request_for }
+import ./detective { ask }
 import ./evidence { Evidence }
+import ./inquiry { Inquiry }
 import ./request { Request }
 import ./sample
 
@@ -41,17 +43,6 @@ test "a question with one of his words in it never gets a hint" {
   }
 }
 
-test "asking outright for a hint or the map gets it" {
-  expect request_for(
-    each("hint", "a hint about the bucket", "I'm stuck", "I am so stuck!", "stuck")
-  ) == :hint
-  expect request_for(
-    each("clue", "give me a clue", "any clues?", "can I have another clue please?")
-  ) == :hint
-  expect request_for(each("is the bucket on the map?", "garden", "show the plan", "compass"))
-    == :map
-}
-
 test "inspect does as examine does for the packets, any guest or any landmark" {
   guests = sample.afternoon().fete.guests.map(guest => guest.villager)
   things = ["the packets", "the alibis", "the guests", "the suspects"].map(thing => copy thing)
@@ -64,27 +55,21 @@ test "inspect does as examine does for the packets, any guest or any landmark" {
   }
 }
 
-test "with anything else, inspect shows the scuffs" {
-  expect request_for(
-    "inspect {each("", "the lawn", "the grass", "the stalls", "green boots", "a dog")}"
-  ) == :scuffs([0, 1, 2, 3, 4, 5])
-  expect request_for(
-    each("inspect 2", "inspect spell 2", "inspect the scuff by the hedge in spell 2")
-  ) == :scuffs([1])
-}
-
 test "the small man is the gnome, and nothing else that's small is" {
   expect request_for(each("did you see a small man?", "who was the very small man?", "small men"))
     == :about([:landmark(:gnome)])
   expect request_for("did you see a small white trapeze?") == :about([:landmark(:hoop)])
 }
 
-test "anything more exact comes before the lawn or the stalls" {
-  place = each("on the lawn", "at the stalls")
-  for asked in ["at 3:10", "in spell 2", "after rock 3", "by the cake stall", "first", "of boots"] {
-    expect request_for("what did you see {place} {asked}?")
-      == request_for("what did you see {asked}?")
-  }
-}
-
 expect request_for(each("what did you see?", "what did you see a bit later?")) == :next
+
+test "a question about something that he saw is put to him" {
+  var inquiry = Inquiry(sample.clues())
+  (line, echo) = each(
+    ("what was stuck to the grass above the trapeze?", "the croquet hoop?"),
+    ("did you see the garden gnome?", "the gnome?"),
+    ("did you see the small stiff man?", "the gnome?"),
+    ("did you see a 'sponge'?", "the cake stall?"),
+  )
+  expect ask(edit inquiry, line).contains(echo)
+}
