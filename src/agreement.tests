@@ -92,4 +92,4 @@ fn translates_truly(number: CaseNumber) {
 
 test "the constable translates each glimpse truly" (number: CaseNumber) { translates_truly(number) }
 
-test "that holds for a second look at the bare table" { translates_truly(147) }
+test "the constable translates a second look at the bare table truly" { translates_truly(147) }

@@ -181,7 +181,7 @@ test "before or after the bump adds nothing to a question about what he saw at a
   }
 }
 
-test "those words still count in a question about anything else, or with no time in it" {
+test "before or after the bump counts if the line isn't about what he saw, or names no time" {
   (line, wanted) = each(
     ("who bumped you in spell 2 before the bump?", Told { bumps: [1] }),
     ("did anyone bump you at 2:25 after the bump?", Told { bumps: [1, 2] }),

@@ -37,13 +37,16 @@ test "a range of rocks has just the bumps that could have fallen inside it" {
   }
 }
 
-test "so has a range of times" (one: PastOne, other: PastOne) {
+test "a range of times has just the bumps that could have fallen inside it" (
+  one: PastOne,
+  other: PastOne,
+) {
   for range in ranges_of(on_the_clock(one), on_the_clock(other)) {
     expect_bumps_inside(range, min(one, other), max(one, other))
   }
 }
 
-test "so has a short range, with or without a rock in it" {
+test "a short range has the bumps that could have fallen inside it, even if it has no rock" {
   (first, length) = (each(55..=95), each(0, 1, 8, 10))
   last = first + length
   expect_bumps_inside("between {on_the_clock(first)} and {on_the_clock(last)}", first, last)

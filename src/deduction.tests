@@ -25,13 +25,13 @@ test "only the thief's three trips are strays" {
   expect is_stray(sample.clues(), facings, rock) == (rock is 4 | 8 | 15)
 }
 
-test "it doesn't guess between the two ends of a scuff" {
+test "the solver doesn't guess between the two ends of a scuff" {
   var clues = sample.clues()
   clues.spins[4] = :unnoticed
   expect solve(clues) is none
 }
 
-test "it doesn't guess between two guests who both fit" {
+test "the solver doesn't guess between two guests who both fit" {
   var clues = sample.clues()
   clues.sights[8] = :bare_table
   expect solve(clues) is none

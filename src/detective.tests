@@ -246,4 +246,6 @@ test "the printed words fit just one guest, who is the thief" {
   solves_from_the_page(each(1..=200))
 }
 
-test "that holds for any case number" (number: CaseNumber) { solves_from_the_page(number) }
+test "for any case number, the printed words fit just the thief" (number: CaseNumber) {
+  solves_from_the_page(number)
+}

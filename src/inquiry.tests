@@ -58,7 +58,7 @@ test "any mix of words gets a reply that fits the screen, and never ends the gam
   }
 }
 
-test "any text is taken calmly" (line: Text) {
+test "no text panics, or accuses anyone without the word accuse" (line: Text) {
   var inquiry = Inquiry(sample.clues())
   expect inquiry.answer(line) is not :accuse(_) or line.lower_ascii().contains("accuse")
 }

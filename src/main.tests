@@ -4,7 +4,7 @@ import ./detective { between }
 
 fn with_game(scene: fn()) { scenarios.run(main, autostart: false, scene) }
 
-test "it answers each line as it arrives" with scenarios {
+test "the game answers each line as it arrives" with scenarios {
   with_game(() => {
     game = start_command("7")
     expect becomes_true(1s, () => game.stdout().contains("Case 7\n"))

@@ -105,7 +105,7 @@ test "pencilling and rubbing out show the spell, and a doubtful accusation is to
   expect inquiry.answer("quit") == :quit
 }
 
-test "a question, a denial or a misspelling leaves a bearing as it was" {
+test "a question, a negative or a misspelling leaves a bearing as it was" {
   var inquiry = Inquiry(sample.clues())
   _ = ask(edit inquiry, "face 1 south")
   _ = ask(

@@ -6,7 +6,7 @@ import ./inquiry { Inquiry }
 import ./naming { bumps_beside, names_of, times_of, up_to }
 import ./sample
 
-test "a rock, by its number or its time" {
+test "a rock is found by its number or its time, and so are its scuff and its bumps" {
   rock = each(1..=18)
   spell = (rock + 2) / 3
   for name in names_of("rock", rock, 18) + times_of(rock) {
@@ -23,7 +23,7 @@ test "a rock, by its number or its time" {
   }
 }
 
-test "a spell" {
+test "a spell is found by any of its names, and so are its scuff and its bumps" {
   spell = each(1..=6)
   rocks: List<Int> = [spell * 3 - 2, spell * 3 - 1, spell * 3]
   for name in names_of("spell", spell, 6) {
@@ -39,7 +39,7 @@ test "a spell" {
   }
 }
 
-test "a bump or a scuff" {
+test "a bump or a scuff is found by any of its names" {
   number = each(1..=5)
   asking = each("tell me about", "explain", "what do you mean by")
   for name in names_of("bump", number, 5) {
@@ -52,7 +52,7 @@ test "a bump or a scuff" {
   }
 }
 
-test "two rocks in one question" {
+test "a question that names two rocks tells both" {
   (one, other) = (each(1..=18), each(1..=18))
   line = "rock {one} and {times_of(other).last() else ""}"
   expect told_for(line).rocks == up_to(18).filter(n => n == one or n == other)

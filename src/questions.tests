@@ -4,7 +4,7 @@ import ./detective { ask }
 import ./inquiry { Inquiry }
 import ./mystery { deal }
 
-test "looking around" {
+test "the packets, the map, the lineup, the rules and the help each come for their words" {
   expect request_for(each("packets", "Compare the alibis.", "who are the suspects?")) == :packets
   expect request_for(each("burdock", "What is the Major's alibi?")) == :packets_of([2])
   expect request_for(each("map", "look", "show me the garden")) == :map
@@ -16,7 +16,7 @@ test "looking around" {
   expect request_for(each("xyzzy", "...")) == :unclear
 }
 
-test "questions about the rocks, spells and bumps" {
+test "a question finds the rocks, spells or bumps that it names, or else what comes next" {
   expect request_for(each("3", "rock 3", "What did you see on your third rock?", "and at 2:20?"))
     == :rocks([2])
   expect request_for("rocks 11 12") == :rocks([10, 11])
@@ -30,7 +30,7 @@ test "questions about the rocks, spells and bumps" {
   expect request_for("explain one") == :explain([0])
 }
 
-test "questions about things and people" {
+test "a question about a thing or a person finds its topic or its remark" {
   expect request_for("Did you see any green boots?") == :about([:mark(:boots(:green))])
   expect request_for("a bucket, or boots?") == :about([:landmark(:bucket), :boots])
   expect request_for("tell me about the green airship") == :about([:landmark(:marrow_table)])

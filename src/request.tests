@@ -8,7 +8,7 @@ test "only a bare word quits" {
   expect request_for("why not quit?") != :quit
 }
 
-test "scuffs and bearings" {
+test "a spell can be named for its scuff or its bearing, and half an order is told the form" {
   expect request_for("inspect the scuffs") == :scuffs([0, 1, 2, 3, 4, 5])
   expect request_for("look at the scuff from spell 2") == :scuffs([1])
   expect request_for(each("face 2 ne", "Spell two faced north-east.")) == :pencil(1, :north_east)
@@ -49,7 +49,7 @@ test "a confrontation names a guest as an accusation does, and then a rock" {
   expect request_for("confront {name} {rock}") == :confront(2, 4)
 }
 
-test "its rock has to be in range" {
+test "a confrontation's rock has to be in range" {
   expect request_for("confront Mr. Sorrel 1") == :confront(5, 0)
   expect request_for("confront sorrel 18") == :confront(5, 17)
   expect request_for("confront sorrel {each("0", "19", "99999999999999999999")}") == :no_such(:rock)
@@ -100,7 +100,7 @@ test "a carry names two spells" {
   expect request_for("carry 6 to 5") == :carry(5, 4)
 }
 
-test "both of its spells have to be in range" {
+test "both of a carry's spells have to be in range" {
   (good, bad) = (each("1", "6"), each("0", "7", "spell twenty", "99999999999999999999"))
   expect request_for("carry {each("{good} to {bad}", "{bad} to {good}", "{bad} to {bad}")}")
     == :no_such(:spell)

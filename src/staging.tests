@@ -59,7 +59,9 @@ fn resists_the_tricks(number: CaseNumber) {
 
 test "no trick picks out the thief" { resists_the_tricks(each(1..=200)) }
 
-test "that holds for any case number" (number: CaseNumber) { resists_the_tricks(number) }
+test "for any case number, no trick picks out the thief" (number: CaseNumber) {
+  resists_the_tricks(number)
+}
 
 test "counting every figure is no better than a guess" {
   is_rarest = each(false, true)

@@ -135,7 +135,9 @@ test "the retelling has who stood where, and each deed's time and place" {
   retells_what_was_seen(each(1..=200))
 }
 
-test "that holds for any case number" (number: CaseNumber) { retells_what_was_seen(number) }
+test "for any case number, the retelling agrees with what he saw" (number: CaseNumber) {
+  retells_what_was_seen(number)
+}
 
 test "each guest gets the verdict that the printed words lead to, and the same story" {
   mystery = deal(each(1..=50))
